@@ -1,0 +1,73 @@
+// What the holders control together: a block's routing authorization and reverse-lookup servers.
+import addr { Net }
+import error
+import json { Json }
+
+// 0 is allowed, and says that nobody may announce the prefix (RFC 6483).
+pub type Asn = Int where 0 <= it <= 4_294_967_295
+pub type PrefixLength = Int where 0 <= it <= 128
+
+// Lets the network `asn` announce `prefix`, and its parts down to `max_length` if that's given.
+pub data Route { asn: Asn, prefix: Net, max_length: PrefixLength? = none }
+pub Route is Json
+
+// In lower case and with no final dot, so that a name has only one spelling.
+pub type HostName = distinct Text
+
+pub HostName is Shown, FromText {
+  misfit = "must be a host name, such as ns1.example.net"
+
+  fn text(self) -> Text { Text(self) }
+
+  fn read(text: Str) -> HostName? {
+    name = text.trim_suffix(".").lower_ascii()
+    (_, top_level) = name.cut_last('.')
+
+    // A top level of digits would let an IP address pass for a name.
+    if (try top_level).bytes.all(byte => byte.is_digit()) { return none }
+    if name.size <= 253 and name.split('.').all(is_label) { HostName(name) } else { none }
+  }
+}
+
+fn is_label(label: Str) -> Bool {
+  1 <= label.size <= 63
+    and label.bytes.all(byte => byte is 'a'..='z' | '0'..='9' | '-')
+    and not label.starts_with("-")
+    and not label.ends_with("-")
+}
+
+pub type Routes = List<Route> where it.size <= 200
+pub type NameServers = List<HostName> where it.size <= 20
+
+pub data Records { routes: Routes = [], name_servers: NameServers = [] }
+pub Records is Json { is_saved = true }
+
+// Fails with 400 unless these can be the records of the block that has `prefix`.
+pub fn Records.check_fit(self, prefix: Net) {
+  for at, route in @routes {
+    if not is_inside(route.prefix, prefix) {
+      fail error.bad_request("route {at} is outside the block", code: "outside_block")
+    }
+
+    (shortest, longest) = (route.prefix.prefix_length, address_bits(prefix))
+    if route.max_length is some(length) and not (shortest <= length <= longest) {
+      fail error.bad_request(
+        "route {at} needs a max_length from {shortest} to {longest}",
+        code: "bad_max_length",
+      )
+    }
+  }
+
+  if Set.of(@name_servers).size < @name_servers.size {
+    fail error.bad_request("a name server is listed twice", code: "listed_twice")
+  }
+}
+
+// `Net.contains_net` would take an IPv4 network and its IPv4-mapped form for the same one.
+fn is_inside(part: Net, whole: Net) -> Bool {
+  whole.contains_exact(part.first) and part.prefix_length >= whole.prefix_length
+}
+
+fn address_bits(net: Net) -> Int {
+  if net.first is :v4(_) { 32 } else { 128 }
+}

@@ -4,7 +4,7 @@ import json { Json }
 import keys
 import sql { Row }
 import server/auth
-import server/http { Staff }
+import server/http { MaybeStaff, SignedIn, Staff }
 import server/tables
 
 // ## Callers
@@ -36,6 +36,10 @@ pub fn sign_in(request: http.SignInRequest, admin_token: keys.Key) -> auth.SignI
   })
 }
 
+pub fn account_id(caller: SignedIn<Text>) -> Int {
+  caller.id.to_int() else panic("sign_in names each caller by their account's id")
+}
+
 // ## Tables
 
 pub type Accounts {}
@@ -48,3 +52,22 @@ Accounts is tables.OfMember {
 pub fn accounts(operator: Staff<Text>) -> sql.Writable<Accounts, sql.Everyone> {
   Accounts.whole().for_staff(operator)
 }
+
+pub type Blocks {}
+Blocks is tables.Shared { name = "block" }
+
+pub type Contacts {}
+Contacts is tables.Shared { name = "contact" }
+
+// Operators see every block, and a holder those that they hold now.
+pub fn visible_blocks(user: MaybeStaff<Text>) -> sql.Rows<Blocks> {
+  if user.staff is not none { return Blocks.rows().read_only() }
+  Blocks.rows().read_only().where("""
+    id in (select contact.block_id from {Contacts.rows()}
+           where contact.holder_id = {account_id(user.caller)})
+    """)
+}
+
+// These are for code that has no caller, or has already checked that theirs may see the block.
+pub fn all_blocks() -> sql.Writable<Blocks, sql.Everyone> { Blocks.rows() }
+pub fn all_contacts() -> sql.Rows<Contacts> { Contacts.rows().read_only() }

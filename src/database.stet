@@ -1,5 +1,6 @@
 // The tables.
 import server/db
+import server/db_group
 
 pub type Migrations {}
 
@@ -17,6 +18,24 @@ pub Migrations is db.Schema {
           role text not null,
           token_hash bytea unique);
         insert into account (name, role) values ('admin', 'operator')
+        """,
+    ),
+    db_group.create_table,
+    db.step(
+      "create_block",
+      """
+        create table block (
+          id bigserial primary key,
+          prefix text not null unique,
+          version bigint not null,
+          records jsonb not null);
+        create table contact (
+          id bigserial primary key,
+          block_id bigint not null references block,
+          holder_id bigint not null references account,
+          email text not null,
+          unique (block_id, email));
+        create index contact_by_holder on contact (holder_id, block_id)
         """,
     ),
   ]

@@ -1,9 +1,9 @@
 // Helpers for the scenes, which run the real server beside an empty database, on a simulated
 // network and clock.
-import json
+import json { Json }
 import keys { FakeKeys }
 import server/db { Schema }
-import server/scenarios { TestClient, as_user }
+import server/scenarios { Reply, TestClient, as_user }
 import server/test_db
 import ./database
 import ./main
@@ -31,3 +31,28 @@ pub fn add_holder(name: Str) -> Holder {
   token = operator().post("/accounts/{id}/token", "").text_at("token")
   Holder { id, name, client: with_token(name, token) }
 }
+
+pub data Listed is Json { holder_id: Int, email: Text }
+
+pub fn listed(holder: Holder, email: Str) -> Listed { Listed { holder_id: holder.id, email } }
+
+pub fn register(prefix: Str, contacts: List<Listed>) -> Reply {
+  body = json.object().put("prefix", prefix).put("contacts", contacts)
+  operator().post("/blocks", body.put("name_servers", ["old.example.net"]).finish())
+}
+
+pub const ann: Str = "ann@north.example"
+pub const bo: Str = "bo@south.example"
+pub const cy: Str = "cy@south.example"
+
+// A block that north and south hold. Its contacts are ann, bo and cy, with the ids 1, 2 and 3.
+pub data Joint { north: Holder, south: Holder, path: Text }
+
+pub fn add_joint_block() -> Joint {
+  (north, south) = (add_holder("north"), add_holder("south"))
+  added = register("192.0.2.0/24", [listed(north, ann), listed(south, bo), listed(south, cy)])
+  Joint { north, south, path: "/blocks/{added.int_at("id")}" }
+}
+
+// The status and the error's code, as in "409 lapsed".
+pub fn refusal(reply: Reply) -> Text { "{reply.status()} {reply.text_at("code")}" }

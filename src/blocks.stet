@@ -1,0 +1,84 @@
+// Operators register blocks, and their holders can look at them.
+import addr { Net }
+import error
+import json { Json }
+import sql { Row }
+import server/db { Page, Tx }
+import server/http { Created, MaybeStaff, Staff }
+import server/owned
+import server/verbs { Verbs }
+import ./access { Blocks, Role }
+import ./block { Listing }
+import ./email { Email }
+import ./records { NameServers, Records, Routes }
+import ./store
+
+pub fn add_routes(edit router: http.Router<Text>) {
+  router.read("GET /blocks", list_blocks)
+  router.query("GET /blocks/:id", show_block)
+  router.change("POST /blocks", register)
+}
+
+data Summary is Json, Row { id: Int, prefix: Net, version: Int }
+
+fn list_blocks(user: MaybeStaff<Text>, paging: owned.Wanted<100>) -> Page<Summary> {
+  db.page<Summary>(access.visible_blocks(user), "id", paging.page())
+}
+
+data BlockRow is Row { id: Int, prefix: Net, version: Int, records: json.AsText<Records> }
+data ContactView is Json, Row { id: Int, holder_id: Int, email: Email }
+
+data BlockView is Json {
+  id: Int,
+  prefix: Net,
+  version: Int,
+  routes: Routes,
+  name_servers: NameServers,
+  contacts: List<ContactView>,
+}
+
+fn show_block(user: MaybeStaff<Text>, edit tx: Tx, id: Int) -> BlockView {
+  view(edit tx, access.visible_blocks(user), id)
+}
+
+fn view(edit tx: Tx, blocks: sql.Rows<Blocks>, id: Int) -> BlockView {
+  found = error.found(tx.find<BlockRow>(blocks, id))
+  BlockView {
+    id,
+    prefix: found.prefix,
+    version: found.version,
+    routes: found.records.value.routes,
+    name_servers: found.records.value.name_servers,
+    contacts: tx.all<ContactView>(
+      "select * from {access.all_contacts()} where block_id = {id} order by id"
+    ),
+  }
+}
+
+data NewBlock is Json {
+  prefix: Net,
+  contacts: List<Listing>,
+  routes: Routes = [],
+  name_servers: NameServers = [],
+}
+
+fn register(operator: Staff<Text>, edit tx: Tx, new: NewBlock) -> Created<BlockView> {
+  first = Records { routes: new.routes, name_servers: new.name_servers }
+  first.check_fit(new.prefix)
+  check_holders(operator, edit tx, new.contacts)
+
+  id = store.add_block(edit tx, new.prefix, first)
+  _ = store.update_block(edit tx, id, group => group.delegate(new.contacts))
+  Created(view(edit tx, access.all_blocks().read_only(), id))
+}
+
+fn check_holders(operator: Staff<Text>, edit tx: Tx, listed: [Listing]) {
+  named = listed.map(listing => listing.holder_id)
+  known = tx.all<Int>(
+    "select id from {access.accounts(operator)} where id = any({named}) and role = {Role.holder}"
+  )
+
+  if named.first_where(id => not known.has(id)) is some(unknown) {
+    fail error.bad_request("account {unknown} isn't a holder's", code: "not_a_holder")
+  }
+}

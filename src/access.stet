@@ -59,15 +59,26 @@ Blocks is tables.Shared { name = "block" }
 pub type Contacts {}
 Contacts is tables.Shared { name = "contact" }
 
-// Operators see every block, and a holder those that they hold now.
-pub fn visible_blocks(user: MaybeStaff<Text>) -> sql.Rows<Blocks> {
-  if user.staff is not none { return Blocks.rows().read_only() }
+pub type PendingProposals {}
+PendingProposals is tables.Shared { name = "pending_proposal" }
+
+pub fn held_blocks(holder: SignedIn<Text>) -> sql.Rows<Blocks> {
   Blocks.rows().read_only().where("""
     id in (select contact.block_id from {Contacts.rows()}
-           where contact.holder_id = {account_id(user.caller)})
+           where contact.holder_id = {account_id(holder)})
     """)
+}
+
+// Operators see every block, and a holder those that they hold now.
+pub fn visible_blocks(user: MaybeStaff<Text>) -> sql.Rows<Blocks> {
+  if user.staff is none { held_blocks(user.caller) } else { Blocks.rows().read_only() }
+}
+
+pub fn visible_pending(user: MaybeStaff<Text>) -> sql.Rows<PendingProposals> {
+  all_pending().where("block_id in (select block.id from {visible_blocks(user)})")
 }
 
 // These are for code that has no caller, or has already checked that theirs may see the block.
 pub fn all_blocks() -> sql.Writable<Blocks, sql.Everyone> { Blocks.rows() }
 pub fn all_contacts() -> sql.Rows<Contacts> { Contacts.rows().read_only() }
+pub fn all_pending() -> sql.Rows<PendingProposals> { PendingProposals.rows().read_only() }

@@ -1,13 +1,17 @@
-// A block with its contacts, as one value, and each way that it can change. Nothing here does I/O.
+// A block with its contacts and pending proposals, as one value, and each way that it can change.
+// Nothing here does I/O.
 import error
 import json { Json }
 import maps
 import sql { Row }
 import ./email { Email }
-import ./records { Records }
+import ./records { Change, Records }
 
 const max_holders = 20
 const max_contacts = 100
+
+// This is for each holder, so that one can't use up the others' room.
+const max_pending_per_holder = 10
 
 pub data Delegation { version: Int, records: json.AsText<Records> }
 pub Delegation is Row
@@ -15,8 +19,30 @@ pub Delegation is Row
 pub data Contact { holder_id: Int, email: Email }
 pub Contact is Row
 
+pub type Status = pending | applied | rejected | lapsed
+pub Status is Json
+pub Status is Row
+
+pub type ContactIds = json.AsText<List<Int>>
+
+pub data Proposal {
+  proposer_id: Int,
+  proposed_at: Moment,
+  version: Int,                   // of the delegation, when this was proposed
+  records: json.AsText<Records>,  // all that the block will have if this applies
+  asked: ContactIds,              // the contacts who were listed when this was proposed
+  approved: ContactIds,           // the contacts who have approved, from their current addresses
+  status: Status = :pending,
+}
+
+pub Proposal is Row
+
 // The block's holders are those who have a contact in it.
-pub data Block { delegation: Delegation, contacts: Map<Int, Contact> = Map() }
+pub data Block {
+  delegation: Delegation,
+  contacts: Map<Int, Contact> = Map(),
+  proposals: Map<Int, Proposal> = Map(),
+}
 
 // ## The delegation and its contacts
 
@@ -51,4 +77,44 @@ fn check_listings(listed: [Listing]) {
   if Set.of(listed.map(listing => copy listing.email)).size < listed.size {
     fail error.bad_request("an address is listed twice", code: "listed_twice")
   }
+}
+
+// ## Proposals
+
+fn Block.is_held_by(self, holder_id: Int) -> Bool {
+  @contacts.any((_, contact) => contact.holder_id == holder_id)
+}
+
+// Adds a proposal under `new_id`, and returns that. If the holder already has the same one pending,
+// as when they repeat a request, this returns its id instead.
+pub fn Block.propose(edit self, new_id: Int, proposer_id: Int, change: Change, now: Moment) -> Int {
+  if not @is_held_by(proposer_id) { fail error.not_found() }
+
+  wanted = json.AsText(change.applied_to(@delegation.records.value))
+  if wanted == @delegation.records {
+    fail error.conflict("the block is like that already", code: "no_change")
+  }
+
+  for id, earlier in @proposals {
+    if earlier.proposer_id == proposer_id and earlier.records == wanted { return id }
+  }
+
+  if @proposals.count((_, earlier) => earlier.proposer_id == proposer_id)
+      >= max_pending_per_holder {
+    fail error.conflict(
+      "a holder can have {max_pending_per_holder} proposals pending for a block",
+      code: "too_many_pending",
+    )
+  }
+
+  maps.insert(edit @proposals, new_id, Proposal {
+    proposer_id,
+    proposed_at: now,
+    version: @delegation.version,
+    records: wanted,
+    asked: json.AsText(@contacts.keys()),
+    approved: json.AsText(List<Int>()),
+  })
+
+  new_id
 }

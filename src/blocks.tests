@@ -1,11 +1,11 @@
-import keys
+import keys { KeyChecks }
 import server/scenarios { anonymous }
 import ./desk {
   Listed, add_holder, add_joint_block, ann, bo, listed, operator, refusal, test_keys, with_server,
 }
 
 with scenarios
-with Keys, keys.KeyChecks = test_keys()
+with Keys, KeyChecks = test_keys()
 
 test "a block is seen by its holders and by operators, and by nobody else" {
   with_server(() => {

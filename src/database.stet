@@ -38,5 +38,21 @@ pub Migrations is db.Schema {
         create index contact_by_holder on contact (holder_id, block_id)
         """,
     ),
+    db.step(
+      "create_pending_proposal",
+      """
+        create table pending_proposal (
+          id bigserial primary key,
+          block_id bigint not null references block,
+          proposer_id bigint not null references account,
+          proposed_at timestamptz not null,
+          version bigint not null,
+          records jsonb not null,
+          asked jsonb not null,
+          approved jsonb not null,
+          status text not null check (status = 'pending'));
+        create index pending_proposal_by_block on pending_proposal (block_id, id)
+        """,
+    ),
   ]
 }

@@ -54,5 +54,15 @@ pub fn add_joint_block() -> Joint {
   Joint { north, south, path: "/blocks/{added.int_at("id")}" }
 }
 
+// Proposes that the block have just this name server.
+pub fn Joint.try_propose(self, holder: Holder, server: Str) -> Reply {
+  holder.client.post("{@path}/proposals", json.object().put("name_servers", [server]).finish())
+}
+
+// Has north propose that, and returns the proposal's id.
+pub fn Joint.propose(self, server: Str) -> Int { @try_propose(@north, server).int_at("id") }
+
+pub fn Joint.name_server(self) -> Text { operator().get(@path).text_at("name_servers.0") }
+
 // The status and the error's code, as in "409 lapsed".
 pub fn refusal(reply: Reply) -> Text { "{reply.status()} {reply.text_at("code")}" }

@@ -12,6 +12,7 @@ import ./access { Role }
 import ./accounts
 import ./blocks
 import ./database
+import ./proposals
 
 fn add_routes(edit router: http.Router<Text>) {
   // Each write is safe to send again as it is, so none needs a key.
@@ -19,6 +20,7 @@ fn add_routes(edit router: http.Router<Text>) {
 
   accounts.add_routes(edit router)
   blocks.add_routes(edit router)
+  proposals.add_routes(edit router)
   router.health("/healthz", () => true)
 }
 

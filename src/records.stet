@@ -71,3 +71,16 @@ fn is_inside(part: Net, whole: Net) -> Bool {
 fn address_bits(net: Net) -> Int {
   if net.first is :v4(_) { 32 } else { 128 }
 }
+
+// Each list that's given replaces the block's whole list.
+pub data Change { routes: Routes? = none, name_servers: NameServers? = none }
+
+// A null could mean either "leave it" or "clear it", so it's refused.
+pub Change is Json { null_is_none = false }
+
+pub fn Change.applied_to(self, current: Records) -> Records {
+  Records {
+    routes: @routes else current.routes,
+    name_servers: @name_servers else current.name_servers,
+  }
+}

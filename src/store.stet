@@ -18,15 +18,21 @@ pub fn add_block(edit tx: Tx, prefix: Net, first: Records) -> Int {
     else fail error.conflict("a block has that prefix", code: "prefix_taken")
 }
 
-// Locks the block, lets `change` edit it, and returns it as it's now stored. Fails with 404 if
-// there's no such block.
-pub fn update_block(edit tx: Tx, id: Int, change: pure fn(edit Block) fails error.Error) -> Block {
+pub fn next_proposal_id(edit tx: Tx) -> Int { db_group.next_id(edit tx, "pending_proposal (id)") }
+
+// Locks the block and lets `change` edit it. Returns what that returns, and the block as it's now
+// stored. Fails with 404 if there's no such block.
+pub fn update_block<T: Owned>(
+  edit tx: Tx,
+  id: Int,
+  change: pure fn(edit Block) -> T fails error.Error,
+) -> (T, Block) {
   empty = Block { delegation: Delegation { version: 0, records: json.AsText(Records {}) } }
-  (_, saved) = db_group.update(edit tx, db_group.key(["{id}"]), empty, tables, _ => true, change)
-  saved
+  db_group.update(edit tx, db_group.key(["{id}"]), empty, tables, _ => true, change)
 }
 
 fn tables(edit group: Block, edit stored: db_group.Tables) {
   stored.required_row("block (id)", edit group.delegation)
   stored.rows("contact (block_id, id)", edit group.contacts)
+  stored.rows("pending_proposal (block_id, id)", edit group.proposals)
 }

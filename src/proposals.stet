@@ -1,0 +1,68 @@
+// A holder proposes a change, and holders and operators can follow it.
+import addr
+import error
+import json { Json }
+import sql { Row }
+import server/db { Page, Tx }
+import server/http { Created, MaybeStaff, SignedIn }
+import server/owned
+import server/rate
+import server/row
+import server/verbs { Verbs }
+import ./access
+import ./block { ContactIds, Status }
+import ./records { Change, Records }
+import ./store
+
+pub fn add_routes(edit router: http.Router<Text>) {
+  router.read("GET /proposals", list_pending)
+  router.query("GET /proposals/:id", show_proposal)
+  router.write("POST /blocks/:id/proposals", propose)
+}
+
+data ProposalView is Json, Row {
+  id: Int,
+  block_id: Int,
+  proposer_id: Int,
+  proposed_at: Moment,
+  version: Int,
+  records: json.AsText<Records>,
+  asked: ContactIds,
+  approved: ContactIds,
+  status: Status,
+}
+
+data Filter is http.Query { block_id: Int? = none }
+
+fn list_pending(
+  user: MaybeStaff<Text>,
+  filter: Filter,
+  paging: owned.Wanted<100>,
+) -> Page<ProposalView> {
+  var rows = access.visible_pending(user)
+  if filter.block_id is some(block_id) { rows = rows.where("block_id = {block_id}") }
+  db.page<ProposalView>(rows, "id", paging.page())
+}
+
+fn show_proposal(user: MaybeStaff<Text>, edit tx: Tx, id: Int) -> ProposalView {
+  error.found(tx.find<ProposalView>(access.visible_pending(user), id))
+}
+
+// Each proposal sends mail to people in other organizations.
+const proposing = rate.Rate { name: "proposals", n: 600, per: 1h }
+
+fn propose(holder: SignedIn<Text>, id: Int, change: Change) -> Created<ProposalView> {
+  rate.enforce(proposing, holder.id)
+  proposer_id = access.account_id(holder)
+  Created(db.transaction(tx => {
+    prefix = error.found(
+      tx.one<addr.Net>("select prefix from {access.held_blocks(holder)} where id = {id}")
+    )
+    change.applied_to(Records {}).check_fit(prefix)
+
+    (new_id, now) = (store.next_proposal_id(edit tx), Clock.now())
+    (proposal_id, _) =
+      store.update_block(edit tx, id, group => { group.propose(new_id, proposer_id, change, now) })
+    row.required(tx.find<ProposalView>(access.all_pending(), proposal_id))
+  }))
+}

@@ -82,3 +82,6 @@ pub fn visible_pending(user: MaybeStaff<Text>) -> sql.Rows<PendingProposals> {
 pub fn all_blocks() -> sql.Writable<Blocks, sql.Everyone> { Blocks.rows() }
 pub fn all_contacts() -> sql.Rows<Contacts> { Contacts.rows().read_only() }
 pub fn all_pending() -> sql.Rows<PendingProposals> { PendingProposals.rows().read_only() }
+
+// package.stet lets only codes.stet call this, which names a proposal's author in its mail.
+pub fn all_accounts() -> sql.Rows<Accounts> { Accounts.whole().shared().read_only() }

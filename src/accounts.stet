@@ -15,7 +15,9 @@ pub fn add_routes(edit router: http.Router<Text>) {
   router.change("POST /accounts/:id/token", replace_token)
 }
 
-type Name = Text where 1 <= it.char_count() <= 100
+// A name goes into mail, so it can't have line breaks or other control characters.
+type Name = Text
+  where 1 <= it.char_count() <= 100 and not it.char_list().any(c => c.is_unsafe_to_print())
 
 data NewAccount is Json { name: Name, role: Role }
 data Account is Json, Row { id: Int, name: Text, role: Role }

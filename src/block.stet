@@ -16,7 +16,8 @@ const max_pending_per_holder = 10
 pub data Delegation { version: Int, records: json.AsText<Records> }
 pub Delegation is Row
 
-pub data Contact { holder_id: Int, email: Email }
+// `address_version` goes up with each new address, even one that the contact has had before.
+pub data Contact { holder_id: Int, email: Email, address_version: Int = 1 }
 pub Contact is Row
 
 pub type Status = pending | applied | rejected | lapsed
@@ -117,4 +118,24 @@ pub fn Block.propose(edit self, new_id: Int, proposer_id: Int, change: Change, n
   })
 
   new_id
+}
+
+// ## Codes
+
+// Whom a code is mailed to, and for which proposal.
+pub data Recipient { proposal_id: Int, contact_id: Int, address_version: Int }
+pub Recipient is Row
+
+// Each contact who has yet to approve a pending proposal, once for each such proposal.
+pub fn Block.unanswered(self) -> List<Recipient> {
+  var found = List<Recipient>()
+  for proposal_id, proposal in @proposals {
+    for contact_id, contact in @contacts {
+      if not proposal.approved.value.has(contact_id) {
+        found.push(Recipient { proposal_id, contact_id, address_version: contact.address_version })
+      }
+    }
+  }
+
+  found
 }

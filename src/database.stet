@@ -1,6 +1,8 @@
 // The tables.
 import server/db
 import server/db_group
+import server/jobs_sql
+import server/members_sql
 
 pub type Migrations {}
 
@@ -53,6 +55,12 @@ pub Migrations is db.Schema {
           status text not null check (status = 'pending'));
         create index pending_proposal_by_block on pending_proposal (block_id, id)
         """,
+    ),
+    jobs_sql.create_calls_table,
+    members_sql.create_email_code_table,
+    db.step(
+      "add_address_version",
+      "alter table contact add address_version bigint not null default 1",
     ),
   ]
 }

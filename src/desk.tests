@@ -3,7 +3,9 @@
 import json { Json }
 import keys { FakeKeys }
 import server/db { Schema }
-import server/scenarios { Reply, TestClient, as_user }
+import server/scenarios {
+  Checkpoint, Reply, TestClient, as_user, becomes_true, last_as_reply, mail_relay_address,
+}
 import server/test_db
 import ./database
 import ./main
@@ -15,7 +17,15 @@ pub fn test_keys() -> FakeKeys {
   FakeKeys.with_keys([("DATABASE_URL", "".bytes), ("ADMIN_TOKEN", admin_token.bytes)])
 }
 
-pub fn with_server(scene: fn()) { test_db.run(main.main, database.Migrations.steps, scene) }
+pub fn with_server(scene: fn()) {
+  settings = [
+    "SMTP={mail_relay_address("smtp")}",
+    "MAIL_FROM=desk@registry.example",
+    "PUBLIC_URL=https://desk.registry.example",
+  ]
+
+  test_db.run(main.main, database.Migrations.steps, settings: settings.map(line => line[..]), scene)
+}
 
 fn with_token(name: Str, token: Str) -> TestClient {
   as_user(name).with_header("authorization", "Bearer {token}")
@@ -66,3 +76,17 @@ pub fn Joint.name_server(self) -> Text { operator().get(@path).text_at("name_ser
 
 // The status and the error's code, as in "409 lapsed".
 pub fn refusal(reply: Reply) -> Text { "{reply.status()} {reply.text_at("code")}" }
+
+// The codes for this proposal that have been mailed to `email`, oldest first.
+pub fn codes_mailed(since: Checkpoint, id: Int, email: Str) -> List<Text> {
+  since.outgoing_calls("MAIL {email}").filter_map(letter => {
+    if not letter.contains("/proposals/{id}/approve") { return none }
+    letter.body.lines().filter_map(line => line.strip_prefix("Your code: ")).first()
+  })
+}
+
+// Waits for such a code, and returns the newest.
+pub fn code_for(since: Checkpoint, id: Int, email: Str) -> Text {
+  expect becomes_true(2m, () => not codes_mailed(since, id, email).is_empty())
+  codes_mailed(since, id, email).last() else panic("one has just arrived")
+}

@@ -11,16 +11,21 @@ import server/http
 import ./access { Role }
 import ./accounts
 import ./blocks
+import ./codes
 import ./database
+import ./mailer { Mailer }
 import ./proposals
 
-fn add_routes(edit router: http.Router<Text>) {
+fn add_routes(edit router: http.Router<Text>, post: Mailer) {
+  from post
+
   // Each write is safe to send again as it is, so none needs a key.
   router.ignore_idempotency_keys()
 
   accounts.add_routes(edit router)
   blocks.add_routes(edit router)
   proposals.add_routes(edit router)
+  router.background(() => codes.send_requested(post))
   router.health("/healthz", () => true)
 }
 
@@ -38,6 +43,7 @@ fn main() {
 
   // Check the settings first, since a migration can't be undone.
   http_config.validate(host)
+  post = mailer.from_settings()
 
   // Transactions behave as if they ran one at a time, across all copies of the server. So what a
   // handler has checked is still true when it commits.
@@ -54,7 +60,7 @@ fn main() {
         http_config,
         request => access.sign_in(request, admin_token),
         http.json_errors,
-        add_routes,
+        router => add_routes(edit router, post),
       )
     }
   })

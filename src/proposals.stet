@@ -11,6 +11,7 @@ import server/row
 import server/verbs { Verbs }
 import ./access
 import ./block { ContactIds, Status }
+import ./codes
 import ./records { Change, Records }
 import ./store
 
@@ -51,18 +52,27 @@ fn show_proposal(user: MaybeStaff<Text>, edit tx: Tx, id: Int) -> ProposalView {
 // Each proposal sends mail to people in other organizations.
 const proposing = rate.Rate { name: "proposals", n: 600, per: 1h }
 
-fn propose(holder: SignedIn<Text>, id: Int, change: Change) -> Created<ProposalView> {
+// If this fails before the codes are queued, sending it again finds the proposal and queues them.
+fn propose(
+  holder: SignedIn<Text>,
+  request: http.Request,
+  id: Int,
+  change: Change,
+) -> Created<ProposalView> {
   rate.enforce(proposing, holder.id)
   proposer_id = access.account_id(holder)
-  Created(db.transaction(tx => {
+  (made, unanswered) = db.transaction(tx => {
     prefix = error.found(
       tx.one<addr.Net>("select prefix from {access.held_blocks(holder)} where id = {id}")
     )
     change.applied_to(Records {}).check_fit(prefix)
 
     (new_id, now) = (store.next_proposal_id(edit tx), Clock.now())
-    (proposal_id, _) =
+    (proposal_id, saved) =
       store.update_block(edit tx, id, group => { group.propose(new_id, proposer_id, change, now) })
-    row.required(tx.find<ProposalView>(access.all_pending(), proposal_id))
-  }))
+    (row.required(tx.find<ProposalView>(access.all_pending(), proposal_id)), saved.unanswered())
+  })
+
+  codes.request(request, unanswered.filter(recipient => recipient.proposal_id == made.id))
+  Created(made)
 }

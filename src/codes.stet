@@ -1,0 +1,98 @@
+// The codes with which contacts answer proposals.
+//
+// server/email_codes ties a code to an address and nothing else, so a code for a harmless proposal
+// would approve any other too. So it's given an alias for each Recipient, and `forward` passes the
+// code on to that contact's real address.
+import addr { Net }
+import json
+import smtp
+import sql { Row }
+import server/db
+import server/email_codes
+import server/http
+import server/members_sql
+import ./access
+import ./block { ContactIds, Recipient }
+import ./email { Email }
+import ./letters
+import ./mailer { Mailer }
+import ./records { Records }
+
+const lifetime = 72h
+
+fn alias_of(recipient: Recipient) -> Text {
+  "{recipient.proposal_id}.{recipient.contact_id}.{recipient.address_version}@codes.invalid"
+}
+
+fn recipient_of(alias: Str) -> Recipient? {
+  [proposal, contact, version] =
+    (try alias.strip_suffix("@codes.invalid")).split('.').list() else return none
+  Recipient {
+    proposal_id: try proposal.to_int(),
+    contact_id: try contact.to_int(),
+    address_version: try version.to_int(),
+  }
+}
+
+// Queues a code for each recipient, unless they've been sent five in the last hour. It can't be
+// part of a transaction, so call it once the change that needs them has been saved.
+pub fn request(asking: http.Request, recipients: [Recipient]) {
+  for recipient in recipients {
+    // Each route has its own limit. One here could stop partway through a proposal's contacts.
+    email_codes.request(
+      asking,
+      alias_of(recipient),
+      members_sql.Accounts {},
+      max_hourly_per_ip: 0x7fff_ffff,
+    )
+  }
+}
+
+pub fn send_requested(by: Mailer) {
+  email_codes.send_codes(
+    members_sql.Accounts {},
+    (alias, code) => forward(by, alias, code),
+    lifetime,
+  )
+}
+
+data Waiting is Row {
+  email: Email,
+  prefix: Net,
+  proposer: Text,
+  current: json.AsText<Records>,
+  proposed: json.AsText<Records>,
+  asked: ContactIds,
+}
+
+fn forward(by: Mailer, alias: smtp.Address, code: Str) {
+  recipient = recipient_of(alias.as_str()) else panic("codes are only requested for aliases")
+
+  // There's nothing to send if the proposal has ended, or the contact has moved or been removed.
+  found = db.one<Waiting>("""
+    select contact.email, block.prefix, account.name as proposer, block.records as current,
+      pending_proposal.records as proposed, pending_proposal.asked
+    from {access.all_pending()}
+    join {access.all_blocks()} on block.id = pending_proposal.block_id
+    join {access.all_contacts()} on contact.block_id = block.id
+    join {access.all_accounts()} on account.id = pending_proposal.proposer_id
+    where pending_proposal.id = {recipient.proposal_id}
+      and contact.id = {recipient.contact_id}
+      and contact.address_version = {recipient.address_version}
+    """)
+    else return
+
+  question = letters.Question {
+    proposal_id: recipient.proposal_id,
+    prefix: found.prefix,
+    proposer: found.proposer,
+    current: found.current.value,
+    proposed: found.proposed.value,
+    is_approval_needed: found.asked.value.has(recipient.contact_id),
+  }
+
+  by.send(
+    found.email,
+    letters.code_letter(question, by.desk_url, Text(found.email), code, lifetime),
+  )
+}

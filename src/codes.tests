@@ -1,0 +1,52 @@
+import keys { KeyChecks }
+import server/scenarios { becomes_true, checkpoint, kill, last_as_reply, set_peer, start, wait }
+import ./desk { add_joint_block, ann, bo, code_for, cy, test_keys, with_server }
+
+with scenarios
+with Keys, KeyChecks = test_keys()
+
+test "each contact is mailed the proposal, with a code that goes nowhere else" {
+  with_server(() => {
+    (joint, since) = (add_joint_block(), checkpoint())
+    body = `{"routes":[{"asn":64500,"prefix":"192.0.2.0/24","max_length":25}],"name_servers":[]}`
+    id = joint.north.client.post("{joint.path}/proposals", body).int_at("id")
+    for email in [ann, bo, cy] {
+      expect since.places_reached(code_for(since, id, email)) == [:mail(email)]
+    }
+
+    expect since.outgoing_calls("MAIL").size == 3
+    letter = last_as_reply(since.outgoing_calls("MAIL {bo}"))
+    expect letter.header("subject") == "Proposal 1 to change 192.0.2.0/24"
+    expect letter.body.replace("\r\n", "\n").starts_with("""
+      north has proposed a change to 192.0.2.0/24.
+      It won't apply unless you and the block's other contacts approve it.
+
+      The block now has:
+        no authorized routes
+        reverse-lookup server old.example.net
+
+      After the change, it would have:
+        AS64500 may announce 192.0.2.0/24, and its parts down to /25
+        no reverse-lookup servers
+      """)
+    expect letter.contains("POST https://desk.registry.example/proposals/1/approve")
+  })
+}
+
+test "the codes arrive after the relay has been down and the server has been killed" {
+  with_server(() => {
+    (joint, since) = (add_joint_block(), checkpoint())
+    set_peer("smtp", :down)
+    id = joint.propose("new.example.net")
+    wait(5s)
+    kill()
+    set_peer("smtp", :ok)
+    start([])
+    for email in [ann, bo, cy] { _ = code_for(since, id, email) }
+  })
+}
+
+test "an alias names its recipient" (recipient: Recipient) {
+  expect recipient_of(alias_of(recipient)) == recipient
+  expect smtp.Address.parse(alias_of(recipient)) is not none
+}

@@ -1,0 +1,69 @@
+// The words of each mail.
+import addr { Net }
+import json
+import ./records { Records, Route }
+
+pub data Letter { subject: Text, text: Text }
+
+// What a contact needs to know to decide on a proposal.
+pub data Question {
+  proposal_id: Int,
+  prefix: Net,
+  proposer: Text,
+  current: Records,
+  proposed: Records,
+  is_approval_needed: Bool,
+}
+
+pub fn code_letter(
+  question: Question,
+  desk_url: Str,
+  email: Str,
+  code: Str,
+  lifetime: Duration,
+) -> Letter {
+  url = "{desk_url}/proposals/{question.proposal_id}"
+  stake = if question.is_approval_needed {
+    "It won't apply unless you and the block's other contacts approve it."
+  } else {
+    "It doesn't wait for your approval, since you were listed later, but you can reject it."
+  }
+
+  Letter {
+    subject: "Proposal {question.proposal_id} to change {question.prefix}",
+    text: """
+      {question.proposer} has proposed a change to {question.prefix}.
+      {stake}
+
+      The block now has:
+      {describe(question.current)}
+
+      After the change, it would have:
+      {describe(question.proposed)}
+
+      Your code: {code}
+
+      It's only for this proposal, and lasts {lifetime.seconds() / 3600} hours. Don't pass it on.
+      To answer, send {json.object().put("email", email).put("code", code).finish()} to one of these:
+        POST {url}/approve
+        POST {url}/reject
+
+      For a new code, send {json.object().put("email", email).finish()} to:
+        POST {url}/codes
+      """,
+  }
+}
+
+fn describe(records: Records) -> Text {
+  routes = records.routes.map(describe_route)
+  servers = records.name_servers.map(name => "  reverse-lookup server {name}")
+  [
+    if routes.is_empty() { "  no authorized routes" } else { routes.join("\n") },
+    if servers.is_empty() { "  no reverse-lookup servers" } else { servers.join("\n") },
+  ].join("\n")
+}
+
+fn describe_route(route: Route) -> Text {
+  parts = route.max_length.map(length => ", and its parts down to /{length}") else ""
+  "  AS{route.asn} may announce {route.prefix}{parts}"
+}

@@ -1,0 +1,30 @@
+// Sends letters through the SMTP relay.
+import settings
+import smtp
+import server/jobs
+import server/mail
+import ./email { Email }
+import ./letters { Letter }
+
+pub type Mailer { relay: mail.Relay, sender: smtp.Address, pub readonly desk_url: Text }
+
+pub fn from_settings() -> Mailer {
+  var relay = mail.relay("SMTP")
+  if settings.has("SMTP_LOGIN") { relay = relay.with_login_from_env("SMTP_LOGIN") }
+
+  sender = settings.parsed("MAIL_FROM", smtp.Address.parse, "an email address")
+    else fail settings.invalid("MAIL_FROM", "it isn't set")
+  url = settings.url("PUBLIC_URL") else fail settings.invalid("PUBLIC_URL", "it isn't set")
+  Mailer { relay, sender, desk_url: Str(url).trim_suffix("/") }
+}
+
+// Makes one try, for a job. A mailbox may hide a second mail that has the same `key`.
+pub fn Mailer.send(self, to: Email, letter: Letter, key: Str = "") {
+  address = smtp.Address.parse(Text(to)) else panic("an Email is a valid address")
+  jobs.require_sent(mail.try_send_smtp(@relay, key, smtp.Mail {
+    sender: smtp.Mailbox { name: "Joint Block Change Desk", address: @sender },
+    to: [smtp.Mailbox { name: "", address }],
+    subject: letter.subject,
+    text: letter.text,
+  }))
+}

@@ -6,6 +6,8 @@ import sql { Row }
 import server/auth
 import server/http { MaybeStaff, SignedIn, Staff }
 import server/tables
+import ./block { ContactIds, Status }
+import ./records { Records }
 
 // ## Callers
 // A holder's account stands for one organization. Operators are the library's `Staff`.
@@ -62,6 +64,24 @@ Contacts is tables.Shared { name = "contact" }
 pub type PendingProposals {}
 PendingProposals is tables.Shared { name = "pending_proposal" }
 
+pub type EndedProposals {}
+EndedProposals is tables.Shared { name = "ended_proposal" }
+
+pub data ProposalView is Json, Row {
+  id: Int,
+  block_id: Int,
+  proposer_id: Int,
+  proposed_at: Moment,
+  version: Int,
+  records: json.AsText<Records>,
+  asked: ContactIds,
+  approved: ContactIds,
+  status: Status,
+}
+
+const proposal_columns: Sql =
+  "id, block_id, proposer_id, proposed_at, version, records, asked, approved, status"
+
 pub fn held_blocks(holder: SignedIn<Text>) -> sql.Rows<Blocks> {
   Blocks.rows().read_only().where("""
     id in (select contact.block_id from {Contacts.rows()}
@@ -78,10 +98,22 @@ pub fn visible_pending(user: MaybeStaff<Text>) -> sql.Rows<PendingProposals> {
   all_pending().where("block_id in (select block.id from {visible_blocks(user)})")
 }
 
+pub fn visible_proposals(user: MaybeStaff<Text>) -> sql.Rows<ProposalView> {
+  all_proposals().where("block_id in (select block.id from {visible_blocks(user)})")
+}
+
 // These are for code that has no caller, or has already checked that theirs may see the block.
 pub fn all_blocks() -> sql.Writable<Blocks, sql.Everyone> { Blocks.rows() }
 pub fn all_contacts() -> sql.Rows<Contacts> { Contacts.rows().read_only() }
 pub fn all_pending() -> sql.Rows<PendingProposals> { PendingProposals.rows().read_only() }
+pub fn all_ended() -> sql.Writable<EndedProposals, sql.Everyone> { EndedProposals.rows() }
+
+pub fn all_proposals() -> sql.Rows<ProposalView> {
+  """
+    select {proposal_columns} from {all_pending()}
+    union all select {proposal_columns} from {all_ended()}
+    """
+}
 
 // package.stet lets only codes.stet call this, which names a proposal's author in its mail.
 pub fn all_accounts() -> sql.Rows<Accounts> { Accounts.whole().shared().read_only() }

@@ -38,7 +38,8 @@ pub data Proposal {
 
 pub Proposal is Row
 
-// The block's holders are those who have a contact in it.
+// The block's holders are those who have a contact in it. A proposal is here until the end of the
+// change that ends it.
 pub data Block {
   delegation: Delegation,
   contacts: Map<Int, Contact> = Map(),
@@ -62,7 +63,14 @@ pub fn Block.delegate(edit self, listed: [Listing]) {
     }
   }
 
+  @begin_next_version()
+}
+
+fn Block.begin_next_version(edit self) {
   @delegation.version += 1
+  for _, edit proposal in @proposals {
+    if proposal.status == :pending { proposal.status = :lapsed }
+  }
 }
 
 fn check_listings(listed: [Listing]) {
@@ -138,4 +146,38 @@ pub fn Block.unanswered(self) -> List<Recipient> {
   }
 
   found
+}
+
+// ## Answers
+// Each takes the Recipient whose code was entered, and does nothing if the proposal has ended.
+
+pub fn Block.approve(edit self, by: Recipient) {
+  @check_address(by)
+  edit proposal = @proposals.get(by.proposal_id) else return
+  if proposal.status != :pending { return }
+  if not proposal.asked.value.has(by.contact_id) {
+    fail error.conflict("you were listed after this was proposed", code: "not_asked")
+  }
+
+  proposal.approved.value.push_unique(by.contact_id)
+  if proposal.asked.value.all(id => proposal.approved.value.has(id)) {
+    proposal.status = :applied
+    @delegation.records = proposal.records
+    @begin_next_version()
+  }
+}
+
+pub fn Block.reject(edit self, by: Recipient) {
+  @check_address(by)
+  edit proposal = @proposals.get(by.proposal_id) else return
+  if proposal.status == :pending { proposal.status = :rejected }
+}
+
+// The code was checked before the block was locked, and the address may have changed since.
+fn Block.check_address(self, by: Recipient) {
+  if @contacts.get(by.contact_id)?.address_version != by.address_version { fail bad_code() }
+}
+
+pub fn bad_code() -> error.Error {
+  error.forbidden("that code isn't valid for this address and proposal", code: "bad_code")
 }

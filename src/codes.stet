@@ -48,6 +48,30 @@ pub fn request(asking: http.Request, recipients: [Recipient]) {
   }
 }
 
+// Finds the contact who has this address now, in the proposal's block.
+pub fn find_recipient(proposal_id: Int, email: Email) -> Recipient? {
+  db.one<Recipient>("""
+    select {proposal_id}::bigint as proposal_id, contact.id as contact_id, contact.address_version
+    from {access.all_contacts()}
+    where contact.email = {email}
+      and contact.block_id = (select block_id from {access.all_proposals()} where id = {proposal_id})
+    """)
+}
+
+// Shows that the caller has a code that was mailed to this recipient.
+pub check Confirmed { pub recipient: Recipient }
+
+// Fails with 403, in the same way whether it's the proposal, the address or the code that's wrong.
+// The code isn't used up, so a contact can repeat their answer, or reject what they have approved.
+pub fn confirm(proposal_id: Int, email: Email, code: Str) -> Confirmed {
+  recipient = find_recipient(proposal_id, email) else fail block.bad_code()
+  if not email_codes.is_valid(alias_of(recipient), code, members_sql.Accounts {}) {
+    fail block.bad_code()
+  }
+
+  Confirmed { recipient }
+}
+
 pub fn send_requested(by: Mailer) {
   email_codes.send_codes(
     members_sql.Accounts {},

@@ -62,5 +62,23 @@ pub Migrations is db.Schema {
       "add_address_version",
       "alter table contact add address_version bigint not null default 1",
     ),
+
+    // The key is the id that it had while it was pending, so a proposal can't end twice.
+    db.step(
+      "create_ended_proposal",
+      """
+        create table ended_proposal (
+          id bigint primary key,
+          block_id bigint not null references block,
+          proposer_id bigint not null references account,
+          proposed_at timestamptz not null,
+          version bigint not null,
+          records jsonb not null,
+          asked jsonb not null,
+          approved jsonb not null,
+          status text not null check (status in ('applied', 'rejected', 'lapsed')),
+          ended_at timestamptz not null default now())
+        """,
+    ),
   ]
 }

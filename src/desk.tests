@@ -4,7 +4,8 @@ import json { Json }
 import keys { FakeKeys }
 import server/db { Schema }
 import server/scenarios {
-  Checkpoint, Reply, TestClient, as_user, becomes_true, last_as_reply, mail_relay_address,
+  Checkpoint, Reply, TestClient, anonymous, as_user, becomes_true, last_as_reply,
+  mail_relay_address,
 }
 import server/test_db
 import ./database
@@ -90,3 +91,20 @@ pub fn code_for(since: Checkpoint, id: Int, email: Str) -> Text {
   expect becomes_true(2m, () => not codes_mailed(since, id, email).is_empty())
   codes_mailed(since, id, email).last() else panic("one has just arrived")
 }
+
+// `verb` is "approve" or "reject".
+pub fn answer(verb: Str, id: Int, email: Str, code: Str) -> Reply {
+  body = json.object().put("email", email).put("code", code).finish()
+  anonymous().post("/proposals/{id}/{verb}", body)
+}
+
+// Each of these answers with the newest code that the contact has.
+pub fn approve(since: Checkpoint, id: Int, email: Str) -> Reply {
+  answer("approve", id, email, code_for(since, id, email))
+}
+
+pub fn reject(since: Checkpoint, id: Int, email: Str) -> Reply {
+  answer("reject", id, email, code_for(since, id, email))
+}
+
+pub fn status_of(id: Int) -> Text { operator().get("/proposals/{id}").text_at("status") }

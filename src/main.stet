@@ -10,6 +10,7 @@ import server/db { Db, Tx }
 import server/http
 import ./access { Role }
 import ./accounts
+import ./answers
 import ./blocks
 import ./codes
 import ./database
@@ -25,6 +26,7 @@ fn add_routes(edit router: http.Router<Text>, post: Mailer) {
   accounts.add_routes(edit router)
   blocks.add_routes(edit router)
   proposals.add_routes(edit router)
+  answers.add_routes(edit router)
   router.background(() => codes.send_requested(post))
   router.health("/healthz", () => true)
 }

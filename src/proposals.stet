@@ -1,16 +1,13 @@
 // A holder proposes a change, and holders and operators can follow it.
 import addr
 import error
-import json { Json }
-import sql { Row }
 import server/db { Page, Tx }
 import server/http { Created, MaybeStaff, SignedIn }
 import server/owned
 import server/rate
 import server/row
 import server/verbs { Verbs }
-import ./access
-import ./block { ContactIds, Status }
+import ./access { ProposalView }
 import ./codes
 import ./records { Change, Records }
 import ./store
@@ -19,18 +16,6 @@ pub fn add_routes(edit router: http.Router<Text>) {
   router.read("GET /proposals", list_pending)
   router.query("GET /proposals/:id", show_proposal)
   router.write("POST /blocks/:id/proposals", propose)
-}
-
-data ProposalView is Json, Row {
-  id: Int,
-  block_id: Int,
-  proposer_id: Int,
-  proposed_at: Moment,
-  version: Int,
-  records: json.AsText<Records>,
-  asked: ContactIds,
-  approved: ContactIds,
-  status: Status,
 }
 
 data Filter is http.Query { block_id: Int? = none }
@@ -46,7 +31,7 @@ fn list_pending(
 }
 
 fn show_proposal(user: MaybeStaff<Text>, edit tx: Tx, id: Int) -> ProposalView {
-  error.found(tx.find<ProposalView>(access.visible_pending(user), id))
+  error.found(tx.find<ProposalView>(access.visible_proposals(user), id))
 }
 
 // Each proposal sends mail to people in other organizations.

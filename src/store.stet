@@ -2,10 +2,13 @@
 import addr { Net }
 import error
 import json
+import sql { Row }
 import server/db { Tx }
 import server/db_group
+import server/row
 import ./access
-import ./block { Block, Delegation }
+import ./block { Block, Delegation, Proposal, Recipient }
+import ./codes { Confirmed }
 import ./records { Records }
 
 // Adds a block that has no holders yet, and returns its id. Delegate it in the same transaction.
@@ -28,7 +31,47 @@ pub fn update_block<T: Owned>(
   change: pure fn(edit Block) -> T fails error.Error,
 ) -> (T, Block) {
   empty = Block { delegation: Delegation { version: 0, records: json.AsText(Records {}) } }
-  db_group.update(edit tx, db_group.key(["{id}"]), empty, tables, _ => true, change)
+  key = db_group.key(["{id}"])
+  ((returned, ended), saved) = db_group.update(
+    edit tx,
+    key,
+    empty,
+    tables,
+    _ => true,
+    group => {
+      returned = change(edit group)
+      (returned, remove_ended(edit group, id))
+    },
+  )
+
+  _ = tx.insert_all(access.all_ended(), ended)
+  (returned, saved)
+}
+
+// Like `update_block`, for the block of the proposal that a contact is answering.
+pub fn answer(
+  edit tx: Tx,
+  confirmed: Confirmed,
+  change: pure fn(edit Block, Recipient) fails error.Error,
+) {
+  by = confirmed.recipient
+  id = row.required(
+    tx.one<Int>("select block_id from {access.all_proposals()} where id = {by.proposal_id}")
+  )
+  _ = update_block(edit tx, id, group => change(edit group, by))
+}
+
+data Ended is Row { id: Int, block_id: Int, proposal: Proposal }
+
+// Proposals that have ended go to a table of their own, so that a block doesn't grow with its
+// history, and so that no later change can reach them.
+fn remove_ended(edit group: Block, block_id: Int) -> List<Ended> {
+  ended = group.proposals.filter_map((id, proposal) => {
+    if proposal.status == :pending { none } else { Ended { id, block_id, proposal } }
+  })
+
+  group.proposals.retain((_, proposal) => proposal.status == :pending)
+  ended
 }
 
 fn tables(edit group: Block, edit stored: db_group.Tables) {

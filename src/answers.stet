@@ -1,0 +1,63 @@
+// Contacts approve or reject a proposal. They have no accounts, and are known by their codes.
+import error
+import json { Json }
+import server/db { Tx }
+import server/http { Anyone }
+import server/rate
+import server/row
+import server/verbs { Verbs }
+import ./access
+import ./block { Status }
+import ./codes
+import ./email { Email }
+import ./store
+
+pub fn add_routes(edit router: http.Router<Text>) {
+  router.write("POST /proposals/:id/approve", approve)
+  router.write("POST /proposals/:id/reject", reject)
+  router.write("POST /proposals/:id/codes", send_new_code)
+}
+
+// This only bounds the load. A code is too long to guess.
+type Answers {}
+Answers is http.Limit { rate = rate.Rate { name: "answers", n: 600, per: 1m } }
+
+data Answer is Json { email: Email, code: Text }
+data Outcome is Json { id: Int, status: Status }
+
+fn approve(_: Anyone<Answers>, id: Int, answer: Answer) -> Outcome {
+  confirmed = codes.confirm(id, answer.email, answer.code)
+  db.transaction(tx => {
+    store.answer(edit tx, confirmed, (group, by) => group.approve(by))
+    outcome(edit tx, id, wanted: :applied)
+  })
+}
+
+fn reject(_: Anyone<Answers>, id: Int, answer: Answer) -> Outcome {
+  confirmed = codes.confirm(id, answer.email, answer.code)
+  db.transaction(tx => {
+    store.answer(edit tx, confirmed, (group, by) => group.reject(by))
+    outcome(edit tx, id, wanted: :rejected)
+  })
+}
+
+// Fails with 409 if the proposal has ended in another way than the contact wanted. So an answer
+// that's repeated after it ended the proposal gets the same reply again.
+fn outcome(edit tx: Tx, id: Int, wanted: Status) -> Outcome {
+  status =
+    row.required(tx.one<Status>("select status from {access.all_proposals()} where id = {id}"))
+  if status != :pending and status != wanted {
+    fail error.conflict("the proposal has already ended", code: "{status}")
+  }
+
+  Outcome { id, status }
+}
+
+data CodeWanted is Json { email: Email }
+
+// The reply is the same for any address, so it doesn't tell a stranger who the contacts are.
+fn send_new_code(_: Anyone<Answers>, request: http.Request, id: Int, wanted: CodeWanted) {
+  if codes.find_recipient(id, wanted.email) is some(recipient) {
+    codes.request(request, [recipient])
+  }
+}

@@ -1,0 +1,117 @@
+import keys { KeyChecks }
+import server/scenarios { anonymous, becomes_true, checkpoint, move_clock, wait }
+import ./desk {
+  add_holder, add_joint_block, ann, bo, code_for, codes_mailed, cy, operator, refusal, status_of,
+  test_keys, with_server,
+}
+
+with scenarios
+with Keys, KeyChecks = test_keys()
+
+test "a change applies when the last contact approves, and a second approval counts once" {
+  with_server(() => {
+    (joint, since) = (add_joint_block(), checkpoint())
+    id = joint.propose("new.example.net")
+    for email in [ann, ann, bo, ann, bo] {
+      expect desk.approve(since, id, email).text_at("status") == "pending"
+    }
+
+    expect operator().get("/proposals/{id}").json_at("approved") == "[1,2]"
+    expect joint.name_server() == "old.example.net"
+
+    for email in [cy, cy, ann] {
+      expect desk.approve(since, id, email).text_at("status") == "applied"
+    }
+
+    expect joint.name_server() == "new.example.net"
+    expect operator().get(joint.path).int_at("version") == 2
+    expect operator().get("/proposals").int_at("items.size") == 0
+    expect refusal(desk.reject(since, id, bo)) == "409 applied"
+    expect joint.south.client.get("/proposals/{id}").text_at("status") == "applied"
+    expect add_holder("east").client.get("/proposals/{id}").status() == 404
+  })
+}
+
+test "a code is only good for its own contact and proposal" {
+  with_server(() => {
+    (joint, since) = (add_joint_block(), checkpoint())
+    (id, other) = (joint.propose("a.example.net"), joint.propose("b.example.net"))
+    code = code_for(since, id, ann)
+    for verb in ["approve", "reject"] {
+      expect refusal(desk.answer(verb, other, ann, code)) == "403 bad_code"
+      expect refusal(desk.answer(verb, 99, ann, code)) == "403 bad_code"
+      expect refusal(desk.answer(verb, id, bo, code)) == "403 bad_code"
+      expect refusal(desk.answer(verb, id, "eve@east.example", code)) == "403 bad_code"
+      expect refusal(desk.answer(verb, id, ann, "")) == "403 bad_code"
+      expect refusal(desk.answer(verb, id, ann, "k7qm-2x9d-ht4b")) == "403 bad_code"
+    }
+
+    expect operator().get("/proposals/{id}").json_at("approved") == "[]"
+    expect desk.answer("approve", id, "Ann@North.example", code.upper_ascii()).status() == 200
+    expect desk.approve(since, other, ann).status() == 200
+  })
+}
+
+test "any contact can end a proposal, even after approving it" {
+  with_server(() => {
+    (joint, since) = (add_joint_block(), checkpoint())
+    (id, other) = (joint.propose("a.example.net"), joint.propose("b.example.net"))
+    for email in [ann, bo] { expect desk.approve(since, id, email).status() == 200 }
+    for _ in 0..2 {
+      expect desk.reject(since, id, bo).text_at("status") == "rejected"
+    }
+
+    expect refusal(desk.approve(since, id, cy)) == "409 rejected"
+    expect joint.name_server() == "old.example.net"
+    expect status_of(id) == "rejected" and status_of(other) == "pending"
+  })
+}
+
+test "when one proposal applies, the block's others lapse" {
+  with_server(() => {
+    (joint, since) = (add_joint_block(), checkpoint())
+    (first, second) = (joint.propose("a.example.net"), joint.propose("b.example.net"))
+    _ = code_for(since, second, cy)
+    for email in [ann, bo] { expect desk.approve(since, second, email).status() == 200 }
+    for email in [ann, bo, cy] { expect desk.approve(since, first, email).status() == 200 }
+    expect status_of(second) == "lapsed"
+    expect refusal(desk.approve(since, second, cy)) == "409 lapsed"
+    expect joint.name_server() == "a.example.net"
+  })
+}
+
+fn ask_for_code(id: Int, email: Str) -> Int {
+  anonymous().post("/proposals/{id}/codes", json.object().put("email", email).finish()).status()
+}
+
+test "a code lasts for three days, and a contact can ask for another" {
+  with_server(() => {
+    (joint, since) = (add_joint_block(), checkpoint())
+    id = joint.propose("new.example.net")
+    for email in [ann, bo] { _ = code_for(since, id, email) }
+    move_clock(71h)
+    expect desk.approve(since, id, ann).status() == 200
+    move_clock(2h)
+    expect refusal(desk.approve(since, id, bo)) == "403 bad_code"
+
+    later = checkpoint()
+    expect ask_for_code(id, "eve@east.example") == 204 and ask_for_code(id, bo) == 204
+    expect desk.approve(later, id, bo).status() == 200
+    expect later.outgoing_calls("MAIL").size == 1
+  })
+}
+
+test "a stranger can't fill a contact's inbox, or end their code" {
+  with_server(() => {
+    (joint, since) = (add_joint_block(), checkpoint())
+    id = joint.propose("new.example.net")
+    first = code_for(since, id, ann)
+    for _ in 0..10 {
+      expect ask_for_code(id, ann) == 204
+      wait(1s)
+    }
+
+    expect codes_mailed(since, id, ann).size == 5
+    expect desk.answer("approve", id, ann, first).status() == 200
+  })
+}

@@ -103,10 +103,10 @@ pub fn visible_proposals(user: MaybeStaff<Text>) -> sql.Rows<ProposalView> {
 }
 
 // These are for code that has no caller, or has already checked that theirs may see the block.
-pub fn all_blocks() -> sql.Writable<Blocks, sql.Everyone> { Blocks.rows() }
+pub fn all_blocks() -> sql.Rows<Blocks> { Blocks.rows().read_only() }
 pub fn all_contacts() -> sql.Rows<Contacts> { Contacts.rows().read_only() }
 pub fn all_pending() -> sql.Rows<PendingProposals> { PendingProposals.rows().read_only() }
-pub fn all_ended() -> sql.Writable<EndedProposals, sql.Everyone> { EndedProposals.rows() }
+pub fn all_ended() -> sql.Rows<EndedProposals> { EndedProposals.rows().read_only() }
 
 pub fn all_proposals() -> sql.Rows<ProposalView> {
   """
@@ -114,6 +114,10 @@ pub fn all_proposals() -> sql.Rows<ProposalView> {
     union all select {proposal_columns} from {all_ended()}
     """
 }
+
+// package.stet lets only store.stet call these.
+pub fn writable_blocks() -> sql.Writable<Blocks, sql.Everyone> { Blocks.rows() }
+pub fn writable_ended() -> sql.Writable<EndedProposals, sql.Everyone> { EndedProposals.rows() }
 
 // package.stet lets only codes.stet call this, which names a proposal's author in its mail.
 pub fn all_accounts() -> sql.Rows<Accounts> { Accounts.whole().shared().read_only() }

@@ -69,7 +69,7 @@ fn register(operator: Staff<Text>, edit tx: Tx, new: NewBlock) -> Created<BlockV
 
   id = store.add_block(edit tx, new.prefix, first)
   _ = store.update_block(edit tx, id, group => group.delegate(new.contacts))
-  Created(view(edit tx, access.all_blocks().read_only(), id))
+  Created(view(edit tx, access.all_blocks(), id))
 }
 
 fn check_holders(operator: Staff<Text>, edit tx: Tx, listed: [Listing]) {

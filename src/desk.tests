@@ -4,7 +4,7 @@ import json { Json }
 import keys { FakeKeys }
 import server/db { Schema }
 import server/scenarios {
-  Checkpoint, Reply, TestClient, anonymous, as_user, becomes_true, last_as_reply,
+  Checkpoint, OutgoingCall, Reply, TestClient, anonymous, as_user, becomes_true, last_as_reply,
   mail_relay_address,
 }
 import server/test_db
@@ -90,6 +90,10 @@ pub fn codes_mailed(since: Checkpoint, id: Int, email: Str) -> List<Text> {
 pub fn code_for(since: Checkpoint, id: Int, email: Str) -> Text {
   expect becomes_true(2m, () => not codes_mailed(since, id, email).is_empty())
   codes_mailed(since, id, email).last() else panic("one has just arrived")
+}
+
+pub fn notices_mailed(since: Checkpoint, email: Str) -> List<OutgoingCall> {
+  since.outgoing_calls("MAIL {email}").filter(letter => letter.contains("has applied"))
 }
 
 // `verb` is "approve" or "reject".

@@ -54,6 +54,16 @@ pub fn code_letter(
   }
 }
 
+pub fn applied_letter(proposal_id: Int, prefix: Net, applied: Records) -> Letter {
+  Letter {
+    subject: "Proposal {proposal_id} to change {prefix} has applied",
+    text: """
+      Every contact who was asked has approved proposal {proposal_id}, so it gave {prefix}:
+      {describe(applied)}
+      """,
+  }
+}
+
 fn describe(records: Records) -> Text {
   routes = records.routes.map(describe_route)
   servers = records.name_servers.map(name => "  reverse-lookup server {name}")

@@ -15,6 +15,7 @@ import ./blocks
 import ./codes
 import ./database
 import ./mailer { Mailer }
+import ./notices
 import ./proposals
 
 fn add_routes(edit router: http.Router<Text>, post: Mailer) {
@@ -28,6 +29,7 @@ fn add_routes(edit router: http.Router<Text>, post: Mailer) {
   proposals.add_routes(edit router)
   answers.add_routes(edit router)
   router.background(() => codes.send_requested(post))
+  router.background(() => notices.send_queued(post))
   router.health("/healthz", () => true)
 }
 

@@ -9,12 +9,13 @@ import server/row
 import ./access
 import ./block { Block, Delegation, Proposal, Recipient }
 import ./codes { Confirmed }
+import ./notices
 import ./records { Records }
 
 // Adds a block that has no holders yet, and returns its id. Delegate it in the same transaction.
 pub fn add_block(edit tx: Tx, prefix: Net, first: Records) -> Int {
   tx.execute_one<Int>("""
-    insert into {access.all_blocks()} (prefix, version, records)
+    insert into {access.writable_blocks()} (prefix, version, records)
     values ({prefix}, 0, {json.AsText(first)})
     on conflict (prefix) do nothing returning id
     """)
@@ -44,7 +45,13 @@ pub fn update_block<T: Owned>(
     },
   )
 
-  _ = tx.insert_all(access.all_ended(), ended)
+  _ = tx.insert_all(access.writable_ended(), ended)
+  for over in ended {
+    if over.proposal.status == :applied {
+      notices.queue(edit tx, id, over.id, saved.contacts.keys())
+    }
+  }
+
   (returned, saved)
 }
 

@@ -53,12 +53,23 @@ pub Listing is Json
 
 fn Contact.listing(self) -> Listing { Listing { holder_id: @holder_id, email: @email } }
 
+fn Block.is_held_by(self, holder_id: Int) -> Bool {
+  @contacts.any((_, contact) => contact.holder_id == holder_id)
+}
+
+fn Block.lists(self, email: Email) -> Bool { @contacts.any((_, contact) => contact.email == email) }
+
 // Gives the block to the holders that `listed` names. A contact who stays keeps their id.
-pub fn Block.delegate(edit self, listed: [Listing]) {
+// `seen_version` keeps a repeated request from lapsing the proposals that were made in between.
+pub fn Block.delegate(edit self, seen_version: Int, listed: [Listing]) {
+  if seen_version != @delegation.version {
+    fail error.conflict("the delegation is at version {@delegation.version}", code: "stale_version")
+  }
+
   check_listings(listed)
   @contacts.retain((_, contact) => listed.has(contact.listing()))
   for listing in listed {
-    if not @contacts.any((_, contact) => contact.email == listing.email) {
+    if not @lists(listing.email) {
       maps.add(edit @contacts, Contact { holder_id: listing.holder_id, email: listing.email })
     }
   }
@@ -88,11 +99,59 @@ fn check_listings(listed: [Listing]) {
   }
 }
 
-// ## Proposals
+// Returns the contact's id. Listing a contact again changes nothing.
+pub fn Block.add_contact(edit self, new_id: Int, new: Listing) -> Int {
+  for id, contact in @contacts {
+    if contact.listing() == new { return id }
+  }
 
-fn Block.is_held_by(self, holder_id: Int) -> Bool {
-  @contacts.any((_, contact) => contact.holder_id == holder_id)
+  if not @is_held_by(new.holder_id) {
+    fail error.conflict("that account doesn't hold the block", code: "not_a_holder")
+  }
+
+  if @lists(new.email) { fail address_taken() }
+  if @contacts.size >= max_contacts {
+    fail error.conflict("a block has at most {max_contacts} contacts", code: "contact_count")
+  }
+
+  maps.insert(edit @contacts, new_id, Contact { holder_id: new.holder_id, email: new.email })
+  new_id
 }
+
+pub fn Block.remove_contact(edit self, id: Int) {
+  holder_id = error.found(@contacts.get(id)?.holder_id)
+  if not @contacts.any((other_id, other) => other_id != id and other.holder_id == holder_id) {
+    fail error.conflict("each holder needs a contact", code: "last_contact")
+  }
+
+  _ = @contacts.swap_remove(id)
+  for _, edit proposal in @proposals {
+    if proposal.status == :pending and proposal.asked.value.has(id) { proposal.status = :lapsed }
+  }
+}
+
+// Giving the address that the contact already has changes nothing.
+pub fn Block.change_address(edit self, id: Int, email: Email) {
+  contact = @contacts.get(id) else fail error.not_found()
+  if contact.email == email { return }
+  if @lists(email) { fail address_taken() }
+
+  @contacts[id] = Contact {
+    holder_id: contact.holder_id,
+    email,
+    address_version: contact.address_version + 1,
+  }
+
+  for _, edit proposal in @proposals {
+    if proposal.status == :pending { proposal.approved.value.retain(other => other != id) }
+  }
+}
+
+fn address_taken() -> error.Error {
+  error.conflict("another of the block's contacts has that address", code: "address_taken")
+}
+
+// ## Proposals
 
 // Adds a proposal under `new_id`, and returns that. If the holder already has the same one pending,
 // as when they repeat a request, this returns its id instead.

@@ -1,4 +1,4 @@
-// Operators register blocks, and their holders can look at them.
+// Operators register blocks and keep their contacts, and their holders can look at them.
 import addr { Net }
 import error
 import json { Json }
@@ -9,6 +9,7 @@ import server/owned
 import server/verbs { Verbs }
 import ./access { Blocks, Role }
 import ./block { Listing }
+import ./codes
 import ./email { Email }
 import ./records { NameServers, Records, Routes }
 import ./store
@@ -17,6 +18,10 @@ pub fn add_routes(edit router: http.Router<Text>) {
   router.read("GET /blocks", list_blocks)
   router.query("GET /blocks/:id", show_block)
   router.change("POST /blocks", register)
+  router.change("PUT /blocks/:id/delegation", delegate)
+  router.write("POST /blocks/:id/contacts", add_contact)
+  router.write("PUT /blocks/:id/contacts/:contact_id", change_address)
+  router.change("DELETE /blocks/:id/contacts/:contact_id", remove_contact)
 }
 
 data Summary is Json, Row { id: Int, prefix: Net, version: Int }
@@ -68,8 +73,16 @@ fn register(operator: Staff<Text>, edit tx: Tx, new: NewBlock) -> Created<BlockV
   check_holders(operator, edit tx, new.contacts)
 
   id = store.add_block(edit tx, new.prefix, first)
-  _ = store.update_block(edit tx, id, group => group.delegate(new.contacts))
+  _ = store.update_block(edit tx, id, group => group.delegate(0, new.contacts))
   Created(view(edit tx, access.all_blocks(), id))
+}
+
+data NewDelegation is Json { replaces_version: Int, contacts: List<Listing> }
+
+fn delegate(operator: Staff<Text>, edit tx: Tx, id: Int, new: NewDelegation) -> BlockView {
+  check_holders(operator, edit tx, new.contacts)
+  _ = store.update_block(edit tx, id, group => group.delegate(new.replaces_version, new.contacts))
+  view(edit tx, access.all_blocks(), id)
 }
 
 fn check_holders(operator: Staff<Text>, edit tx: Tx, listed: [Listing]) {
@@ -81,4 +94,42 @@ fn check_holders(operator: Staff<Text>, edit tx: Tx, listed: [Listing]) {
   if named.first_where(id => not known.has(id)) is some(unknown) {
     fail error.bad_request("account {unknown} isn't a holder's", code: "not_a_holder")
   }
+}
+
+// ## Contacts
+// If a route fails before its codes are queued, sending it again queues them.
+
+fn add_contact(
+  _: Staff<Text>,
+  request: http.Request,
+  id: Int,
+  new: Listing,
+) -> Created<ContactView> {
+  (contact_id, saved) = db.transaction(tx => {
+    new_id = store.next_contact_id(edit tx)
+    store.update_block(edit tx, id, group => group.add_contact(new_id, new))
+  })
+
+  codes.request(request, saved.unanswered().filter(recipient => recipient.contact_id == contact_id))
+  Created(ContactView { id: contact_id, holder_id: new.holder_id, email: new.email })
+}
+
+data NewAddress is Json { email: Email }
+
+fn change_address(
+  _: Staff<Text>,
+  request: http.Request,
+  id: Int,
+  contact_id: Int,
+  new: NewAddress,
+) {
+  (_, saved) = db.transaction(tx => {
+    store.update_block(edit tx, id, group => group.change_address(contact_id, new.email))
+  })
+
+  codes.request(request, saved.unanswered().filter(recipient => recipient.contact_id == contact_id))
+}
+
+fn remove_contact(_: Staff<Text>, edit tx: Tx, id: Int, contact_id: Int) {
+  _ = store.update_block(edit tx, id, group => group.remove_contact(contact_id))
 }

@@ -75,6 +75,15 @@ pub fn Joint.propose(self, server: Str) -> Int { @try_propose(@north, server).in
 
 pub fn Joint.name_server(self) -> Text { operator().get(@path).text_at("name_servers.0") }
 
+pub fn Joint.move_contact(self, contact_id: Int, email: Str) -> Reply {
+  operator().put("{@path}/contacts/{contact_id}", json.object().put("email", email).finish())
+}
+
+pub fn Joint.delegate(self, replaces_version: Int, contacts: List<Listed>) -> Reply {
+  body = json.object().put("replaces_version", replaces_version).put("contacts", contacts)
+  operator().put("{@path}/delegation", body.finish())
+}
+
 // The status and the error's code, as in "409 lapsed".
 pub fn refusal(reply: Reply) -> Text { "{reply.status()} {reply.text_at("code")}" }
 

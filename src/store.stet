@@ -22,6 +22,7 @@ pub fn add_block(edit tx: Tx, prefix: Net, first: Records) -> Int {
     else fail error.conflict("a block has that prefix", code: "prefix_taken")
 }
 
+pub fn next_contact_id(edit tx: Tx) -> Int { db_group.next_id(edit tx, "contact (id)") }
 pub fn next_proposal_id(edit tx: Tx) -> Int { db_group.next_id(edit tx, "pending_proposal (id)") }
 
 // Locks the block and lets `change` edit it. Returns what that returns, and the block as it's now

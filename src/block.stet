@@ -62,18 +62,24 @@ fn Block.lists(self, email: Email) -> Bool { @contacts.any((_, contact) => conta
 // Gives the block to the holders that `listed` names. A contact who stays keeps their id.
 // `seen_version` keeps a repeated request from lapsing the proposals that were made in between.
 pub fn Block.delegate(edit self, seen_version: Int, listed: [Listing]) {
+  claim every id, contact in @contacts {
+    if (old @contacts).has(id) { (old @contacts).get(id) == contact }
+  }
+
   if seen_version != @delegation.version {
     fail error.conflict("the delegation is at version {@delegation.version}", code: "stale_version")
   }
 
   check_listings(listed)
-  @contacts.retain((_, contact) => listed.has(contact.listing()))
   for listing in listed {
-    if not @lists(listing.email) {
+    invariant every id, contact in old @contacts { @contacts.get(id) == contact }
+
+    if not @contacts.any((_, contact) => contact.listing() == listing) {
       maps.add(edit @contacts, Contact { holder_id: listing.holder_id, email: listing.email })
     }
   }
 
+  @contacts.retain((_, contact) => listed.has(contact.listing()))
   @begin_next_version()
 }
 
@@ -211,6 +217,23 @@ pub fn Block.unanswered(self) -> List<Recipient> {
 // Each takes the Recipient whose code was entered, and does nothing if the proposal has ended.
 
 pub fn Block.approve(edit self, by: Recipient) {
+  // The approval of a contact who was asked always counts, and the last one applies the change.
+  claim if (old @contacts).get(by.contact_id)?.address_version == by.address_version
+      and (old @proposals).get(by.proposal_id) is some(was)
+      and was.status == :pending
+      and was.asked.value.has(by.contact_id) {
+    succeeds
+      and @proposals.get(by.proposal_id) is some(now)
+      and now.approved.value.has(by.contact_id)
+      and (every id in was.approved.value { now.approved.value.has(id) })
+      and now.status
+        == if was.asked.value.all(id => id == by.contact_id or was.approved.value.has(id)) {
+          Status.applied
+        } else {
+          Status.pending
+        }
+  }
+
   @check_address(by)
   edit proposal = @proposals.get(by.proposal_id) else return
   if proposal.status != :pending { return }
@@ -227,6 +250,12 @@ pub fn Block.approve(edit self, by: Recipient) {
 }
 
 pub fn Block.reject(edit self, by: Recipient) {
+  // Any contact can end a pending proposal.
+  claim if (old @contacts).get(by.contact_id)?.address_version == by.address_version
+      and (old @proposals).get(by.proposal_id)?.status == :pending {
+    succeeds and @proposals.get(by.proposal_id)?.status == :rejected
+  }
+
   @check_address(by)
   edit proposal = @proposals.get(by.proposal_id) else return
   if proposal.status == :pending { proposal.status = :rejected }

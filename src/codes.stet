@@ -64,6 +64,12 @@ pub check Confirmed { pub recipient: Recipient }
 // Fails with 403, in the same way whether it's the proposal, the address or the code that's wrong.
 // The code isn't used up, so a contact can repeat their answer, or reject what they have approved.
 pub fn confirm(proposal_id: Int, email: Email, code: Str) -> Confirmed {
+  claim if succeeds {
+    any email_codes.is_valid(alias, entered, _) returned true {
+      alias == alias_of(result.recipient) and entered == code
+    }
+  }
+
   recipient = find_recipient(proposal_id, email) else fail block.bad_code()
   if not email_codes.is_valid(alias_of(recipient), code, members_sql.Accounts {}) {
     fail block.bad_code()

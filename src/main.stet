@@ -17,6 +17,15 @@ import ./database
 import ./mailer { Mailer }
 import ./notices
 import ./proposals
+import ./store
+
+// Only these functions write to the app's tables.
+claim never uses Db.write except [
+  store.update,
+  store.add_block,
+  accounts.add_account,
+  accounts.replace_token,
+]
 
 fn add_routes(edit router: http.Router<Text>, post: Mailer) {
   from post

@@ -11,6 +11,7 @@ import ./block { Block, Delegation, Proposal, Recipient }
 import ./codes { Confirmed }
 import ./notices
 import ./records { Records }
+import ./rules
 
 // Adds a block that has no holders yet, and returns its id. Delegate it in the same transaction.
 pub fn add_block(edit tx: Tx, prefix: Net, first: Records) -> Int {
@@ -32,6 +33,30 @@ pub fn update_block<T: Owned>(
   id: Int,
   change: pure fn(edit Block) -> T fails error.Error,
 ) -> (T, Block) {
+  update(edit tx, id, none, (group, _) => change(edit group))
+}
+
+// Like `update_block`, for the block of the proposal that a contact is answering.
+pub fn answer(
+  edit tx: Tx,
+  confirmed: Confirmed,
+  change: pure fn(edit Block, Recipient) fails error.Error,
+) {
+  by = confirmed.recipient
+  id = row.required(
+    tx.one<Int>("select block_id from {access.all_proposals()} where id = {by.proposal_id}")
+  )
+  _ = update(edit tx, id, by, (group, given) => {
+    change(edit group, given else panic("the recipient is passed on"))
+  })
+}
+
+fn update<T: Owned>(
+  edit tx: Tx,
+  id: Int,
+  confirmed: Recipient?,
+  change: pure fn(edit Block, Recipient?) -> T fails error.Error,
+) -> (T, Block) {
   empty = Block { delegation: Delegation { version: 0, records: json.AsText(Records {}) } }
   key = db_group.key(["{id}"])
   ((returned, ended), saved) = db_group.update(
@@ -39,9 +64,9 @@ pub fn update_block<T: Owned>(
     key,
     empty,
     tables,
-    _ => true,
+    rules.is_sound,
     group => {
-      returned = change(edit group)
+      returned = rules.keep(edit group, confirmed, change)
       (returned, remove_ended(edit group, id))
     },
   )
@@ -56,24 +81,22 @@ pub fn update_block<T: Owned>(
   (returned, saved)
 }
 
-// Like `update_block`, for the block of the proposal that a contact is answering.
-pub fn answer(
-  edit tx: Tx,
-  confirmed: Confirmed,
-  change: pure fn(edit Block, Recipient) fails error.Error,
-) {
-  by = confirmed.recipient
-  id = row.required(
-    tx.one<Int>("select block_id from {access.all_proposals()} where id = {by.proposal_id}")
-  )
-  _ = update_block(edit tx, id, group => change(edit group, by))
-}
-
 data Ended is Row { id: Int, block_id: Int, proposal: Proposal }
 
 // Proposals that have ended go to a table of their own, so that a block doesn't grow with its
 // history, and so that no later change can reach them.
 fn remove_ended(edit group: Block, block_id: Int) -> List<Ended> {
+  // This runs after `rules.keep`, so it mustn't change anything else.
+  claim identical(group, Block { ..old group, proposals: group.proposals })
+  claim every id: Int {
+    group.proposals.get(id)
+      == if (old group).proposals.get(id)?.status == :pending {
+        (old group).proposals.get(id)
+      } else {
+        none
+      }
+  }
+
   ended = group.proposals.filter_map((id, proposal) => {
     if proposal.status == :pending { none } else { Ended { id, block_id, proposal } }
   })

@@ -1,0 +1,145 @@
+// What no change to a block may do. Every change goes through `keep`, so its claims are proved
+// for each route, including those that are added later. They call none of block.stet's functions.
+import error
+import ./block { Block, Proposal, Recipient }
+
+// Each pending proposal is for the current version, asks someone from each holder, and asks nobody
+// who has been removed. This is tested again each time that a block is saved.
+pub fn is_sound(group: Block) -> Bool {
+  every _, proposal in group.proposals {
+    proposal.status != :pending
+      or (proposal.version == group.delegation.version
+        and asks_every_holder(group, proposal)
+        and proposal.asked.value.all(id => group.contacts.has(id)))
+  }
+}
+
+fn asks_every_holder(group: Block, proposal: Proposal) -> Bool {
+  every _, contact in group.contacts {
+    any id, colleague in group.contacts {
+      colleague.holder_id == contact.holder_id and proposal.asked.value.has(id)
+    }
+  }
+}
+
+spec fn is_pending(group: Block, id: Int) -> Bool { group.proposals.get(id)?.status == :pending }
+
+spec fn applies(was: Block, now: Block, id: Int) -> Bool {
+  is_pending(was, id) and now.proposals.get(id)?.status == :applied
+}
+
+// The code that was entered is for this proposal, and went to the contact's current address.
+spec fn has_code(was: Block, confirmed: Recipient?, id: Int, contact_id: Int) -> Bool {
+  confirmed is some(by)
+    and by.proposal_id == id
+    and by.contact_id == contact_id
+    and was.contacts.get(contact_id)?.address_version == by.address_version
+}
+
+spec fn holds(group: Block, holder_id: Int) -> Bool {
+  any _, contact in group.contacts { contact.holder_id == holder_id }
+}
+
+// `confirmed` is the Recipient whose code came with the request, if one did.
+pub fn keep<T: Owned>(
+  edit group: Block,
+  confirmed: Recipient?,
+  change: pure fn(edit Block, Recipient?) -> T fails error.Error,
+) -> T {
+  claim if succeeds and is_sound(old group) { is_sound(group) }
+
+  // The records change only when a proposal applies.
+  claim if succeeds and group.delegation.records != (old group).delegation.records {
+    confirmed is some(by) and applies(old group, group, by.proposal_id)
+  }
+
+  // It applies only once all who were asked have approved, and gives the block what was proposed.
+  claim every id, proposal in group.proposals {
+    if succeeds and applies(old group, group, id) {
+      group.delegation.records == proposal.records
+        and every contact_id in proposal.asked.value { proposal.approved.value.has(contact_id) }
+    }
+  }
+
+  // It applies only to the version that it was made for, and ends that version.
+  claim every id, proposal in group.proposals {
+    if succeeds and is_sound(old group) and applies(old group, group, id) {
+      proposal.version == (old group).delegation.version
+        and group.delegation.version > proposal.version
+    }
+  }
+
+  // The harm: no holder has their block changed without the approval of a contact of their own.
+  claim if succeeds
+      and is_sound(old group)
+      and group.delegation.records != (old group).delegation.records {
+    confirmed is some(by)
+      and group.proposals.get(by.proposal_id) is some(proposal)
+      and every _, contact in (old group).contacts {
+        any id, colleague in (old group).contacts {
+          colleague.holder_id == contact.holder_id and proposal.approved.value.has(id)
+        }
+      }
+  }
+
+  // A new proposal is pending, asks every contact, and has no approvals.
+  claim every id, proposal in group.proposals {
+    if succeeds and not (old group).proposals.has(id) {
+      proposal.status == :pending
+        and proposal.approved.value.is_empty()
+        and every contact_id, _ in group.contacts { proposal.asked.value.has(contact_id) }
+    }
+  }
+
+  // No proposal is dropped or reworded, and one that has ended stays as it is.
+  claim every id, was in (old group).proposals {
+    if succeeds {
+      group.proposals.get(id) is some(now)
+        and now.records == was.records
+        and now.version == was.version
+        and now.asked == was.asked
+        and (was.status == :pending or now == was)
+    }
+  }
+
+  // An approval is added only for a contact who has entered their own code.
+  claim every id, now in group.proposals {
+    if succeeds and (old group).proposals.get(id) is some(was) {
+      every contact_id in now.approved.value {
+        was.approved.value.has(contact_id) or has_code(old group, confirmed, id, contact_id)
+      }
+    }
+  }
+
+  // And so is a rejection.
+  claim every id, now in group.proposals {
+    if succeeds and is_pending(old group, id) and now.status == :rejected {
+      confirmed is some(by) and has_code(old group, confirmed, id, by.contact_id)
+    }
+  }
+
+  // A new address ends the contact's codes and their approvals.
+  claim every contact_id, now in group.contacts {
+    if succeeds and (old group).contacts.get(contact_id) is some(was) {
+      now.holder_id == was.holder_id
+        and now.address_version >= was.address_version
+        and if now.email != was.email {
+          now.address_version > was.address_version and every id, proposal in group.proposals {
+            if is_pending(old group, id) { not proposal.approved.value.has(contact_id) }
+          }
+        }
+    }
+  }
+
+  // The version never goes back, and goes up whenever a holder comes or goes.
+  claim if succeeds { group.delegation.version >= (old group).delegation.version }
+  claim every holder_id: Int {
+    if succeeds and holds(group, holder_id) != holds(old group, holder_id) {
+      group.delegation.version > (old group).delegation.version
+    }
+  }
+
+  // A new table won't compile until it's listed here. Decide what its rules are then.
+  Block { delegation: _, contacts: _, proposals: _ } = group
+  change(edit group, confirmed)
+}

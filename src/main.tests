@@ -1,5 +1,9 @@
-import server/scenarios { anonymous }
-import ./desk { add_holder, operator, test_keys, with_server }
+import tasks
+import server/scenarios { anonymous, becomes_true, checkpoint, wait }
+import ./desk {
+  Listed, add_holder, add_joint_block, ann, bo, code_for, cy, listed, notices_mailed, operator,
+  status_of, test_keys, with_server,
+}
 
 with scenarios
 with Keys, KeyChecks = test_keys()
@@ -23,5 +27,97 @@ test "an account isn't added twice" {
     _ = add_holder("north")
     again = operator().post("/accounts", `{"name":"north","role":"holder"}`)
     expect again.status() == 409 and again.text_at("code") == "name_taken"
+  })
+}
+
+test "answers that arrive together are all counted, and the change applies once" {
+  with_server(() => {
+    (joint, since) = (add_joint_block(), checkpoint())
+    id = joint.propose("new.example.net")
+    emails = [ann, bo, cy, cy]
+    entered = emails.map(email => code_for(since, id, email))
+    statuses = simulate(only: [], () => {
+      tasks.map_index(4, at => desk.answer("approve", id, emails[at], entered[at]).status())
+    })
+
+    expect statuses == [200, 200, 200, 200]
+    expect status_of(id) == "applied" and operator().get(joint.path).int_at("version") == 2
+  })
+}
+
+type Rival = rejection | delegation | new_address | other_proposal
+
+test "when the last approval races with something that would stop it, only one of them wins" {
+  set_time_limit(5m)
+  with_server(() => {
+    (joint, since) = (add_joint_block(), checkpoint())
+    (id, other) = (joint.propose("new.example.net"), joint.propose("other.example.net"))
+    for proposal in [id, other] {
+      for email in [ann, bo] { expect desk.approve(since, proposal, email).status() == 200 }
+      _ = code_for(since, proposal, cy)
+    }
+
+    rival = each(Rival.all)
+    contacts: List<Listed> = [listed(joint.north, ann), listed(joint.south, cy)]
+    (approval, against) = simulate(
+      only: [],
+      () => tasks.all(
+        () => desk.approve(since, id, cy),
+        () => match rival {
+          :rejection => desk.reject(since, id, bo)
+          :delegation => joint.delegate(1, contacts)
+          :new_address => joint.move_contact(3, "di@south.example")
+          :other_proposal => desk.approve(since, other, cy)
+        },
+      ),
+    )
+
+    has_applied = approval.status() == 200
+    expect (status_of(id), against.status()) == match (rival, has_applied) {
+      (:new_address, true) => ("applied", 204)
+      (_, true) => ("applied", 409)
+      (:new_address, false) => ("pending", 204)
+      (:rejection, false) => ("rejected", 200)
+      (_, false) => ("lapsed", 200)
+    }
+
+    expect (joint.name_server() == "new.example.net") == has_applied
+  })
+}
+
+test "whatever fails, a proposal that's sent again is made once, and its codes work" {
+  set_time_limit(10m)
+  with_server(() => {
+    (joint, since) = (add_joint_block(), checkpoint())
+    simulate(() => {
+      _ = joint.try_propose(joint.north, "new.example.net")
+      wait(1s)
+    })
+
+    id = joint.propose("new.example.net")
+    expect operator().get("/proposals").int_at("items.size") == 1
+    for email in [ann, bo, cy] { expect desk.approve(since, id, email).status() == 200 }
+    expect joint.name_server() == "new.example.net"
+  })
+}
+
+test "whatever fails, a last approval that's sent again applies once, and everyone is told" {
+  set_time_limit(10m)
+  with_server(() => {
+    (joint, since) = (add_joint_block(), checkpoint())
+    id = joint.propose("new.example.net")
+    for email in [ann, bo] { expect desk.approve(since, id, email).status() == 200 }
+    code = code_for(since, id, cy)
+    simulate(() => {
+      _ = desk.answer("approve", id, cy, code)
+      wait(1s)
+    })
+
+    expect desk.answer("approve", id, cy, code).text_at("status") == "applied"
+    expect operator().get(joint.path).int_at("version") == 2
+    expect becomes_true(
+      10m,
+      () => [ann, bo, cy].all(email => not notices_mailed(since, email).is_empty()),
+    )
   })
 }

@@ -159,6 +159,10 @@ fn address_taken() -> error.Error {
 
 // ## Proposals
 
+fn Proposal.is_pending_from(self, holder_id: Int) -> Bool {
+  @status == :pending and @proposer_id == holder_id
+}
+
 // Adds a proposal under `new_id`, and returns that. If the holder already has the same one pending,
 // as when they repeat a request, this returns its id instead.
 pub fn Block.propose(edit self, new_id: Int, proposer_id: Int, change: Change, now: Moment) -> Int {
@@ -170,10 +174,10 @@ pub fn Block.propose(edit self, new_id: Int, proposer_id: Int, change: Change, n
   }
 
   for id, earlier in @proposals {
-    if earlier.proposer_id == proposer_id and earlier.records == wanted { return id }
+    if earlier.is_pending_from(proposer_id) and earlier.records == wanted { return id }
   }
 
-  if @proposals.count((_, earlier) => earlier.proposer_id == proposer_id)
+  if @proposals.count((_, earlier) => earlier.is_pending_from(proposer_id))
       >= max_pending_per_holder {
     fail error.conflict(
       "a holder can have {max_pending_per_holder} proposals pending for a block",

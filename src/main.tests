@@ -1,8 +1,9 @@
 import tasks
+import server/access_test { Customer }
 import server/scenarios { anonymous, becomes_true, checkpoint, wait }
 import ./desk {
-  Listed, add_holder, add_joint_block, ann, bo, code_for, cy, listed, notices_mailed, operator,
-  status_of, test_keys, with_server,
+  Joint, Listed, add_holder, add_joint_block, ann, bo, code_for, cy, listed, notices_mailed,
+  operator, status_of, test_keys, with_server,
 }
 
 with scenarios
@@ -120,4 +121,32 @@ test "whatever fails, a last approval that's sent again applies once, and everyo
       () => [ann, bo, cy].all(email => not notices_mailed(since, email).is_empty()),
     )
   })
+}
+
+// Each customer is two holders, with a block that has a pending proposal and a rejected one.
+fn set_up_customer(name: Str) -> Customer {
+  (first, second, since) = (add_holder("{name} one"), add_holder("{name} two"), checkpoint())
+  email = "{name}@one.example"
+  added = desk.register("10.{first.id}.0.0/16", [
+    listed(first, email),
+    listed(second, "{name}@two.example"),
+  ])
+  joint = Joint { north: first, south: second, path: "/blocks/{added.int_at("id")}" }
+  _ = joint.propose("ns1.{name}.example")
+  _ = desk.reject(since, joint.propose("ns2.{name}.example"), email)
+  Customer { people: [joint.north.client, joint.south.client] }
+}
+
+test "each route keeps the holders of different blocks apart" {
+  set_time_limit(5m)
+  access_test.run(with_server, set_up_customer, [
+    // Only operators can call these.
+    :untested("/accounts/*"),
+    :untested("POST /blocks"),
+    :untested("/blocks/:id/delegation"),
+    :untested("/blocks/:id/contacts/*"),
+
+    // These go by a code and not by an account. answers.tests tries them.
+    :untested("POST /proposals/*"),
+  ])
 }

@@ -13,8 +13,12 @@ import ./email { Email }
 import ./store
 
 pub fn add_routes(edit router: http.Router<Text>) {
-  router.write("POST /proposals/:id/approve", approve)
-  router.write("POST /proposals/:id/reject", reject)
+  // Loading and saving the fullest block comes close to the usual limit.
+  router.with(http.Options { cpu: 2s }, group => {
+    group.write("POST /proposals/:id/approve", approve)
+    group.write("POST /proposals/:id/reject", reject)
+  })
+
   router.write("POST /proposals/:id/codes", send_new_code)
 }
 

@@ -1,3 +1,4 @@
+import json
 import tasks
 import server/access_test { Customer }
 import server/scenarios { anonymous, becomes_true, checkpoint, wait }
@@ -132,6 +133,9 @@ fn set_up_customer(name: Str) -> Customer {
     listed(second, "{name}@two.example"),
   ])
   joint = Joint { north: first, south: second, path: "/blocks/{added.int_at("id")}" }
+  route =
+    json.object().put("asn", 64500).put("prefix", "10.{first.id}.0.0/16").put("max_length", 24)
+  _ = joint.north.client.post("{joint.path}/proposals", "\{\"routes\":[{route.finish()}]}")
   _ = joint.propose("ns1.{name}.example")
   _ = desk.reject(since, joint.propose("ns2.{name}.example"), email)
   Customer { people: [joint.north.client, joint.south.client] }

@@ -1,0 +1,145 @@
+#!/usr/bin/env python3
+"""Runs two copies of the built server on one database, and takes the largest block through each
+route. All of its contacts approve at once, half at each copy."""
+import itertools
+import json
+import os
+import re
+import subprocess
+import threading
+import time
+import urllib.error
+import urllib.request
+from concurrent.futures import ThreadPoolExecutor
+
+ADMIN = "the admin's token for this script"
+PORTS = [int(os.environ["PORT"]), int(os.environ["PORT"]) + 1]
+HOLDERS, CONTACTS = 20, 100
+PENDING_EACH = int(os.environ.get("PENDING_EACH", 1))  # slow/fullest.sh raises this to its limit.
+
+
+def call(method, path, body=None, token=ADMIN, copy=0, expect=200):
+    headers = {"content-type": "application/json"}
+    if token:
+        headers["authorization"] = f"Bearer {token}"
+    data = None if body is None else json.dumps(body).encode()
+    request = urllib.request.Request(f"http://127.0.0.1:{PORTS[copy]}{path}", data, headers, method=method)
+    try:
+        reply = urllib.request.urlopen(request, timeout=60)
+    except urllib.error.HTTPError as refusal:
+        reply = refusal
+    text = reply.read()
+    assert reply.status == expect, (method, path, reply.status, text[:300])
+    return json.loads(text) if text.startswith(b"{") else None
+
+
+def wait_for(what, is_done):
+    deadline = time.time() + 120
+    while not is_done():
+        assert time.time() < deadline, f"gave up waiting for {what}"
+        time.sleep(0.2)
+
+
+def is_up(copy):
+    try:
+        call("GET", "/healthz", copy=copy)
+    except (OSError, AssertionError):
+        return False
+    return True
+
+
+codes = {}  # by proposal and address
+noticed = set()  # the addresses that were told of an applied change
+
+
+def read_mail(server):
+    """With SMTP=log, a server prints each mail, one quoted line at a time."""
+    for line in server.stdout:
+        if "mail: " not in line:
+            if "audit: " not in line:
+                print(line, end="")
+        elif header := re.search(r'not sent, to "(.+)": "Proposal (\d+) ', line):
+            email, proposal = header[1], int(header[2])
+            if "has applied" in line:
+                noticed.add(email)
+        elif code := re.search(r'"Your code: (.+)"', line):
+            codes[proposal, email] = code[1]
+
+
+def largest_records(number):
+    prefix = "2001:db8:ffff:ffff:ffff:ffff:{:x}:{:x}/128"
+    label = "a" * 61
+    return {
+        "routes": [
+            {"asn": 4294967295, "prefix": prefix.format(0x1000 + number, 0x1000 + n), "max_length": 128}
+            for n in range(200)
+        ],
+        "name_servers": [f"ns{n:03}.{label}.{label}.{label}.{label}" for n in range(20)],
+    }
+
+
+def main():
+    holders = []
+    for n in range(HOLDERS):
+        account = call("POST", "/accounts", {"name": f"holder {n}", "role": "holder"}, expect=201)["id"]
+        holders.append((account, call("POST", f"/accounts/{account}/token", {}, expect=201)["token"]))
+
+    emails = [f"c{n}@example.net" for n in range(CONTACTS)]
+    contacts = [{"holder_id": holders[n % HOLDERS][0], "email": email} for n, email in enumerate(emails)]
+    block = call("POST", "/blocks", {"prefix": "2001:db8::/32", "contacts": contacts, **largest_records(999)}, expect=201)
+    path = f"/blocks/{block['id']}"
+
+    def propose(number):
+        token = holders[number % HOLDERS][1]
+        return call("POST", f"{path}/proposals", largest_records(number), token, number % 2, 201)["id"]
+
+    first = propose(0)
+    wait_for("the codes", lambda: len(codes) == CONTACTS)
+
+    def approve(email, copy=0):
+        return call("POST", f"/proposals/{first}/approve", {"email": email, "code": codes[first, email]}, None, copy)
+
+    with ThreadPoolExecutor(CONTACTS) as pool:
+        statuses = [reply["status"] for reply in pool.map(approve, emails[:-1], itertools.cycle([0, 1]))]
+    assert statuses == ["pending"] * (CONTACTS - 1)
+
+    others = [propose(number) for number in range(1, HOLDERS * PENDING_EACH)]
+    assert len(call("GET", "/proposals")["items"]) == min(1 + len(others), 100)
+
+    moved = "moved@example.net"
+    call("PUT", f"{path}/contacts/{block['contacts'][0]['id']}", {"email": moved}, expect=204)
+    assert approve(emails[-1])["status"] == "pending"
+    wait_for("a code at the new address", lambda: (first, moved) in codes)
+    with ThreadPoolExecutor(2) as pool:
+        assert [reply["status"] for reply in pool.map(approve, [moved] * 2, [0, 1])] == ["applied"] * 2
+
+    now = call("GET", path, copy=1)
+    assert now["version"] == 2 and now["routes"] == largest_records(0)["routes"]
+    assert call("GET", f"/proposals/{others[-1]}")["status"] == "lapsed"
+    wait_for("the notices", lambda: noticed == {moved, *emails[1:]})
+
+    call("DELETE", f"{path}/contacts/{block['contacts'][-1]['id']}", expect=204)
+    call("POST", f"{path}/contacts", contacts[-1], expect=201)
+    assert call("PUT", f"{path}/delegation", {"replaces_version": 2, "contacts": contacts})["version"] == 3
+
+
+settings = {"ADMIN_TOKEN": ADMIN, "SMTP": "log", "MAIL_FROM": "desk@example.net", "PUBLIC_URL": os.environ["URL"]}
+servers = [
+    subprocess.Popen(
+        [os.environ["PROGRAM"]],
+        env={**os.environ, **settings, "PORT": str(port)},
+        stdout=subprocess.PIPE,
+        text=True,
+        stderr=subprocess.STDOUT,
+    )
+    for port in PORTS
+]
+try:
+    for server in servers:
+        threading.Thread(target=read_mail, args=[server], daemon=True).start()
+    wait_for("the servers", lambda: is_up(0) and is_up(1))
+    main()
+finally:
+    for server in servers:
+        server.kill()
+        server.wait()

@@ -14,3 +14,21 @@
 5. My approval counts once, however often I send it.
 6. A proposal applies at most once, and one that was rejected or has lapsed never applies.
 7. When the last of us approves, the change applies, and we're all told.
+
+## Other rules
+- The desk keeps the approved records, and doesn't publish them to RPKI or the DNS.
+- A block has 2 to 20 holders, and each has at least one contact. It has at most 100 contacts, 200 routes and 20 name servers.
+- No two of a block's contacts have the same address. Addresses and host names are kept in lower case.
+- No two blocks have the same prefix, but one may lie inside another. Each has its own holders and records. A block can't be deleted.
+- An account's name is unique, and has no control characters.
+- Operators set a block's first records, and can't change them or propose afterward.
+- A holder sees a block and its proposals only while they hold it. Anyone else gets 404.
+- Proposing isn't approving: the proposer's own contacts have to approve too.
+- A proposal that would change nothing gets 409. One that the same holder already has pending gets that proposal back, and mails new codes to those who haven't approved. Once it has been rejected or has lapsed, the same request makes a new proposal.
+- A holder can have 10 proposals pending for a block, and send 600 an hour. A proposal doesn't expire.
+- A code lasts 72 hours, and can be entered more than once, so a contact can reject what they've approved while it's still pending. A new code doesn't end an earlier one.
+- A contact is sent at most five codes an hour for a proposal. Further requests succeed and send nothing.
+- One client address can send 600 answers or requests for a code a minute.
+- Codes are queued just after a proposal or a contact is saved. If the request fails in between, sending it again queues them, and so does a contact's request for a new code.
+- An answer with a valid code to a proposal that has ended gets 200 if it ended the way that the answer asks, and otherwise 409.
+- Contacts are mailed when a proposal applies, and not when it's rejected or lapses.

@@ -24,11 +24,12 @@ test "only operators manage accounts, and a new token ends the last one" {
   })
 }
 
-test "an account isn't added twice" {
+test "an account's name is new, and fit for mail" {
   with_server(() => {
     _ = add_holder("north")
     again = operator().post("/accounts", `{"name":"north","role":"holder"}`)
     expect again.status() == 409 and again.text_at("code") == "name_taken"
+    expect operator().post("/accounts", `{"name":"a\nb","role":"holder"}`).status() == 400
   })
 }
 

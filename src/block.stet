@@ -66,13 +66,26 @@ pub fn Block.delegate(edit self, seen_version: Int, listed: [Listing]) {
     if (old @contacts).has(id) { (old @contacts).get(id) == contact }
   }
 
+  // The contacts are then those who are listed, and none of them has been added twice.
+  claim if succeeds {
+    every _, contact in @contacts { listed.has(contact.listing()) }
+  }
+
+  claim if succeeds {
+    every listing in listed { has_listing(@contacts, listing) }
+  }
+
+  claim if succeeds and are_distinct(old @contacts) { are_distinct(@contacts) }
+
   if seen_version != @delegation.version {
     fail error.conflict("the delegation is at version {@delegation.version}", code: "stale_version")
   }
 
   check_listings(listed)
-  for listing in listed {
+  for at, listing in listed {
     invariant every id, contact in old @contacts { @contacts.get(id) == contact }
+    invariant every done in listed[..at] { has_listing(@contacts, done) }
+    invariant if are_distinct(old @contacts) { are_distinct(@contacts) }
 
     if not @contacts.any((_, contact) => contact.listing() == listing) {
       maps.add(edit @contacts, Contact { holder_id: listing.holder_id, email: listing.email })
@@ -83,6 +96,20 @@ pub fn Block.delegate(edit self, seen_version: Int, listed: [Listing]) {
   @begin_next_version()
 }
 
+spec fn has_listing(contacts: Map<Int, Contact>, listing: Listing) -> Bool {
+  any _, contact in contacts {
+    contact.holder_id == listing.holder_id and contact.email == listing.email
+  }
+}
+
+spec fn are_distinct(contacts: Map<Int, Contact>) -> Bool {
+  every id, one in contacts {
+    every other_id, other in contacts {
+      id == other_id or one.holder_id != other.holder_id or one.email != other.email
+    }
+  }
+}
+
 fn Block.begin_next_version(edit self) {
   @delegation.version += 1
   for _, edit proposal in @proposals {
@@ -91,6 +118,16 @@ fn Block.begin_next_version(edit self) {
 }
 
 fn check_listings(listed: [Listing]) {
+  claim if succeeds {
+    any listing in listed { listing.holder_id != listed[0].holder_id }
+  }
+
+  claim every one in listed {
+    every other in listed {
+      if succeeds and one.email == other.email { one.holder_id == other.holder_id }
+    }
+  }
+
   if not (2 <= Set.of(listed.map(listing => listing.holder_id)).size <= max_holders) {
     fail error.bad_request("a block has 2 to {max_holders} holders", code: "holder_count")
   }

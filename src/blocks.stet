@@ -72,8 +72,7 @@ fn register(operator: Staff<Text>, edit tx: Tx, new: NewBlock) -> Created<BlockV
   first.check_fit(new.prefix)
   check_holders(operator, edit tx, new.contacts)
 
-  id = store.add_block(edit tx, new.prefix, first)
-  _ = store.update_block(edit tx, id, group => group.delegate(0, new.contacts))
+  id = store.add_block(edit tx, new.prefix, first, new.contacts)
   Created(view(edit tx, access.all_blocks(), id))
 }
 

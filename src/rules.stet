@@ -3,9 +3,30 @@
 import error
 import ./block { Block, Proposal, Recipient }
 
-// Each pending proposal is for the current version, asks someone from each holder, and asks nobody
-// who has been removed. This is tested again each time that a block is saved.
+// This is tested again each time that a block is saved. A block has no contacts only while it's
+// being registered.
 pub fn is_sound(group: Block) -> Bool {
+  (is_joint(group) or group.contacts.is_empty()) and are_proposals_current(group)
+}
+
+// The block has two holders or more, and no mailbox answers for two contacts.
+fn is_joint(group: Block) -> Bool { has_two_holders(group) and lists_each_address_once(group) }
+
+fn has_two_holders(group: Block) -> Bool {
+  any _, one in group.contacts {
+    any _, other in group.contacts { one.holder_id != other.holder_id }
+  }
+}
+
+fn lists_each_address_once(group: Block) -> Bool {
+  every id, one in group.contacts {
+    every other_id, other in group.contacts { id == other_id or one.email != other.email }
+  }
+}
+
+// Each pending proposal is for the current version, asks someone from each holder, and asks nobody
+// who has been removed.
+fn are_proposals_current(group: Block) -> Bool {
   every _, proposal in group.proposals {
     proposal.status != :pending
       or (proposal.version == group.delegation.version
@@ -46,7 +67,11 @@ pub fn keep<T: Owned>(
   confirmed: Recipient?,
   change: pure fn(edit Block, Recipient?) -> T fails error.Error,
 ) -> T {
-  claim if succeeds and is_sound(old group) { is_sound(group) }
+  claim if succeeds and is_sound(old group) { are_proposals_current(group) }
+
+  // Every change leaves the block jointly held, even its first.
+  claim if succeeds and is_sound(old group) { has_two_holders(group) }
+  claim if succeeds and is_sound(old group) { lists_each_address_once(group) }
 
   // The records change only when a proposal applies.
   claim if succeeds and group.delegation.records != (old group).delegation.records {
@@ -78,6 +103,21 @@ pub fn keep<T: Owned>(
       and every _, contact in (old group).contacts {
         any id, colleague in (old group).contacts {
           colleague.holder_id == contact.holder_id and proposal.approved.value.has(id)
+        }
+      }
+  }
+
+  // And so it takes two holders, answering from two different addresses.
+  claim if succeeds
+      and is_sound(old group)
+      and group.delegation.records != (old group).delegation.records {
+    confirmed is some(by)
+      and group.proposals.get(by.proposal_id) is some(proposal)
+      and any id, one in (old group).contacts {
+        proposal.approved.value.has(id) and any other_id, other in (old group).contacts {
+          proposal.approved.value.has(other_id)
+            and one.holder_id != other.holder_id
+            and one.email != other.email
         }
       }
   }
@@ -141,5 +181,18 @@ pub fn keep<T: Owned>(
 
   // A new table won't compile until it's listed here. Decide what its rules are then.
   Block { delegation: _, contacts: _, proposals: _ } = group
-  change(edit group, confirmed)
+  spec earlier = group
+  returned = change(edit group, confirmed)
+
+  // The claims about harm follow from this.
+  prove if is_sound(earlier) and group.delegation.records != earlier.delegation.records {
+    confirmed is some(by)
+      and earlier.proposals.get(by.proposal_id) is some(was)
+      and group.proposals.get(by.proposal_id) is some(now)
+      and is_joint(earlier)
+      and asks_every_holder(earlier, was)
+      and every id in was.asked.value { now.approved.value.has(id) }
+  }
+
+  returned
 }

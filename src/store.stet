@@ -7,20 +7,25 @@ import server/db { Tx }
 import server/db_group
 import server/row
 import ./access
-import ./block { Block, Delegation, Proposal, Recipient }
+import ./block { Block, Delegation, Listing, Proposal, Recipient }
 import ./codes { Confirmed }
 import ./notices
 import ./records { Records }
 import ./rules
 
-// Adds a block that has no holders yet, and returns its id. Delegate it in the same transaction.
-pub fn add_block(edit tx: Tx, prefix: Net, first: Records) -> Int {
-  tx.execute_one<Int>("""
+// Adds a block that the holders in `listed` hold, and returns its id.
+pub fn add_block(edit tx: Tx, prefix: Net, first: Records, listed: [Listing]) -> Int {
+  // The new row is never left without holders.
+  claim if succeeds { update(id: result) returned _ }
+
+  id = tx.execute_one<Int>("""
     insert into {access.writable_blocks()} (prefix, version, records)
     values ({prefix}, 0, {json.AsText(first)})
     on conflict (prefix) do nothing returning id
     """)
     else fail error.conflict("a block has that prefix", code: "prefix_taken")
+  _ = update_block(edit tx, id, group => group.delegate(0, listed))
+  id
 }
 
 pub fn next_contact_id(edit tx: Tx) -> Int { db_group.next_id(edit tx, "contact (id)") }

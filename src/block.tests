@@ -110,6 +110,13 @@ test "a block agrees with the model" (steps: List<Step>) {
     expect real.delegation.version == model.version
     expect real.proposals.map((_, proposal) => proposal.status)
       == model.proposals.map(proposal => proposal.status)
+    for id, proposal in model.proposals {
+      if proposal.status == :pending {
+        expect real.proposals[id].approved.value.sorted()
+          == proposal.asked.filter(who => proposal.confirmed.has(model.addresses[who])).sorted()
+      }
+    }
+
     expect real.delegation.records.value
       == (model.in_force.map(id => change_for(id).applied_to(Records {})) else Records {})
   }

@@ -57,6 +57,16 @@ spec fn has_code(was: Block, confirmed: Recipient?, id: Int, contact_id: Int) ->
     and was.contacts.get(contact_id)?.address_version == by.address_version
 }
 
+spec fn has_moved(was: Block, now: Block, contact_id: Int) -> Bool {
+  was.contacts.get(contact_id) is some(before)
+    and now.contacts.get(contact_id) is some(after)
+    and before.email != after.email
+}
+
+spec fn counts_each_once(proposal: Proposal) -> Bool {
+  proposal.approved.value.all_distinct(contact_id => contact_id)
+}
+
 spec fn holds(group: Block, holder_id: Int) -> Bool {
   any _, contact in group.contacts { contact.holder_id == holder_id }
 }
@@ -136,6 +146,8 @@ pub fn keep<T: Owned>(
     if succeeds {
       group.proposals.get(id) is some(now)
         and now.records == was.records
+        and now.proposer_id == was.proposer_id
+        and now.proposed_at == was.proposed_at
         and now.version == was.version
         and now.asked == was.asked
         and (was.status == :pending or now == was)
@@ -151,7 +163,33 @@ pub fn keep<T: Owned>(
     }
   }
 
-  // And so is a rejection.
+  // It's taken away only when that contact's address changes.
+  claim every id, was in (old group).proposals {
+    if succeeds and group.proposals.get(id) is some(now) {
+      every contact_id in was.approved.value {
+        now.approved.value.has(contact_id) or has_moved(old group, group, contact_id)
+      }
+    }
+  }
+
+  // It's listed once, however often it's sent.
+  claim every id, now in group.proposals {
+    if succeeds and (old group).proposals.get(id) is some(was) and counts_each_once(was) {
+      counts_each_once(now)
+    }
+  }
+
+  // A proposal lapses only when the version goes up, or a contact whom it asked is removed.
+  claim every id, now in group.proposals {
+    if succeeds and is_pending(old group, id) and now.status == :lapsed {
+      group.delegation.version > (old group).delegation.version
+        or any contact_id in now.asked.value {
+          (old group).contacts.has(contact_id) and not group.contacts.has(contact_id)
+        }
+    }
+  }
+
+  // A rejection is recorded only for a contact who has entered their own code.
   claim every id, now in group.proposals {
     if succeeds and is_pending(old group, id) and now.status == :rejected {
       confirmed is some(by) and has_code(old group, confirmed, id, by.contact_id)
@@ -168,6 +206,13 @@ pub fn keep<T: Owned>(
             if is_pending(old group, id) { not proposal.approved.value.has(contact_id) }
           }
         }
+    }
+  }
+
+  // Codes are ended by nothing else.
+  claim every contact_id, now in group.contacts {
+    if succeeds and (old group).contacts.get(contact_id) is some(was) and now.email == was.email {
+      now.address_version == was.address_version
     }
   }
 

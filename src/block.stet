@@ -203,6 +203,21 @@ fn Proposal.is_pending_from(self, holder_id: Int) -> Bool {
 // Adds a proposal under `new_id`, and returns that. If the holder already has the same one pending,
 // as when they repeat a request, this returns its id instead.
 pub fn Block.propose(edit self, new_id: Int, proposer_id: Int, change: Change, now: Moment) -> Int {
+  // A holder who has room can propose any change, and the result is the proposal that makes it.
+  claim if (any _, contact in old @contacts { contact.holder_id == proposer_id })
+      and change.applied_to(old @delegation.records.value) != old @delegation.records.value
+      and (old @proposals).count((_, earlier) => earlier.is_pending_from(proposer_id)) < 10
+      and not (old @proposals).has(new_id) {
+    succeeds
+  }
+
+  claim if succeeds {
+    @proposals.get(result) is some(made)
+      and made.status == :pending
+      and made.proposer_id == proposer_id
+      and made.records.value == change.applied_to(@delegation.records.value)
+  }
+
   if not @is_held_by(proposer_id) { fail error.not_found() }
 
   wanted = json.AsText(change.applied_to(@delegation.records.value))

@@ -72,7 +72,7 @@ fn register(operator: Staff<Text>, edit tx: Tx, new: NewBlock) -> Created<BlockV
   first.check_fit(new.prefix)
   check_holders(operator, edit tx, new.contacts)
 
-  id = store.add_block(edit tx, new.prefix, first, new.contacts)
+  id = store.add_block(operator, edit tx, new.prefix, first, new.contacts)
   Created(view(edit tx, access.all_blocks(), id))
 }
 
@@ -80,7 +80,7 @@ data NewDelegation is Json { replaces_version: Int, contacts: List<Listing> }
 
 fn delegate(operator: Staff<Text>, edit tx: Tx, id: Int, new: NewDelegation) -> BlockView {
   check_holders(operator, edit tx, new.contacts)
-  _ = store.update_block(edit tx, id, group => group.delegate(new.replaces_version, new.contacts))
+  store.delegate(operator, edit tx, id, new.replaces_version, new.contacts)
   view(edit tx, access.all_blocks(), id)
 }
 
@@ -99,14 +99,14 @@ fn check_holders(operator: Staff<Text>, edit tx: Tx, listed: [Listing]) {
 // If a route fails before its codes are queued, sending it again queues them.
 
 fn add_contact(
-  _: Staff<Text>,
+  operator: Staff<Text>,
   request: http.Request,
   id: Int,
   new: Listing,
 ) -> Created<ContactView> {
   (contact_id, saved) = db.transaction(tx => {
     new_id = store.next_contact_id(edit tx)
-    store.update_block(edit tx, id, group => group.add_contact(new_id, new))
+    store.edit_contacts(operator, edit tx, id, group => group.add_contact(new_id, new))
   })
 
   codes.request(request, saved.unanswered().filter(recipient => recipient.contact_id == contact_id))
@@ -116,19 +116,19 @@ fn add_contact(
 data NewAddress is Json { email: Email }
 
 fn change_address(
-  _: Staff<Text>,
+  operator: Staff<Text>,
   request: http.Request,
   id: Int,
   contact_id: Int,
   new: NewAddress,
 ) {
   (_, saved) = db.transaction(tx => {
-    store.update_block(edit tx, id, group => group.change_address(contact_id, new.email))
+    store.edit_contacts(operator, edit tx, id, group => group.change_address(contact_id, new.email))
   })
 
   codes.request(request, saved.unanswered().filter(recipient => recipient.contact_id == contact_id))
 }
 
-fn remove_contact(_: Staff<Text>, edit tx: Tx, id: Int, contact_id: Int) {
-  _ = store.update_block(edit tx, id, group => group.remove_contact(contact_id))
+fn remove_contact(operator: Staff<Text>, edit tx: Tx, id: Int, contact_id: Int) {
+  _ = store.edit_contacts(operator, edit tx, id, group => group.remove_contact(contact_id))
 }

@@ -44,17 +44,22 @@ fn propose(
   id: Int,
   change: Change,
 ) -> Created<ProposalView> {
+  // What's proposed is this request's change, for its block, in its caller's name.
+  claim before store.update(_, block_id, cause, _) {
+    block_id == id
+      and cause is :proposal(holder_id, wanted)
+      and holder.id.to_int() == holder_id
+      and wanted == change
+  }
+
   rate.enforce(proposing, holder.id)
-  proposer_id = access.account_id(holder)
   (made, unanswered) = db.transaction(tx => {
     prefix = error.found(
       tx.one<addr.Net>("select prefix from {access.held_blocks(holder)} where id = {id}")
     )
     change.applied_to(Records {}).check_fit(prefix)
 
-    (new_id, now) = (store.next_proposal_id(edit tx), Clock.now())
-    (proposal_id, saved) =
-      store.update_block(edit tx, id, group => { group.propose(new_id, proposer_id, change, now) })
+    (proposal_id, saved) = store.propose(holder, edit tx, id, change)
     (row.required(tx.find<ProposalView>(access.all_pending(), proposal_id)), saved.unanswered())
   })
 

@@ -2,6 +2,15 @@
 // for each route, including those that are added later. They call none of block.stet's functions.
 import error
 import ./block { Block, Proposal, Recipient }
+import ./records { Change }
+
+// What a request asked for, which limits what its change may do. store.stet takes the first two
+// only from an operator.
+pub type Cause =
+  | new_delegation
+  | contact_edit
+  | proposal(holder_id: Int, wanted: Change)
+  | answer(Recipient)  // whose code came with the request
 
 // This is tested again each time that a block is saved. A block has no contacts only while it's
 // being registered.
@@ -50,8 +59,8 @@ spec fn applies(was: Block, now: Block, id: Int) -> Bool {
 }
 
 // The code that was entered is for this proposal, and went to the contact's current address.
-spec fn has_code(was: Block, confirmed: Recipient?, id: Int, contact_id: Int) -> Bool {
-  confirmed is some(by)
+spec fn has_code(was: Block, cause: Cause, id: Int, contact_id: Int) -> Bool {
+  cause is :answer(by)
     and by.proposal_id == id
     and by.contact_id == contact_id
     and was.contacts.get(contact_id)?.address_version == by.address_version
@@ -71,11 +80,10 @@ spec fn holds(group: Block, holder_id: Int) -> Bool {
   any _, contact in group.contacts { contact.holder_id == holder_id }
 }
 
-// `confirmed` is the Recipient whose code came with the request, if one did.
 pub fn keep<T: Owned>(
   edit group: Block,
-  confirmed: Recipient?,
-  change: pure fn(edit Block, Recipient?) -> T fails error.Error,
+  cause: Cause,
+  change: pure fn(edit Block, Cause) -> T fails error.Error,
 ) -> T {
   claim if succeeds and is_sound(old group) { are_proposals_current(group) }
 
@@ -85,7 +93,7 @@ pub fn keep<T: Owned>(
 
   // The records change only when a proposal applies.
   claim if succeeds and group.delegation.records != (old group).delegation.records {
-    confirmed is some(by) and applies(old group, group, by.proposal_id)
+    cause is :answer(by) and applies(old group, group, by.proposal_id)
   }
 
   // It applies only once all who were asked have approved, and gives the block what was proposed.
@@ -108,7 +116,7 @@ pub fn keep<T: Owned>(
   claim if succeeds
       and is_sound(old group)
       and group.delegation.records != (old group).delegation.records {
-    confirmed is some(by)
+    cause is :answer(by)
       and group.proposals.get(by.proposal_id) is some(proposal)
       and every _, contact in (old group).contacts {
         any id, colleague in (old group).contacts {
@@ -121,7 +129,7 @@ pub fn keep<T: Owned>(
   claim if succeeds
       and is_sound(old group)
       and group.delegation.records != (old group).delegation.records {
-    confirmed is some(by)
+    cause is :answer(by)
       and group.proposals.get(by.proposal_id) is some(proposal)
       and any id, one in (old group).contacts {
         proposal.approved.value.has(id) and any other_id, other in (old group).contacts {
@@ -138,6 +146,21 @@ pub fn keep<T: Owned>(
       proposal.status == :pending
         and proposal.approved.value.is_empty()
         and every contact_id, _ in group.contacts { proposal.asked.value.has(contact_id) }
+    }
+  }
+
+  // It's from one of the block's holders, and has each list that they gave, and otherwise the
+  // block's own.
+  claim every id, proposal in group.proposals {
+    if succeeds and not (old group).proposals.has(id) {
+      cause is :proposal(holder_id, wanted)
+        and proposal.proposer_id == holder_id
+        and holds(old group, holder_id)
+        and proposal.version == (old group).delegation.version
+        and proposal.records.value.routes
+          == (wanted.routes else (old group).delegation.records.value.routes)
+        and proposal.records.value.name_servers
+          == (wanted.name_servers else (old group).delegation.records.value.name_servers)
     }
   }
 
@@ -158,7 +181,7 @@ pub fn keep<T: Owned>(
   claim every id, now in group.proposals {
     if succeeds and (old group).proposals.get(id) is some(was) {
       every contact_id in now.approved.value {
-        was.approved.value.has(contact_id) or has_code(old group, confirmed, id, contact_id)
+        was.approved.value.has(contact_id) or has_code(old group, cause, id, contact_id)
       }
     }
   }
@@ -192,7 +215,7 @@ pub fn keep<T: Owned>(
   // A rejection is recorded only for a contact who has entered their own code.
   claim every id, now in group.proposals {
     if succeeds and is_pending(old group, id) and now.status == :rejected {
-      confirmed is some(by) and has_code(old group, confirmed, id, by.contact_id)
+      cause is :answer(by) and has_code(old group, cause, id, by.contact_id)
     }
   }
 
@@ -224,14 +247,25 @@ pub fn keep<T: Owned>(
     }
   }
 
+  // It goes up only when the block is delegated anew or a proposal applies, so nobody else can
+  // lapse a proposal.
+  claim if succeeds and group.delegation.version != (old group).delegation.version {
+    cause is :new_delegation or (cause is :answer(by) and applies(old group, group, by.proposal_id))
+  }
+
+  // Only operators change the contacts.
+  claim if succeeds and not identical(group.contacts, (old group).contacts) {
+    cause is :new_delegation | :contact_edit
+  }
+
   // A new table won't compile until it's listed here. Decide what its rules are then.
   Block { delegation: _, contacts: _, proposals: _ } = group
   spec earlier = group
-  returned = change(edit group, confirmed)
+  returned = change(edit group, cause)
 
   // The claims about harm follow from this.
   prove if is_sound(earlier) and group.delegation.records != earlier.delegation.records {
-    confirmed is some(by)
+    cause is :answer(by)
       and earlier.proposals.get(by.proposal_id) is some(was)
       and group.proposals.get(by.proposal_id) is some(now)
       and is_joint(earlier)

@@ -5,16 +5,23 @@ import json
 import sql { Row }
 import server/db { Tx }
 import server/db_group
+import server/http { SignedIn, Staff }
 import server/row
 import ./access
 import ./block { Block, Delegation, Listing, Proposal, Recipient }
 import ./codes { Confirmed }
 import ./notices
-import ./records { Records }
-import ./rules
+import ./records { Change, Records }
+import ./rules { Cause }
 
 // Adds a block that the holders in `listed` hold, and returns its id.
-pub fn add_block(edit tx: Tx, prefix: Net, first: Records, listed: [Listing]) -> Int {
+pub fn add_block(
+  operator: Staff<Text>,
+  edit tx: Tx,
+  prefix: Net,
+  first: Records,
+  listed: [Listing],
+) -> Int {
   // The new row is never left without holders.
   claim if succeeds { update(id: result) returned _ }
 
@@ -24,24 +31,45 @@ pub fn add_block(edit tx: Tx, prefix: Net, first: Records, listed: [Listing]) ->
     on conflict (prefix) do nothing returning id
     """)
     else fail error.conflict("a block has that prefix", code: "prefix_taken")
-  _ = update_block(edit tx, id, group => group.delegate(0, listed))
+  delegate(operator, edit tx, id, 0, listed)
   id
 }
 
 pub fn next_contact_id(edit tx: Tx) -> Int { db_group.next_id(edit tx, "contact (id)") }
-pub fn next_proposal_id(edit tx: Tx) -> Int { db_group.next_id(edit tx, "pending_proposal (id)") }
 
-// Locks the block and lets `change` edit it. Returns what that returns, and the block as it's now
-// stored. Fails with 404 if there's no such block.
-pub fn update_block<T: Owned>(
+// ## One function for each Cause
+// Each takes what shows that the caller may ask for it, and fails with 404 if there's no such
+// block. One that returns a Block returns it as it's now stored.
+
+pub fn delegate(_: Staff<Text>, edit tx: Tx, id: Int, seen_version: Int, listed: [Listing]) {
+  _ = update(edit tx, id, :new_delegation, (group, cause) => {
+    if cause is not :new_delegation { panic("the cause is passed on") }
+    group.delegate(seen_version, listed)
+  })
+}
+
+pub fn edit_contacts<T: Owned>(
+  _: Staff<Text>,
   edit tx: Tx,
   id: Int,
   change: pure fn(edit Block) -> T fails error.Error,
 ) -> (T, Block) {
-  update(edit tx, id, none, (group, _) => change(edit group))
+  update(edit tx, id, :contact_edit, (group, cause) => {
+    if cause is not :contact_edit { panic("the cause is passed on") }
+    change(edit group)
+  })
 }
 
-// Like `update_block`, for the block of the proposal that a contact is answering.
+// Returns the proposal's id.
+pub fn propose(holder: SignedIn<Text>, edit tx: Tx, id: Int, change: Change) -> (Int, Block) {
+  (new_id, now) = (db_group.next_id(edit tx, "pending_proposal (id)"), Clock.now())
+  update(edit tx, id, :proposal(access.account_id(holder), change), (group, cause) => {
+    :proposal(holder_id, wanted) = cause else panic("the cause is passed on")
+    group.propose(new_id, holder_id, wanted, now)
+  })
+}
+
+// Changes the block of the proposal that a contact is answering.
 pub fn answer(
   edit tx: Tx,
   confirmed: Confirmed,
@@ -51,16 +79,21 @@ pub fn answer(
   id = row.required(
     tx.one<Int>("select block_id from {access.all_proposals()} where id = {by.proposal_id}")
   )
-  _ = update(edit tx, id, by, (group, given) => {
-    change(edit group, given else panic("the recipient is passed on"))
+  _ = update(edit tx, id, :answer(by), (group, cause) => {
+    :answer(given) = cause else panic("the cause is passed on")
+    change(edit group, given)
   })
 }
 
+// ## Saving
+
+// Locks the block and lets `change` edit it. That's given the cause again, since the proof of
+// `rules.keep` knows nothing of what a closure has captured.
 fn update<T: Owned>(
   edit tx: Tx,
   id: Int,
-  confirmed: Recipient?,
-  change: pure fn(edit Block, Recipient?) -> T fails error.Error,
+  cause: Cause,
+  change: pure fn(edit Block, Cause) -> T fails error.Error,
 ) -> (T, Block) {
   empty = Block { delegation: Delegation { version: 0, records: json.AsText(Records {}) } }
   key = db_group.key(["{id}"])
@@ -71,7 +104,7 @@ fn update<T: Owned>(
     tables,
     rules.is_sound,
     group => {
-      returned = rules.keep(edit group, confirmed, change)
+      returned = rules.keep(edit group, cause, change)
       (returned, remove_ended(edit group, id))
     },
   )

@@ -10,6 +10,7 @@ import ./access
 import ./block { Status }
 import ./codes
 import ./email { Email }
+import ./rules { Cause }
 import ./store
 
 pub fn add_routes(edit router: http.Router<Text>) {
@@ -29,7 +30,18 @@ Answers is http.Limit { rate = rate.Rate { name: "answers", n: 600, per: 1m } }
 data Answer is Json { email: Email, code: Text }
 data Outcome is Json { id: Int, status: Status }
 
+// The change is for the request's proposal and address, and the request's code stands for it.
+spec fn is_from(cause: Cause, id: Int, answer: Answer) -> Bool {
+  cause is :answer(by, email)
+    and by.proposal_id == id
+    and email == answer.email
+    and codes.was_accepted(by, answer.code)
+}
+
 fn approve(_: Anyone<Answers>, id: Int, answer: Answer) -> Outcome {
+  claim before store.update(_, _, cause, _) { is_from(cause, id, answer) }
+  claim never uses block.Block.reject
+
   confirmed = codes.confirm(id, answer.email, answer.code)
   db.transaction(tx => {
     store.answer(edit tx, confirmed, (group, by) => group.approve(by))
@@ -38,6 +50,9 @@ fn approve(_: Anyone<Answers>, id: Int, answer: Answer) -> Outcome {
 }
 
 fn reject(_: Anyone<Answers>, id: Int, answer: Answer) -> Outcome {
+  claim before store.update(_, _, cause, _) { is_from(cause, id, answer) }
+  claim never uses block.Block.approve
+
   confirmed = codes.confirm(id, answer.email, answer.code)
   db.transaction(tx => {
     store.answer(edit tx, confirmed, (group, by) => group.reject(by))

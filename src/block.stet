@@ -253,7 +253,6 @@ pub fn Block.propose(edit self, new_id: Int, proposer_id: Int, change: Change, n
 
 // Whom a code is mailed to, and for which proposal.
 pub data Recipient { proposal_id: Int, contact_id: Int, address_version: Int }
-pub Recipient is Row
 
 // Each contact who has yet to approve a pending proposal, once for each such proposal.
 pub fn Block.unanswered(self) -> List<Recipient> {

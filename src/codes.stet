@@ -21,7 +21,28 @@ import ./records { Records }
 const lifetime = 72h
 
 fn alias_of(recipient: Recipient) -> Text {
+  // So no two recipients share an alias, or a code.
+  claim recipient_of(result) == recipient
+
+  proof numbers_read_back(recipient.proposal_id, recipient.contact_id, recipient.address_version)
   "{recipient.proposal_id}.{recipient.contact_id}.{recipient.address_version}@codes.invalid"
+}
+
+proof fn numbers_read_back(a: Int, b: Int, c: Int) {
+  claim (signed_decimal(a) + ['.'] + signed_decimal(b) + ['.'] + signed_decimal(c)).parts('.')
+    == [signed_decimal(a), signed_decimal(b), signed_decimal(c)]
+  claim parsed_int(signed_decimal(a)) == a
+    and parsed_int(signed_decimal(b)) == b
+    and parsed_int(signed_decimal(c)) == c
+
+  int_reads_back(a, 0)
+  int_reads_back(b, 0)
+  int_reads_back(c, 0)
+  prove not signed_decimal(a).has('.')
+  prove not signed_decimal(b).has('.')
+  prove not signed_decimal(c).has('.')
+  parts_join(signed_decimal(a), '.', signed_decimal(b))
+  parts_join(signed_decimal(a) + ['.'] + signed_decimal(b), '.', signed_decimal(c))
 }
 
 fn recipient_of(alias: Str) -> Recipient? {
@@ -48,34 +69,44 @@ pub fn request(asking: http.Request, recipients: [Recipient]) {
   }
 }
 
+data ContactVersion is Row { id: Int, address_version: Int }
+
 // Finds the contact who has this address now, in the proposal's block.
 pub fn find_recipient(proposal_id: Int, email: Email) -> Recipient? {
-  db.one<Recipient>("""
-    select {proposal_id}::bigint as proposal_id, contact.id as contact_id, contact.address_version
-    from {access.all_contacts()}
+  contact = try db.one<ContactVersion>("""
+    select contact.id, contact.address_version from {access.all_contacts()}
     where contact.email = {email}
       and contact.block_id = (select block_id from {access.all_proposals()} where id = {proposal_id})
     """)
+  Recipient { proposal_id, contact_id: contact.id, address_version: contact.address_version }
 }
 
-// Shows that the caller has a code that was mailed to this recipient.
-pub check Confirmed { pub recipient: Recipient }
+// Shows that the caller has a code that was mailed to this recipient, and gave this address.
+pub check Confirmed { pub recipient: Recipient, pub email: Email }
+
+// The library has found that `code` was made for this recipient, and hasn't expired.
+pub spec fn was_accepted(recipient: Recipient, code: Str) -> Bool {
+  any email_codes.is_valid(alias, entered, _) returned true {
+    recipient_of(alias) == recipient and entered == code
+  }
+}
 
 // Fails with 403, in the same way whether it's the proposal, the address or the code that's wrong.
 // The code isn't used up, so a contact can repeat their answer, or reject what they have approved.
 pub fn confirm(proposal_id: Int, email: Email, code: Str) -> Confirmed {
   claim if succeeds {
-    any email_codes.is_valid(alias, entered, _) returned true {
-      alias == alias_of(result.recipient) and entered == code
-    }
+    result.recipient.proposal_id == proposal_id and result.email == email
   }
+
+  claim if succeeds { was_accepted(result.recipient, code) }
+  claim if fails { email_codes.is_valid never returned true }
 
   recipient = find_recipient(proposal_id, email) else fail block.bad_code()
   if not email_codes.is_valid(alias_of(recipient), code, members_sql.Accounts {}) {
     fail block.bad_code()
   }
 
-  Confirmed { recipient }
+  Confirmed { recipient, email }
 }
 
 pub fn send_requested(by: Mailer) {

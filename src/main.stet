@@ -27,6 +27,9 @@ claim never uses Db.write except [
   accounts.replace_token,
 ]
 
+// Only these routes, whose claims tie it to the request's code, record an answer.
+claim never uses store.answer except [answers.approve, answers.reject]
+
 fn add_routes(edit router: http.Router<Text>, post: Mailer) {
   from post
 

@@ -2,6 +2,7 @@
 // for each route, including those that are added later. They call none of block.stet's functions.
 import error
 import ./block { Block, Proposal, Recipient }
+import ./email { Email }
 import ./records { Change }
 
 // What a request asked for, which limits what its change may do. store.stet takes the first two
@@ -10,7 +11,7 @@ pub type Cause =
   | new_delegation
   | contact_edit
   | proposal(holder_id: Int, wanted: Change)
-  | answer(Recipient)  // whose code came with the request
+  | answer(by: Recipient, email: Email)  // The request had this address, and a code for `by`.
 
 // This is tested again each time that a block is saved. A block has no contacts only while it's
 // being registered.
@@ -58,12 +59,15 @@ spec fn applies(was: Block, now: Block, id: Int) -> Bool {
   is_pending(was, id) and now.proposals.get(id)?.status == :applied
 }
 
-// The code that was entered is for this proposal, and went to the contact's current address.
+// The code that was entered is for this proposal and the contact's current address, which is the
+// one in the request.
 spec fn has_code(was: Block, cause: Cause, id: Int, contact_id: Int) -> Bool {
-  cause is :answer(by)
+  cause is :answer(by, email)
     and by.proposal_id == id
     and by.contact_id == contact_id
-    and was.contacts.get(contact_id)?.address_version == by.address_version
+    and was.contacts.get(contact_id) is some(contact)
+    and contact.address_version == by.address_version
+    and contact.email == email
 }
 
 spec fn has_moved(was: Block, now: Block, contact_id: Int) -> Bool {
@@ -93,7 +97,7 @@ pub fn keep<T: Owned>(
 
   // The records change only when a proposal applies.
   claim if succeeds and group.delegation.records != (old group).delegation.records {
-    cause is :answer(by) and applies(old group, group, by.proposal_id)
+    cause is :answer(by, _) and applies(old group, group, by.proposal_id)
   }
 
   // It applies only once all who were asked have approved, and gives the block what was proposed.
@@ -116,7 +120,7 @@ pub fn keep<T: Owned>(
   claim if succeeds
       and is_sound(old group)
       and group.delegation.records != (old group).delegation.records {
-    cause is :answer(by)
+    cause is :answer(by, _)
       and group.proposals.get(by.proposal_id) is some(proposal)
       and every _, contact in (old group).contacts {
         any id, colleague in (old group).contacts {
@@ -129,7 +133,7 @@ pub fn keep<T: Owned>(
   claim if succeeds
       and is_sound(old group)
       and group.delegation.records != (old group).delegation.records {
-    cause is :answer(by)
+    cause is :answer(by, _)
       and group.proposals.get(by.proposal_id) is some(proposal)
       and any id, one in (old group).contacts {
         proposal.approved.value.has(id) and any other_id, other in (old group).contacts {
@@ -215,7 +219,7 @@ pub fn keep<T: Owned>(
   // A rejection is recorded only for a contact who has entered their own code.
   claim every id, now in group.proposals {
     if succeeds and is_pending(old group, id) and now.status == :rejected {
-      cause is :answer(by) and has_code(old group, cause, id, by.contact_id)
+      cause is :answer(by, _) and has_code(old group, cause, id, by.contact_id)
     }
   }
 
@@ -250,7 +254,8 @@ pub fn keep<T: Owned>(
   // It goes up only when the block is delegated anew or a proposal applies, so nobody else can
   // lapse a proposal.
   claim if succeeds and group.delegation.version != (old group).delegation.version {
-    cause is :new_delegation or (cause is :answer(by) and applies(old group, group, by.proposal_id))
+    cause is :new_delegation
+      or (cause is :answer(by, _) and applies(old group, group, by.proposal_id))
   }
 
   // Only operators change the contacts.
@@ -265,7 +270,7 @@ pub fn keep<T: Owned>(
 
   // The claims about harm follow from this.
   prove if is_sound(earlier) and group.delegation.records != earlier.delegation.records {
-    cause is :answer(by)
+    cause is :answer(by, _)
       and earlier.proposals.get(by.proposal_id) is some(was)
       and group.proposals.get(by.proposal_id) is some(now)
       and is_joint(earlier)

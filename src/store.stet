@@ -79,8 +79,11 @@ pub fn answer(
   id = row.required(
     tx.one<Int>("select block_id from {access.all_proposals()} where id = {by.proposal_id}")
   )
-  _ = update(edit tx, id, :answer(by), (group, cause) => {
-    :answer(given) = cause else panic("the cause is passed on")
+  _ = update(edit tx, id, :answer(by, confirmed.email), (group, cause) => {
+    :answer(given, email) = cause else panic("the cause is passed on")
+
+    // A query matched the address to the contact. This keeps the rules from resting on that.
+    if group.contacts.get(given.contact_id)?.email != email { fail block.bad_code() }
     change(edit group, given)
   })
 }

@@ -69,12 +69,12 @@ pub fn request(asking: http.Request, recipients: [Recipient]) {
   }
 }
 
-data ContactVersion is Row { id: Int, address_version: Int }
+data ContactRow is Row { id: Int, email: Email, address_version: Int }
 
 // Finds the contact who has this address now, in the proposal's block.
 pub fn find_recipient(proposal_id: Int, email: Email) -> Recipient? {
-  contact = try db.one<ContactVersion>("""
-    select contact.id, contact.address_version from {access.all_contacts()}
+  contact = try db.one<ContactRow>("""
+    select contact.* from {access.all_contacts()}
     where contact.email = {email}
       and contact.block_id = (select block_id from {access.all_proposals()} where id = {proposal_id})
     """)
@@ -110,15 +110,16 @@ pub fn confirm(proposal_id: Int, email: Email, code: Str) -> Confirmed {
 }
 
 pub fn send_requested(by: Mailer) {
-  email_codes.send_codes(
-    members_sql.Accounts {},
-    (alias, code) => forward(by, alias, code),
-    lifetime,
-  )
+  email_codes.send_codes(members_sql.Accounts {}, (alias, code) => {
+    claim before forward(_, given, passed) { given == alias and passed == code }
+
+    forward(by, alias, code)
+  }, lifetime)
 }
 
+fn find_contact(id: Int) -> ContactRow? { db.find<ContactRow>(access.all_contacts(), id) }
+
 data Waiting is Row {
-  email: Email,
   prefix: Net,
   proposer: Text,
   current: json.AsText<Records>,
@@ -127,19 +128,36 @@ data Waiting is Row {
 }
 
 fn forward(by: Mailer, alias: smtp.Address, code: Str) {
+  // A code goes only to the address that its contact has now, and only if it was made for that one.
+  claim before Mailer.send(_, to, _, _) {
+    recipient_of(alias.as_str()) is some(recipient)
+      and last find_contact(recipient.contact_id) returned some(contact)
+      and contact.address_version == recipient.address_version
+      and contact.email == to
+  }
+
+  // It goes in a letter about the proposal that it answers.
+  claim before Mailer.send(_, _, letter, _) {
+    any letters.code_letter(question, _, _, enclosed, _) returned written {
+      written == letter
+        and enclosed == code
+        and recipient_of(alias.as_str())?.proposal_id == question.proposal_id
+    }
+  }
+
   recipient = recipient_of(alias.as_str()) else panic("codes are only requested for aliases")
 
   // There's nothing to send if the proposal has ended, or the contact has moved or been removed.
+  contact = find_contact(recipient.contact_id) else return
+  if contact.address_version != recipient.address_version { return }
   found = db.one<Waiting>("""
-    select contact.email, block.prefix, account.name as proposer, block.records as current,
+    select block.prefix, account.name as proposer, block.records as current,
       pending_proposal.records as proposed, pending_proposal.asked
     from {access.all_pending()}
     join {access.all_blocks()} on block.id = pending_proposal.block_id
     join {access.all_contacts()} on contact.block_id = block.id
     join {access.all_accounts()} on account.id = pending_proposal.proposer_id
-    where pending_proposal.id = {recipient.proposal_id}
-      and contact.id = {recipient.contact_id}
-      and contact.address_version = {recipient.address_version}
+    where pending_proposal.id = {recipient.proposal_id} and contact.id = {recipient.contact_id}
     """)
     else return
 
@@ -153,7 +171,7 @@ fn forward(by: Mailer, alias: smtp.Address, code: Str) {
   }
 
   by.send(
-    found.email,
-    letters.code_letter(question, by.desk_url, Text(found.email), code, lifetime),
+    contact.email,
+    letters.code_letter(question, by.desk_url, Text(contact.email), code, lifetime),
   )
 }

@@ -20,6 +20,18 @@ pub fn from_settings() -> Mailer {
 
 // Makes one try, for a job. A mailbox may hide a second mail that has the same `key`.
 pub fn Mailer.send(self, to: Email, letter: Letter, key: Str = "") {
+  // The letter goes to that address, and to nobody else.
+  claim before mail.try_send_smtp(_, _, sent, _, _) {
+    sent.to is [only]
+      and smtp.Address.parse(Text(to)) == only.address
+      and sent.cc.is_empty()
+      and sent.bcc.is_empty()
+      and sent.text == letter.text
+  }
+
+  // A job isn't finished until the relay has taken its letter.
+  claim if succeeds { mail.try_send_smtp returned :done(_) }
+
   address = smtp.Address.parse(Text(to)) else panic("an Email is a valid address")
   jobs.require_sent(mail.try_send_smtp(@relay, key, smtp.Mail {
     sender: smtp.Mailbox { name: "Joint Block Change Desk", address: @sender },

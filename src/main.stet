@@ -7,7 +7,9 @@ import settings
 import system
 import server/config
 import server/db { Db, Tx }
+import server/email_codes
 import server/http
+import server/mail
 import ./access { Role }
 import ./accounts
 import ./answers
@@ -29,6 +31,11 @@ claim never uses Db.write except [
 
 // Only these routes, whose claims tie it to the request's code, record an answer.
 claim never uses store.answer except [answers.approve, answers.reject]
+
+// Codes are made in one place, and all mail goes through functions that say whom it's for.
+claim never uses email_codes.send_codes except [codes.send_requested]
+claim never uses mail.try_send_smtp except [Mailer.send]
+claim never uses Mailer.send except [codes.forward, notices.send]
 
 fn add_routes(edit router: http.Router<Text>, post: Mailer) {
   from post

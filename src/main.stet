@@ -7,6 +7,7 @@ import settings
 import system
 import server/config
 import server/db { Db, Tx }
+import server/db_group
 import server/email_codes
 import server/http
 import server/mail
@@ -23,11 +24,16 @@ import ./store
 
 // Only these functions write to the app's tables.
 claim never uses Db.write except [
-  store.update,
+  db_group.update,
+  store.save_ended,
   store.add_block,
   accounts.add_account,
   accounts.replace_token,
 ]
+
+// And only this one, which keeps the rules, saves a block or ends its proposals.
+claim never uses db_group.update except [store.update]
+claim never uses store.save_ended except [store.update]
 
 // Only these routes, whose claims tie it to the request's code, record an answer.
 claim never uses store.answer except [answers.approve, answers.reject]

@@ -23,10 +23,15 @@ Notices is jobs_sql.Queue<Text> {
 
 // Call this in the transaction that applies the proposal.
 pub fn queue(edit tx: Tx, block_id: Int, proposal_id: Int, contact_ids: [Int]) {
-  for contact_id in contact_ids {
-    Notices {}.add(edit tx, "{block_id}", Notice { proposal_id, contact_id })
+  claim every contact_id in contact_ids {
+    add(notice: Notice { proposal_id, contact_id }) returned _
   }
+
+  for contact_id in contact_ids { add(edit tx, block_id, Notice { proposal_id, contact_id }) }
 }
+
+// A claim can't read the value that the library's `add` is given, so it names this one.
+fn add(edit tx: Tx, block_id: Int, notice: Notice) { Notices {}.add(edit tx, "{block_id}", notice) }
 
 pub fn send_queued(by: Mailer) {
   Notices {}.run_calls(:one_peer, (_: Text, job: jobs.Job<Notice>) => send(by, job))

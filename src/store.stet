@@ -98,6 +98,12 @@ fn update<T: Owned>(
   cause: Cause,
   change: pure fn(edit Block, Cause) -> T fails error.Error,
 ) -> (T, Block) {
+  // The proposals that were taken out of the block are all passed on, with the block as it's saved.
+  claim if succeeds {
+    last remove_ended returned removed
+      and any save_ended(_, _, given, kept) returned _ { given == removed and kept == result.1 }
+  }
+
   empty = Block { delegation: Delegation { version: 0, records: json.AsText(Records {}) } }
   key = db_group.key(["{id}"])
   ((returned, ended), saved) = db_group.update(
@@ -107,22 +113,43 @@ fn update<T: Owned>(
     tables,
     rules.is_sound,
     group => {
+      // The block makes one change that keeps the rules, and then only loses its ended proposals.
+      claim before rules.keep(given, why, _) { identical(given, old group) and why == cause }
+      claim rules.keep.calls.size <= 1
+      claim if succeeds {
+        last rules.keep(kept, _, _) returned _ and is_split(kept, id, group, result.1)
+      }
+
       returned = rules.keep(edit group, cause, change)
       (returned, remove_ended(edit group, id))
     },
   )
 
-  _ = tx.insert_all(access.writable_ended(), ended)
-  for over in ended {
-    if over.proposal.status == :applied {
-      notices.queue(edit tx, id, over.id, saved.contacts.keys())
-    }
-  }
-
+  save_ended(edit tx, id, ended, saved)
   (returned, saved)
 }
 
 data Ended is Row { id: Int, block_id: Int, proposal: Proposal }
+
+// `rest` is `whole` with just its pending proposals, and `ended` has just the others.
+spec fn is_split(whole: Block, block_id: Int, rest: Block, ended: [Ended]) -> Bool {
+  identical(rest, Block { ..whole, proposals: rest.proposals })
+    and (every id, proposal in rest.proposals {
+      proposal.status == :pending and whole.proposals.get(id) == proposal
+    })
+    and (every over in ended {
+      over.block_id == block_id
+        and over.proposal.status != :pending
+        and whole.proposals.get(over.id) == over.proposal
+    })
+    and every id, proposal in whole.proposals {
+      if proposal.status == :pending {
+        rest.proposals.has(id)
+      } else {
+        any over in ended { over.id == id }
+      }
+    }
+}
 
 // Proposals that have ended go to a table of their own, so that a block doesn't grow with its
 // history, and so that no later change can reach them.
@@ -138,12 +165,43 @@ fn remove_ended(edit group: Block, block_id: Int) -> List<Ended> {
       }
   }
 
+  claim is_split(old group, block_id, group, result)
+
   ended = group.proposals.filter_map((id, proposal) => {
     if proposal.status == :pending { none } else { Ended { id, block_id, proposal } }
   })
 
   group.proposals.retain((_, proposal) => proposal.status == :pending)
   ended
+}
+
+fn save_ended(edit tx: Tx, block_id: Int, ended: [Ended], saved: Block) {
+  claim if succeeds {
+    any Tx.insert_all<access.EndedProposals, sql.Everyone, Ended>(_, _, items, _) returned _ {
+      items == ended
+    }
+  }
+
+  // If a proposal has applied, a notice is queued for each contact.
+  claim every over in ended {
+    if succeeds and over.proposal.status == :applied {
+      any notices.queue(_, _, proposal_id, told) returned _ {
+        proposal_id == over.id and every contact_id, _ in saved.contacts { told.has(contact_id) }
+      }
+    }
+  }
+
+  // Nobody is told of one that hasn't.
+  claim before notices.queue(_, _, proposal_id, _) {
+    any over in ended { over.id == proposal_id and over.proposal.status == :applied }
+  }
+
+  _ = tx.insert_all(access.writable_ended(), ended)
+  for over in ended {
+    if over.proposal.status == :applied {
+      notices.queue(edit tx, block_id, over.id, saved.contacts.keys())
+    }
+  }
 }
 
 fn tables(edit group: Block, edit stored: db_group.Tables) {

@@ -26,3 +26,22 @@ test "a holder can't change a block that another program has left to them alone"
     expect joint.delegate(1, contacts).status() == 200 and status_of(id) == "lapsed"
   })
 }
+
+test "a proposal that has ended doesn't apply, even if another program makes it pending again" {
+  with_server(() => {
+    (joint, since) = (add_joint_block(), checkpoint())
+    id = joint.propose("new.example.net")
+    for email in [desk.bo, desk.cy] { expect desk.approve(since, id, email).status() == 200 }
+    expect desk.reject(since, id, ann).status() == 200
+    with Db = test_db.of_scene() {
+      _ = db.execute("""
+        insert into pending_proposal
+        select id, block_id, proposer_id, proposed_at, version, records, asked, approved, 'pending'
+        from ended_proposal
+        """)
+    }
+
+    expect desk.approve(since, id, ann).status() == 500
+    expect joint.name_server() == "old.example.net"
+  })
+}

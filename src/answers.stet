@@ -40,6 +40,7 @@ spec fn is_from(cause: Cause, id: Int, answer: Answer) -> Bool {
 
 fn approve(_: Anyone<Answers>, id: Int, answer: Answer) -> Outcome {
   claim before store.update(_, _, cause, _) { is_from(cause, id, answer) }
+  claim if succeeds { block.Block.approve returned _ }
   claim never uses block.Block.reject
 
   confirmed = codes.confirm(id, answer.email, answer.code)
@@ -51,6 +52,7 @@ fn approve(_: Anyone<Answers>, id: Int, answer: Answer) -> Outcome {
 
 fn reject(_: Anyone<Answers>, id: Int, answer: Answer) -> Outcome {
   claim before store.update(_, _, cause, _) { is_from(cause, id, answer) }
+  claim if succeeds { block.Block.reject returned _ }
   claim never uses block.Block.approve
 
   confirmed = codes.confirm(id, answer.email, answer.code)

@@ -76,8 +76,28 @@ spec fn has_moved(was: Block, now: Block, contact_id: Int) -> Bool {
     and before.email != after.email
 }
 
+spec fn is_complete(proposal: Proposal) -> Bool {
+  every contact_id in proposal.asked.value { proposal.approved.value.has(contact_id) }
+}
+
 spec fn counts_each_once(proposal: Proposal) -> Bool {
   proposal.approved.value.all_distinct(contact_id => contact_id)
+}
+
+spec fn has_two_parties(group: Block, contact_ids: [Int]) -> Bool {
+  any id, one in group.contacts {
+    contact_ids.has(id) and any other_id, other in group.contacts {
+      contact_ids.has(other_id) and one.holder_id != other.holder_id and one.email != other.email
+    }
+  }
+}
+
+proof fn asks_two_parties(group: Block, proposal: Proposal, approved: [Int]) {
+  claim if is_joint(group)
+      and asks_every_holder(group, proposal)
+      and (every id in proposal.asked.value { approved.has(id) }) {
+    has_two_parties(group, approved)
+  }
 }
 
 spec fn holds(group: Block, holder_id: Int) -> Bool {
@@ -135,13 +155,13 @@ pub fn keep<T: Owned>(
       and group.delegation.records != (old group).delegation.records {
     cause is :answer(by, _)
       and group.proposals.get(by.proposal_id) is some(proposal)
-      and any id, one in (old group).contacts {
-        proposal.approved.value.has(id) and any other_id, other in (old group).contacts {
-          proposal.approved.value.has(other_id)
-            and one.holder_id != other.holder_id
-            and one.email != other.email
-        }
-      }
+      and has_two_parties(old group, proposal.approved.value)
+  } by {
+    if cause is :answer(by, _)
+        and (old group).proposals.get(by.proposal_id) is some(was)
+        and group.proposals.get(by.proposal_id) is some(now) {
+      asks_two_parties(old group, was, now.approved.value)
+    }
   }
 
   // A new proposal is pending, asks every contact, and has no approvals.
@@ -190,7 +210,28 @@ pub fn keep<T: Owned>(
     }
   }
 
-  // It's taken away only when that contact's address changes.
+  // An answer with such a code isn't refused or dropped, if the proposal is waiting for it.
+  claim if cause is :answer(by, _)
+      and has_code(old group, cause, by.proposal_id, by.contact_id)
+      and (old group).proposals.get(by.proposal_id) is some(was)
+      and was.status == :pending
+      and was.asked.value.has(by.contact_id) {
+    succeeds
+      and group.proposals.get(by.proposal_id) is some(now)
+      and (now.approved.value.has(by.contact_id) or now.status == :rejected)
+  }
+
+  // The change that adds a proposal's last approval applies it.
+  claim every id, now in group.proposals {
+    if succeeds
+        and (old group).proposals.get(id) is some(was)
+        and not is_complete(was)
+        and is_complete(now) {
+      now.status == :applied
+    }
+  }
+
+  // An approval is taken away only when that contact's address changes.
   claim every id, was in (old group).proposals {
     if succeeds and group.proposals.get(id) is some(now) {
       every contact_id in was.approved.value {

@@ -27,8 +27,9 @@
 - A proposal that would change nothing gets 409. One that the same holder already has pending gets that proposal back, and mails new codes to those who haven't approved. Once it has been rejected or has lapsed, the same request makes a new proposal.
 - A holder can have 10 proposals pending for a block, and send 600 an hour. A proposal doesn't expire.
 - A code lasts 72 hours, and can be entered more than once, so a contact can reject what they've approved while it's still pending. A new code doesn't end an earlier one.
-- A contact is sent at most five codes an hour for a proposal. Further requests succeed and send nothing.
+- A contact is sent at most five codes an hour for a proposal, counted anew when an operator changes their address. Further requests succeed and send nothing.
 - One client address can send 600 answers or requests for a code a minute.
+- Each copy of the server counts those limits on proposals, codes and answers for itself, from when it started. A request that's refused or fails for another reason still counts.
 - Codes are queued just after a proposal or a contact is saved. If the request fails in between, sending it again queues them, and so does a contact's request for a new code.
 - An answer with a valid code to a proposal that has ended gets 200 if it ended the way that the answer asks, and otherwise 409.
 - Contacts are mailed when a proposal applies, and not when it's rejected or lapses.

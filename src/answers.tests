@@ -112,6 +112,14 @@ test "a stranger can't fill a contact's inbox, or end their code" {
     }
 
     expect codes_mailed(since, id, ann).size == 5
+    wait(55m)
+    expect ask_for_code(id, ann) == 204
+    wait(30s)
+    expect codes_mailed(since, id, ann).size == 5
+
+    wait(10m)
+    expect ask_for_code(id, ann) == 204
+    expect becomes_true(2m, () => codes_mailed(since, id, ann).size == 6)
     expect desk.answer("approve", id, ann, first).status() == 200
   })
 }
@@ -137,5 +145,28 @@ test "someone who's a contact of two blocks answers for each with its own code" 
     wait(30s)
     expect codes_mailed(since, id, eve).is_empty() and codes_mailed(since, inner_id, bo).is_empty()
     expect [ann, eve, bo].map(email => desk.notices_mailed(since, email).size) == [1, 1, 0]
+  })
+}
+
+test "one client address can send 600 answers or requests for a code a minute" {
+  set_time_limit(2m)
+  with_server(() => {
+    (joint, since) = (add_joint_block(), checkpoint())
+    id = joint.propose("new.example.net")
+    code = code_for(since, id, ann)
+    for _ in 0..200 {
+      expect desk.answer("approve", id, ann, "wrong").status() == 403
+      expect desk.answer("reject", id, ann, "wrong").status() == 403
+      expect ask_for_code(id, "eve@east.example") == 204
+    }
+
+    for verb in ["approve", "reject"] { expect desk.answer(verb, id, ann, code).status() == 429 }
+    expect ask_for_code(id, ann) == 429
+    wait(30s)
+    expect desk.answer("approve", id, ann, code).status() == 429
+    expect operator().get("/proposals/{id}").json_at("approved") == "[]"
+
+    wait(35s)
+    expect desk.answer("approve", id, ann, code).text_at("status") == "pending"
   })
 }

@@ -11,6 +11,7 @@ import server/db
 import server/email_codes
 import server/http
 import server/members_sql
+import server/rate
 import ./access
 import ./block { ContactIds, Recipient }
 import ./email { Email }
@@ -55,17 +56,18 @@ fn recipient_of(alias: Str) -> Recipient? {
   }
 }
 
+// The library's own limit refills as the hour goes on, so alone it would let nine through.
+const mailings = rate.Rate { name: "codes", n: 5, per: 1h }
+
 // Queues a code for each recipient, unless they've been sent five in the last hour. It can't be
 // part of a transaction, so call it once the change that needs them has been saved.
 pub fn request(asking: http.Request, recipients: [Recipient]) {
   for recipient in recipients {
+    alias = alias_of(recipient)
+    if not rate.spend(mailings, alias, 1) { continue }
+
     // Each route has its own limit. One here could stop partway through a proposal's contacts.
-    email_codes.request(
-      asking,
-      alias_of(recipient),
-      members_sql.Accounts {},
-      max_hourly_per_ip: 0x7fff_ffff,
-    )
+    email_codes.request(asking, alias, members_sql.Accounts {}, max_hourly_per_ip: 0x7fff_ffff)
   }
 }
 

@@ -1,6 +1,8 @@
 import keys { KeyChecks }
-import server/scenarios { anonymous }
-import ./desk { add_holder, add_joint_block, operator, refusal, test_keys, with_server }
+import server/scenarios { anonymous, checkpoint, wait }
+import ./desk {
+  add_holder, add_joint_block, ann, bo, codes_mailed, cy, operator, refusal, test_keys, with_server,
+}
 
 with scenarios
 with Keys, KeyChecks = test_keys()
@@ -61,5 +63,55 @@ test "a repeated proposal is the same one, and each holder has room for ten" {
     expect refusal(joint.try_propose(joint.north, "more.example.net")) == "409 too_many_pending"
     expect joint.try_propose(joint.south, "more.example.net").status() == 201
     expect operator().get("/proposals").int_at("items.size") == 11
+  })
+}
+
+test "a repeat mails those who haven't approved, and once it has ended it's a new proposal" {
+  with_server(() => {
+    (joint, since) = (add_joint_block(), checkpoint())
+    (id, _other) = (joint.propose("a.example.net"), joint.propose("b.example.net"))
+    expect desk.approve(since, id, ann).status() == 200
+    wait(30s)
+
+    later = checkpoint()
+    expect joint.propose("a.example.net") == id
+    wait(30s)
+    expect [ann, bo, cy].map(email => codes_mailed(later, id, email).size) == [0, 1, 1]
+    expect later.outgoing_calls("MAIL").size == 2
+
+    ending = if each(true, false) {
+      desk.reject(since, id, bo)
+    } else {
+      joint.delegate(1, [desk.listed(joint.north, ann), desk.listed(joint.south, bo)])
+    }
+
+    expect ending.status() == 200
+    again = joint.try_propose(joint.north, "a.example.net")
+    expect again.int_at("id") != id and again.json_at("approved") == "[]"
+    expect refusal(desk.approve(since, id, ann)).starts_with("409")
+    expect refusal(desk.answer("approve", again.int_at("id"), ann, desk.code_for(since, id, ann)))
+      == "403 bad_code"
+  })
+}
+
+test "a holder can send 600 proposals an hour, and doesn't use up another's" {
+  set_time_limit(2m)
+  with_server(() => {
+    joint = add_joint_block()
+
+    // Those that are refused count too, and are quicker to send.
+    for _ in 0..599 {
+      expect joint.try_propose(joint.north, "old.example.net").status() == 409
+    }
+
+    expect joint.try_propose(joint.north, "a.example.net").status() == 201
+    expect joint.try_propose(joint.north, "b.example.net").status() == 429
+    expect joint.try_propose(joint.south, "b.example.net").status() == 201
+
+    wait(55m)
+    expect joint.try_propose(joint.north, "b.example.net").status() == 429
+    expect operator().get("/proposals").int_at("items.size") == 2
+    wait(10m)
+    expect joint.try_propose(joint.north, "b.example.net").status() == 201
   })
 }

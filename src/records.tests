@@ -36,3 +36,13 @@ test "only a host name is read as one" {
   expect HostName.read("{"a.".repeat(125)}net") is not none
   expect HostName.read("{"a.".repeat(125)}nets") is none
 }
+
+test "a change has at most 200 routes and 20 name servers" {
+  route = `{"asn":1,"prefix":"192.0.2.0/24"}`
+  for (field, item, most) in [("routes", route, 200), ("name_servers", `"a.example"`, 20)] {
+    for size in [most, most + 1] {
+      body = "\{\"{field}\":[{List.filled(size, Text(item)).join(",")}]}"
+      expect (json.try_decode<Change>(body) is not none) == (size == most)
+    }
+  }
+}

@@ -2,6 +2,7 @@ import json
 import tasks
 import server/access_test { Customer }
 import server/scenarios { anonymous, becomes_true, checkpoint, wait }
+import server/two_worlds
 import ./desk {
   Joint, Listed, add_holder, add_joint_block, ann, bo, code_for, cy, listed, notices_mailed,
   operator, status_of, test_keys, with_server,
@@ -154,4 +155,48 @@ test "each route keeps the holders of different blocks apart" {
     // These go by a code and not by an account. answers.tests tries them.
     :untested("POST /proposals/*"),
   ])
+}
+
+test "outsiders can't tell what a block's holders have proposed, even one who used to hold it" {
+  set_time_limit(5m)
+  two_worlds.run(with_server, worlds => {
+    (joint, east) = (add_joint_block(), add_holder("east"))
+    eve = listed(east, "eve@east.example")
+    _ = desk.register("198.51.100.0/24", [listed(joint.south, bo), eve])
+    _ = joint.propose("earlier.example.net")
+    west = add_holder("west")
+    _ = joint.delegate(1, [listed(joint.north, ann), listed(west, "wes@west.example")])
+    _ = worlds.secretly_either(
+      owner: joint.north.client,
+      outsiders: [joint.south.client, east.client, anonymous()],
+      () => joint.try_propose(joint.north, "a.example.net"),
+      () => joint.try_propose(joint.north, "b.example.net"),
+    )
+
+    // A holder would be told that this is a repeat in one world.
+    for outsider in [joint.south, east] { _ = joint.try_propose(outsider, "a.example.net") }
+    worlds.also_get(["/proposals?block_id=1", "/proposals?limit=1"])
+  })
+}
+
+test "outsiders can't tell who a block's contacts are, even by guessing right" {
+  set_time_limit(5m)
+  two_worlds.run(with_server, worlds => {
+    (joint, east) = (add_joint_block(), add_holder("east"))
+    id = joint.propose("new.example.net")
+    guess = "di@north.example"
+    _ = worlds.secretly_either(
+      owner: joint.north.client,
+      outsiders: [east.client, anonymous()],
+      () => joint.move_contact(1, guess),
+      () => joint.move_contact(1, "ed@north.example"),
+    )
+
+    for verb in ["approve", "reject"] { _ = desk.answer(verb, id, guess, "k7qm-2x9d-ht4b") }
+
+    // This goes past the limit on a contact's codes.
+    for _ in 0..6 {
+      _ = anonymous().post("/proposals/{id}/codes", json.object().put("email", guess).finish())
+    }
+  })
 }

@@ -35,15 +35,6 @@ proof fn numbers_read_back(a: Int, b: Int, c: Int) {
   claim parsed_int(signed_decimal(a)) == a
     and parsed_int(signed_decimal(b)) == b
     and parsed_int(signed_decimal(c)) == c
-
-  int_reads_back(a, 0)
-  int_reads_back(b, 0)
-  int_reads_back(c, 0)
-  prove not signed_decimal(a).has('.')
-  prove not signed_decimal(b).has('.')
-  prove not signed_decimal(c).has('.')
-  parts_join(signed_decimal(a), '.', signed_decimal(b))
-  parts_join(signed_decimal(a) + ['.'] + signed_decimal(b), '.', signed_decimal(c))
 }
 
 fn recipient_of(alias: Str) -> Recipient? {

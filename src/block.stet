@@ -256,6 +256,16 @@ pub data Recipient { proposal_id: Int, contact_id: Int, address_version: Int }
 
 // Each contact who has yet to approve a pending proposal, once for each such proposal.
 pub fn Block.unanswered(self) -> List<Recipient> {
+  claim every proposal_id, proposal in @proposals {
+    every contact_id, contact in @contacts {
+      proposal.approved.value.has(contact_id) or result.has(Recipient {
+        proposal_id,
+        contact_id,
+        address_version: contact.address_version,
+      })
+    }
+  }
+
   var found = List<Recipient>()
   for proposal_id, proposal in @proposals {
     for contact_id, contact in @contacts {

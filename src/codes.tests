@@ -50,3 +50,18 @@ test "an alias names its recipient" (recipient: Recipient) {
   expect recipient_of(alias_of(recipient)) == recipient
   expect smtp.Address.parse(alias_of(recipient)) is not none
 }
+
+test "a code that's still queued isn't sent once its proposal has ended" {
+  with_server(() => {
+    (joint, since) = (add_joint_block(), checkpoint())
+    set_peer("smtp", :down)
+    id = joint.propose("new.example.net")
+    contacts = [desk.listed(joint.north, ann), desk.listed(joint.south, bo)]
+    expect joint.delegate(1, contacts).status() == 200
+    wait(5s)
+    set_peer("smtp", :ok)
+    _ = code_for(since, joint.propose("other.example.net"), ann)
+    wait(2m)
+    expect [ann, bo, cy].all(email => desk.codes_mailed(since, id, email).is_empty())
+  })
+}

@@ -110,9 +110,8 @@ pub fn send_requested(by: Mailer) {
   }, lifetime)
 }
 
-fn find_contact(id: Int) -> ContactRow? { db.find<ContactRow>(access.all_contacts(), id) }
-
 data Waiting is Row {
+  contact: ContactRow,
   prefix: Net,
   proposer: Text,
   current: json.AsText<Records>,
@@ -124,9 +123,12 @@ fn forward(by: Mailer, alias: smtp.Address, code: Str) {
   // A code goes only to the address that its contact has now, and only if it was made for that one.
   claim before Mailer.send(_, to, _, _) {
     recipient_of(alias.as_str()) is some(recipient)
-      and last find_contact(recipient.contact_id) returned some(contact)
-      and contact.address_version == recipient.address_version
-      and contact.email == to
+      and last db.one<Waiting> returned some(stored)
+      and stored.contact == ContactRow {
+        id: recipient.contact_id,
+        email: to,
+        address_version: recipient.address_version,
+      }
   }
 
   // It goes in a letter about the proposal that it answers.
@@ -140,11 +142,10 @@ fn forward(by: Mailer, alias: smtp.Address, code: Str) {
 
   recipient = recipient_of(alias.as_str()) else panic("codes are only requested for aliases")
 
-  // There's nothing to send if the proposal has ended, or the contact has moved or been removed.
-  contact = find_contact(recipient.contact_id) else return
-  if contact.address_version != recipient.address_version { return }
+  // There's nothing to send if the proposal has ended, or the contact has been removed.
   found = db.one<Waiting>("""
-    select block.prefix, account.name as proposer, block.records as current,
+    select contact.id, contact.email, contact.address_version, block.prefix,
+      account.name as proposer, block.records as current,
       pending_proposal.records as proposed, pending_proposal.asked
     from {access.all_pending()}
     join {access.all_blocks()} on block.id = pending_proposal.block_id
@@ -153,6 +154,12 @@ fn forward(by: Mailer, alias: smtp.Address, code: Str) {
     where pending_proposal.id = {recipient.proposal_id} and contact.id = {recipient.contact_id}
     """)
     else return
+
+  // Nor if they've moved. The id is compared too, since a proof can't see what the query asks for.
+  contact = found.contact
+  if contact.id != recipient.contact_id or contact.address_version != recipient.address_version {
+    return
+  }
 
   question = letters.Question {
     proposal_id: recipient.proposal_id,

@@ -35,7 +35,16 @@ claim never uses Db.write except [
 claim never uses db_group.update except [store.update]
 claim never uses store.save_ended except [store.update]
 
-// Only these routes, whose claims tie it to the request's code, record an answer.
+// Only these name a change's cause, and each takes what shows that its caller may ask for it.
+claim never uses store.update except [
+  store.delegate,
+  store.edit_contacts,
+  store.propose,
+  store.answer,
+]
+
+// Only these routes, whose claims tie it to the request, record a proposal or an answer.
+claim never uses store.propose except [proposals.propose]
 claim never uses store.answer except [answers.approve, answers.reject]
 
 // Codes are made in one place, and all mail goes through functions that say whom it's for.

@@ -52,16 +52,40 @@ Each contact then answers with the code from their mail:
 A list has up to 100 `items`, and a `next` to pass as `?after=`. A refusal has an `error`, and often a `code` such as `bad_code` or `lapsed`. If a write gets a 5xx or no reply, it's safe to send it again.
 
 ## What's proved
-These hold for every change that the program makes to a registered block (src/rules.stet):
-- Its routes and name servers change only when a pending proposal applies, and then to what that proposal says. A proposal is never reworded.
-- A new proposal asks every contact who's listed, and applies only once each of them has approved. So each holder has a contact who approved.
-- An approval or a rejection is recorded only for the contact, the proposal and the version of their address that the request's code stands for. A new address has a new version, and takes back that contact's approvals of pending proposals.
-- A proposal applies only to the delegation version that it recorded. The version goes up when one applies or the holders change, and no proposal for an earlier version stays pending.
+These hold for every change that the program makes to a block, from its registration on (src/rules.stet):
+- It has two holders or more, and no address is listed twice. Only an operator's request changes its contacts.
+- Its routes and name servers change only when a pending proposal applies, and then to what that proposal says.
+- A new proposal is in the name of the holder who sent it, who holds the block. It has the lists that they gave, and the block's own for one that they left out. It's never reworded.
+- A new proposal asks every contact who's listed, and applies only once each of them has approved. So each holder has a contact who approved, and that's at least two different addresses.
+- An approval or a rejection is recorded only for the proposal in the request, and the contact who has the request's address now. The code library has to have accepted the request's code for that proposal, that contact and that version of their address. The route for approving can't reject, nor the other way around.
+- An approval is listed once. A new address has a new version, and takes back that contact's approvals of pending proposals. Nothing else takes one back.
+- A proposal applies only to the delegation version that it recorded, and no proposal for an earlier version stays pending. The version goes up when one applies or the holders change, and otherwise only when an operator delegates the block anew.
+- A proposal lapses only when the version goes up, or a contact whom it asked is removed.
 
-It's also proved that once a contact's code has been accepted, their approval counts if they were asked, the last approval applies the proposal, and a rejection ends it. A code is accepted only if the code library finds it valid.
+The rules also let valid requests through. Once the block is loaded, a holder who has room can propose any change, an approval with a valid code counts if that contact was asked, the last approval applies the proposal, and a rejection ends it.
+
+Saving (src/store.stet):
+- A block is saved only after one change that keeps those rules. Each proposal that has ended is then taken out of the block, and passed to the insert that records it as ended.
+- When one has applied, a notice is queued for each of the block's contacts before the save returns. None is queued for any other proposal.
+
+Mail (src/codes.stet, src/mailer.stet):
+- A code is mailed only to the address that was just read for its contact, and only if that's the version of their address that it was made for. The letter has no other recipient, and is made from that code and its proposal's number.
+- The name that the code library knows a code by is different for each proposal, contact and version of an address.
+
+### Where the proofs stop
+- They don't see what SQL does. They trust that a block is locked, loaded and saved as it was left, that a query gives a contact's id, address and version from one row, that an id isn't used again, and that a transaction is all or nothing. So "at most once" is proved up to the statements that are sent.
+- They trust the libraries to say who's signed in and who's an operator, to accept only a code that was made for that name, and to run queued jobs.
+- They show that mail can't go astray, and not that it arrives. Nor do they cover what a reply says.
+- They don't cover a request that panics, or another program's writes to the tables.
+
+## What's checked as it runs
+- Each save checks that a block with contacts has two holders and no address twice, and that its pending proposals are for this version and ask someone from each holder. If another program has broken that, a change that doesn't mend it gets 500. Delegating the block anew mends it.
+- The database refuses an address that's twice in a block, and a proposal that ends twice.
 
 ## What's only tested
-- That each code is mailed to the right address with the right words, that an answer is matched to the right contact and proposal, that a code expires, and that the notices go out.
-- Locking and saving a block, and moving an ended proposal out of reach, so that it can't apply later or twice. The tests race answers against each other and against operators, cut requests short with crashes and lost replies, and run two real copies on one database (test/largest.py, or slow/fullest.sh at every limit).
-- That a proposal lapses only when it should, by comparison with a model.
-- Who may call each route and see each block, and the checks on input. Those include that a block has two holders or more, with no address listed twice, and that a route is inside its block.
+- Locking and saving a block. The tests race answers against each other and against operators, cut requests short with a sample of crashes and lost replies, and run two real copies on one database (test/largest.py, or slow/fullest.sh at every limit).
+- Finding the contact and the block for an answer, so that a valid one isn't refused.
+- That codes and notices are sent and have the right words, that a notice goes to the right address, and that a code expires.
+- Who may call each route and see each block. Outsiders get the same replies whatever a block's holders propose and whoever its contacts are, though how long a reply takes isn't compared. They can tell from the ids how many blocks, contacts and proposals there are.
+- The checks on input, such as that a route is inside its block, and that an address has one spelling. Nothing can tell if two addresses reach the same mailbox.
+- The limits in NOTES.md. Those on proposals an hour, codes an hour and answers a minute are tested on one copy of the server, from one client address.

@@ -1,8 +1,8 @@
 import keys { KeyChecks }
 import server/scenarios { anonymous, becomes_true, checkpoint, move_clock, wait }
 import ./desk {
-  add_holder, add_joint_block, ann, bo, code_for, codes_mailed, cy, operator, refusal, status_of,
-  test_keys, with_server,
+  add_holder, add_joint_block, ann, ask_for_code, bo, code_for, codes_mailed, cy, operator, refusal,
+  status_of, test_keys, with_server,
 }
 
 with scenarios
@@ -78,10 +78,6 @@ test "when one proposal applies, the block's others lapse" {
     expect refusal(desk.approve(since, second, cy)) == "409 lapsed"
     expect joint.name_server() == "a.example.net"
   })
-}
-
-fn ask_for_code(id: Int, email: Str) -> Int {
-  anonymous().post("/proposals/{id}/codes", json.object().put("email", email).finish()).status()
 }
 
 test "a code lasts for three days, and a contact can ask for another" {

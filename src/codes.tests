@@ -1,5 +1,7 @@
 import keys { KeyChecks }
+import server/db { Db }
 import server/scenarios { becomes_true, checkpoint, kill, last_as_reply, set_peer, start, wait }
+import server/test_db
 import ./desk { add_joint_block, ann, bo, code_for, cy, test_keys, with_server }
 
 with scenarios
@@ -63,5 +65,24 @@ test "a code that's still queued isn't sent once its proposal has ended" {
     _ = code_for(since, joint.propose("other.example.net"), ann)
     wait(2m)
     expect [ann, bo, cy].all(email => desk.codes_mailed(since, id, email).is_empty())
+  })
+}
+
+fn stored_codes() -> Int {
+  with Db = test_db.of_scene() {
+    db.one<Int>("select count(*) from st_email_code") else panic("a count has a row")
+  }
+}
+
+test "a stranger can't have codes made for a proposal that has ended" {
+  with_server(() => {
+    (joint, since) = (add_joint_block(), checkpoint())
+    id = joint.propose("new.example.net")
+    for email in [ann, bo, cy] { _ = code_for(since, id, email) }
+    expect desk.reject(since, id, bo).status() == 200
+
+    expect desk.ask_for_code(id, ann) == 204
+    wait(30s)
+    expect stored_codes() == 3
   })
 }

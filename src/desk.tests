@@ -120,4 +120,8 @@ pub fn reject(since: Checkpoint, id: Int, email: Str) -> Reply {
   answer("reject", id, email, code_for(since, id, email))
 }
 
+pub fn ask_for_code(id: Int, email: Str) -> Int {
+  anonymous().post("/proposals/{id}/codes", json.object().put("email", email).finish()).status()
+}
+
 pub fn status_of(id: Int) -> Text { operator().get("/proposals/{id}").text_at("status") }

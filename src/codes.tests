@@ -2,6 +2,7 @@ import keys { KeyChecks }
 import server/db { Db }
 import server/scenarios { becomes_true, checkpoint, kill, last_as_reply, set_peer, start, wait }
 import server/test_db
+import ./block { Status }
 import ./desk { add_joint_block, ann, bo, code_for, cy, test_keys, with_server }
 
 with scenarios
@@ -84,5 +85,36 @@ test "a stranger can't have codes made for a proposal that has ended" {
     expect desk.ask_for_code(id, ann) == 204
     wait(30s)
     expect stored_codes() == 3
+  })
+}
+
+test "whichever route asks, and however a proposal stands, each code that's made is mailed" {
+  with_server(() => {
+    (joint, since) = (add_joint_block(), checkpoint())
+    id = joint.propose("new.example.net")
+    for email in [ann, bo, cy] { _ = code_for(since, id, email) }
+    status = each(Status.all)
+    match status {
+      :pending => {}
+      :applied => for email in [ann, bo, cy] { _ = desk.approve(since, id, email) }
+      :rejected => _ = desk.reject(since, id, bo)
+      :lapsed => _ = desk.operator().delete("{joint.path}/contacts/3")
+    }
+
+    expect desk.status_of(id) == status.name
+    (added, moved) = ("di@north.example", "ed@south.example")
+    listing = json.encode(desk.listed(joint.north, added))
+    expect desk.operator().post("{joint.path}/contacts", listing).status() == 201
+    expect joint.move_contact(2, moved).status() == 204
+    _ = joint.try_propose(joint.north, "new.example.net")
+    for proposal_id in [id, 99] {
+      for email in [ann, bo, cy, added, moved] {
+        expect desk.ask_for_code(proposal_id, email) == 204
+      }
+    }
+
+    wait(30s)
+    expect stored_codes()
+      == since.outgoing_calls("MAIL").count(letter => letter.contains("Your code: "))
   })
 }

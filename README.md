@@ -46,7 +46,7 @@ Each contact then answers with the code from their mail:
 | `GET /proposals` | Operators, and the block's holders | Lists those that are pending. `?block_id=` narrows it |
 | `GET /proposals/:id` | Operators, and the block's holders | Its `status` is `pending`, `applied`, `rejected` or `lapsed` |
 | `POST /proposals/:id/approve` or `/reject` | Contacts | `email`, `code` |
-| `POST /proposals/:id/codes` | Anyone | `email`. Mails a new code, if that's a contact's |
+| `POST /proposals/:id/codes` | Anyone | `email`. Mails a new code, if that's a contact's and the proposal is pending |
 | `GET /healthz` | Anyone | |
 
 A list has up to 100 `items`, and a `next` to pass as `?after=`. A refusal has an `error`, and often a `code` such as `bad_code` or `lapsed`. If a write gets a 5xx or no reply, it's safe to send it again.

@@ -78,7 +78,8 @@ data CodeWanted is Json { email: Email }
 
 // The reply is the same for any address, so it doesn't tell a stranger who the contacts are.
 fn send_new_code(_: Anyone<Answers>, request: http.Request, id: Int, wanted: CodeWanted) {
-  if codes.find_recipient(id, wanted.email) is some(recipient) {
+  // Ended proposals pile up, so codes for them could crowd out the counts and jobs of other blocks.
+  if codes.find_recipient(access.all_pending(), id, wanted.email) is some(recipient) {
     codes.request(request, [recipient])
   }
 }

@@ -64,12 +64,16 @@ pub fn request(asking: http.Request, recipients: [Recipient]) {
 
 data ContactRow is Row { id: Int, email: Email, address_version: Int }
 
-// Finds the contact who has this address now, in the proposal's block.
-pub fn find_recipient(proposal_id: Int, email: Email) -> Recipient? {
+// Finds the contact who has this address now, in the block of one of these proposals.
+pub fn find_recipient<T: sql.Named>(
+  proposals: sql.Rows<T>,
+  proposal_id: Int,
+  email: Email,
+) -> Recipient? {
   contact = try db.one<ContactRow>("""
     select contact.* from {access.all_contacts()}
     where contact.email = {email}
-      and contact.block_id = (select block_id from {access.all_proposals()} where id = {proposal_id})
+      and contact.block_id = (select block_id from {proposals} where id = {proposal_id})
     """)
   Recipient { proposal_id, contact_id: contact.id, address_version: contact.address_version }
 }
@@ -94,7 +98,7 @@ pub fn confirm(proposal_id: Int, email: Email, code: Str) -> Confirmed {
   claim if succeeds { was_accepted(result.recipient, code) }
   claim if fails { email_codes.is_valid never returned true }
 
-  recipient = find_recipient(proposal_id, email) else fail block.bad_code()
+  recipient = find_recipient(access.all_proposals(), proposal_id, email) else fail block.bad_code()
   if not email_codes.is_valid(alias_of(recipient), code, members_sql.Accounts {}) {
     fail block.bad_code()
   }

@@ -25,6 +25,12 @@ test "only operators manage accounts, and a new token ends the last one" {
   })
 }
 
+test "an operator isn't told that ADMIN_TOKEN has been replaced, since it goes on working" {
+  with_server(() => {
+    expect desk.refusal(operator().post("/accounts/1/token", "")) == "409 token_is_a_setting"
+  })
+}
+
 test "an account's name is new, and fit for mail" {
   with_server(() => {
     _ = add_holder("north")

@@ -1,7 +1,7 @@
 import json
 import tasks
 import server/access_test { Customer }
-import server/scenarios { anonymous, becomes_true, checkpoint, wait }
+import server/scenarios { TestClient, anonymous, becomes_true, checkpoint, wait }
 import server/two_worlds
 import ./desk {
   Joint, Listed, add_holder, add_joint_block, ann, bo, code_for, cy, listed, notices_mailed,
@@ -28,6 +28,27 @@ test "only operators manage accounts, and a new token ends the last one" {
 test "an operator isn't told that ADMIN_TOKEN has been replaced, since it goes on working" {
   with_server(() => {
     expect desk.refusal(operator().post("/accounts/1/token", "")) == "409 token_is_a_setting"
+  })
+}
+
+test "each account has one token that works, which is the last that it was given" {
+  with_server(() => {
+    _ = operator().post("/accounts", `{"name":"second","role":"operator"}`)
+    second = desk.with_token("second", operator().post("/accounts/2/token", "").text_at("token"))
+    everyone = [operator(), second, add_holder("north").client]  // in the order of their ids
+
+    id = each(1, 2, 3)
+    var clients: List<TestClient> = [everyone[id - 1]]
+    for _ in 0..2 {
+      asker = if id == 2 { clients[clients.size - 1] } else { everyone[each(0, 1)] }
+      reply = asker.post("/accounts/{id}/token", "")
+      if reply.status() == 201 { clients.push(desk.with_token("new", reply.text_at("token"))) }
+      for at, client in clients {
+        expect client.get("/blocks").status() == if at == clients.size - 1 { 200 } else { 401 }
+      }
+    }
+
+    expect id == 1 or clients.size == 3
   })
 }
 

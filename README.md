@@ -11,7 +11,7 @@ An HTTP service for address blocks that several organizations hold together. A h
 | Setting | |
 |-|-|
 | `DATABASE_URL` | The Postgres database |
-| `ADMIN_TOKEN` | The first operator's token, of at least 16 bytes |
+| `ADMIN_TOKEN` | The token of the first operator, who is account 1. It has at least 16 bytes |
 | `SMTP` | The relay's HOST:PORT, which has to offer TLS. `log` prints each mail instead, for trying it out |
 | `SMTP_LOGIN` | user:password@HOST, if the relay needs a login |
 | `MAIL_FROM`, `PUBLIC_URL` | The mail's sender, and the desk's address as the mail gives it |
@@ -36,7 +36,7 @@ Each contact then answers with the code from their mail:
 | Route | Who | Body |
 |-|-|-|
 | `GET /accounts`, `POST /accounts` | Operators | `name`, and `role`, which is `holder` or `operator` |
-| `POST /accounts/:id/token` | Operators | None. The account's last token stops working |
+| `POST /accounts/:id/token` | Operators | None. The account's last token stops working. Account 1 gets 409, so change `ADMIN_TOKEN` instead |
 | `POST /blocks` | Operators | `prefix`, `contacts`, and any first `routes` and `name_servers` |
 | `PUT /blocks/:id/delegation` | Operators | `replaces_version`, and the `contacts` of all the new holders |
 | `POST /blocks/:id/contacts` | Operators | `holder_id`, `email` |

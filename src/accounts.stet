@@ -36,6 +36,10 @@ fn add_account(operator: Staff<Text>, edit tx: Tx, new: NewAccount) -> Created<A
 
 // The account's last token stops working.
 fn replace_token(operator: Staff<Text>, edit tx: Tx, id: Int) -> http.Response {
+  if id == access.admin_id {
+    fail error.conflict("to replace that token, change ADMIN_TOKEN", code: "token_is_a_setting")
+  }
+
   token = auth.new_token()
   tx.must_change("update {access.accounts(operator)} set token_hash = {token.hash} where id = {id}")
   http.json_with_token(201, "token", token)

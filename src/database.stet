@@ -80,5 +80,15 @@ pub Migrations is db.Schema {
           ended_at timestamptz not null default now())
         """,
     ),
+
+    // The admin's token is a setting. A stored one would outlast a change to that.
+    db.step(
+      "forbid_stored_admin_token",
+      """
+        update account set token_hash = null where id = 1;
+        alter table account add constraint admin_has_no_stored_token
+          check (id <> 1 or token_hash is null)
+        """,
+    ),
   ]
 }

@@ -178,3 +178,14 @@ test "only operators change contacts, and never so that one mailbox answers for 
     expect operator().delete("/blocks/9/contacts/2").status() == 404
   })
 }
+
+test "an address that couldn't be mailed in lower case is refused" {
+  with_server(() => {
+    (joint, email) = (add_joint_block(), "di@[IPv6:2001:db8::1]")
+    contacts: List<Listed> = [listed(joint.north, email), listed(joint.south, bo)]
+    expect desk.register("10.0.0.0/8", contacts).status() == 400
+    expect joint.delegate(1, contacts).status() == 400
+    expect operator().post("{joint.path}/contacts", json.encode(contacts[0])).status() == 400
+    expect joint.move_contact(1, email).status() == 400
+  })
+}

@@ -9,5 +9,12 @@ pub Email is Shown, FromText {
 
   fn text(self) -> Text { Text(self) }
 
-  fn read(text: Str) -> Email? { Email((try smtp.Address.parse(text)).as_str().lower_ascii()) }
+  fn read(text: Str) -> Email? {
+    // An address that's accepted can be mailed, and reads back from the database as it was saved.
+    claim if result is some(email) {
+      smtp.Address.parse(Text(email)) is not none and Text(email).lower_ascii() == Text(email)
+    }
+
+    Email((try smtp.Address.parse(text)).as_str().lower_ascii())
+  }
 }

@@ -15,6 +15,6 @@ pub Email is Shown, FromText {
       smtp.Address.parse(Text(email)) is not none and Text(email).lower_ascii() == Text(email)
     }
 
-    Email((try smtp.Address.parse(text)).as_str().lower_ascii())
+    Email((try smtp.Address.parse(text.lower_ascii())).as_str())
   }
 }

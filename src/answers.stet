@@ -10,7 +10,7 @@ import ./access
 import ./block { Status }
 import ./codes
 import ./email { Email }
-import ./rules { Cause }
+import ./rules { Cause, Verdict }
 import ./store
 
 pub fn add_routes(edit router: http.Router<Text>) {
@@ -31,33 +31,32 @@ data Answer is Json { email: Email, code: Text }
 data Outcome is Json { id: Int, status: Status }
 
 // The change is for the request's proposal and address, and the request's code stands for it.
-spec fn is_from(cause: Cause, id: Int, answer: Answer) -> Bool {
-  cause is :answer(by, email)
+spec fn is_from(cause: Cause, id: Int, answer: Answer, verdict: Verdict) -> Bool {
+  cause is :answer(by, email, given)
+    and given == verdict
     and by.proposal_id == id
     and email == answer.email
     and codes.was_accepted(by, answer.code)
 }
 
 fn approve(_: Anyone<Answers>, id: Int, answer: Answer) -> Outcome {
-  claim before store.update(_, _, cause, _) { is_from(cause, id, answer) }
+  claim before store.update(_, _, cause, _) { is_from(cause, id, answer, :approve) }
   claim if succeeds { block.Block.approve returned _ }
-  claim never uses block.Block.reject
 
   confirmed = codes.confirm(id, answer.email, answer.code)
   db.transaction(tx => {
-    store.answer(edit tx, confirmed, (group, by) => group.approve(by))
+    store.answer(edit tx, confirmed, :approve)
     outcome(edit tx, id, wanted: :applied)
   })
 }
 
 fn reject(_: Anyone<Answers>, id: Int, answer: Answer) -> Outcome {
-  claim before store.update(_, _, cause, _) { is_from(cause, id, answer) }
+  claim before store.update(_, _, cause, _) { is_from(cause, id, answer, :reject) }
   claim if succeeds { block.Block.reject returned _ }
-  claim never uses block.Block.approve
 
   confirmed = codes.confirm(id, answer.email, answer.code)
   db.transaction(tx => {
-    store.answer(edit tx, confirmed, (group, by) => group.reject(by))
+    store.answer(edit tx, confirmed, :reject)
     outcome(edit tx, id, wanted: :rejected)
   })
 }

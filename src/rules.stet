@@ -11,7 +11,9 @@ pub type Cause =
   | new_delegation
   | contact_edit
   | proposal(holder_id: Int, wanted: Change)
-  | answer(by: Recipient, email: Email)  // The request had this address, and a code for `by`.
+  | answer(by: Recipient, email: Email, verdict: Verdict)  // It had `email`, and a code for `by`.
+
+pub type Verdict = approve | reject
 
 // This is tested again each time that a block is saved. A block has no contacts only while it's
 // being registered.
@@ -62,7 +64,7 @@ spec fn applies(was: Block, now: Block, id: Int) -> Bool {
 // The code that was entered is for this proposal and the contact's current address, which is the
 // one in the request.
 spec fn has_code(was: Block, cause: Cause, id: Int, contact_id: Int) -> Bool {
-  cause is :answer(by, email)
+  cause is :answer(by, email, _)
     and by.proposal_id == id
     and by.contact_id == contact_id
     and was.contacts.get(contact_id) is some(contact)
@@ -117,7 +119,7 @@ pub fn keep<T: Owned>(
 
   // The records change only when a proposal applies.
   claim if succeeds and group.delegation.records != (old group).delegation.records {
-    cause is :answer(by, _) and applies(old group, group, by.proposal_id)
+    cause is :answer(by, _, _) and applies(old group, group, by.proposal_id)
   }
 
   // It applies only once all who were asked have approved, and gives the block what was proposed.
@@ -140,7 +142,7 @@ pub fn keep<T: Owned>(
   claim if succeeds
       and is_sound(old group)
       and group.delegation.records != (old group).delegation.records {
-    cause is :answer(by, _)
+    cause is :answer(by, _, _)
       and group.proposals.get(by.proposal_id) is some(proposal)
       and every _, contact in (old group).contacts {
         any id, colleague in (old group).contacts {
@@ -153,11 +155,11 @@ pub fn keep<T: Owned>(
   claim if succeeds
       and is_sound(old group)
       and group.delegation.records != (old group).delegation.records {
-    cause is :answer(by, _)
+    cause is :answer(by, _, _)
       and group.proposals.get(by.proposal_id) is some(proposal)
       and has_two_parties(old group, proposal.approved.value)
   } by {
-    if cause is :answer(by, _)
+    if cause is :answer(by, _, _)
         and (old group).proposals.get(by.proposal_id) is some(was)
         and group.proposals.get(by.proposal_id) is some(now) {
       asks_two_parties(old group, was, now.approved.value)
@@ -201,24 +203,29 @@ pub fn keep<T: Owned>(
     }
   }
 
-  // An approval is added only for a contact who has entered their own code.
+  // An approval is added only for a contact who has entered their own code, to approve.
   claim every id, now in group.proposals {
     if succeeds and (old group).proposals.get(id) is some(was) {
       every contact_id in now.approved.value {
-        was.approved.value.has(contact_id) or has_code(old group, cause, id, contact_id)
+        was.approved.value.has(contact_id)
+          or (cause is :answer(_, _, :approve) and has_code(old group, cause, id, contact_id))
       }
     }
   }
 
   // An answer with such a code isn't refused or dropped, if the proposal is waiting for it.
-  claim if cause is :answer(by, _)
+  claim if cause is :answer(by, _, verdict)
       and has_code(old group, cause, by.proposal_id, by.contact_id)
       and (old group).proposals.get(by.proposal_id) is some(was)
       and was.status == :pending
       and was.asked.value.has(by.contact_id) {
     succeeds
       and group.proposals.get(by.proposal_id) is some(now)
-      and (now.approved.value.has(by.contact_id) or now.status == :rejected)
+      and if verdict == :approve {
+        now.approved.value.has(by.contact_id)
+      } else {
+        now.status == :rejected
+      }
   }
 
   // The change that adds a proposal's last approval applies it.
@@ -257,10 +264,10 @@ pub fn keep<T: Owned>(
     }
   }
 
-  // A rejection is recorded only for a contact who has entered their own code.
+  // A rejection is recorded only for a contact who has entered their own code, to reject.
   claim every id, now in group.proposals {
     if succeeds and is_pending(old group, id) and now.status == :rejected {
-      cause is :answer(by, _) and has_code(old group, cause, id, by.contact_id)
+      cause is :answer(by, _, :reject) and has_code(old group, cause, id, by.contact_id)
     }
   }
 
@@ -296,7 +303,7 @@ pub fn keep<T: Owned>(
   // lapse a proposal.
   claim if succeeds and group.delegation.version != (old group).delegation.version {
     cause is :new_delegation
-      or (cause is :answer(by, _) and applies(old group, group, by.proposal_id))
+      or (cause is :answer(by, _, _) and applies(old group, group, by.proposal_id))
   }
 
   // Only operators change the contacts.
@@ -311,7 +318,7 @@ pub fn keep<T: Owned>(
 
   // The claims about harm follow from this.
   prove if is_sound(earlier) and group.delegation.records != earlier.delegation.records {
-    cause is :answer(by, _)
+    cause is :answer(by, _, _)
       and earlier.proposals.get(by.proposal_id) is some(was)
       and group.proposals.get(by.proposal_id) is some(now)
       and is_joint(earlier)

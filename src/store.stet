@@ -8,11 +8,11 @@ import server/db_group
 import server/http { SignedIn, Staff }
 import server/row
 import ./access
-import ./block { Block, Delegation, Listing, Proposal, Recipient }
+import ./block { Block, Delegation, Listing, Proposal }
 import ./codes { Confirmed }
 import ./notices
 import ./records { Change, Records }
-import ./rules { Cause }
+import ./rules { Cause, Verdict }
 
 // Adds a block that the holders in `listed` hold, and returns its id.
 pub fn add_block(
@@ -70,21 +70,20 @@ pub fn propose(holder: SignedIn<Text>, edit tx: Tx, id: Int, change: Change) -> 
 }
 
 // Changes the block of the proposal that a contact is answering.
-pub fn answer(
-  edit tx: Tx,
-  confirmed: Confirmed,
-  change: pure fn(edit Block, Recipient) fails error.Error,
-) {
+pub fn answer(edit tx: Tx, confirmed: Confirmed, verdict: Verdict) {
   by = confirmed.recipient
   id = row.required(
     tx.one<Int>("select block_id from {access.all_proposals()} where id = {by.proposal_id}")
   )
-  _ = update(edit tx, id, :answer(by, confirmed.email), (group, cause) => {
-    :answer(given, email) = cause else panic("the cause is passed on")
+  _ = update(edit tx, id, :answer(by, confirmed.email, verdict), (group, cause) => {
+    :answer(given, email, wanted) = cause else panic("the cause is passed on")
 
     // A query matched the address to the contact. This keeps the rules from resting on that.
     if group.contacts.get(given.contact_id)?.email != email { fail block.bad_code() }
-    change(edit group, given)
+    match wanted {
+      :approve => group.approve(given)
+      :reject => group.reject(given)
+    }
   })
 }
 

@@ -52,6 +52,9 @@ claim never uses email_codes.send_codes except [codes.send_requested]
 claim never uses mail.try_send_smtp except [Mailer.send]
 claim never uses Mailer.send except [codes.forward, notices.send]
 
+// Only the save that applies a proposal queues its notices.
+claim never uses notices.queue except [store.save_ended]
+
 fn add_routes(edit router: http.Router<Text>, post: Mailer) {
   from post
 

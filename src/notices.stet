@@ -31,7 +31,11 @@ pub fn queue(edit tx: Tx, block_id: Int, proposal_id: Int, contact_ids: [Int]) {
 }
 
 // A claim can't read the value that the library's `add` is given, so it names this one.
-fn add(edit tx: Tx, block_id: Int, notice: Notice) { Notices {}.add(edit tx, "{block_id}", notice) }
+fn add(edit tx: Tx, block_id: Int, notice: Notice) {
+  claim jobs_sql.Queue.add returned _
+
+  Notices {}.add(edit tx, "{block_id}", notice)
+}
 
 pub fn send_queued(by: Mailer) {
   Notices {}.run_calls(:one_peer, (_: Text, job: jobs.Job<Notice>) => send(by, job))

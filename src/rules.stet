@@ -299,6 +299,11 @@ pub fn keep<T: Owned>(
     }
   }
 
+  // A new delegation has a new version, even if it names the same holders.
+  claim if succeeds and cause is :new_delegation {
+    group.delegation.version > (old group).delegation.version
+  }
+
   // It goes up only when the block is delegated anew or a proposal applies, so nobody else can
   // lapse a proposal.
   claim if succeeds and group.delegation.version != (old group).delegation.version {

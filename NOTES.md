@@ -5,6 +5,11 @@
 - **Who keeps the list of contacts?** Only operators. A holder who could edit it could put their own address in every place, and approve alone.
 - **What if a contact is removed during a proposal?** They were listed when it was proposed, but no longer have an address to confirm at, so the proposal lapses, even if they had approved it.
 - **What if a contact is added during a proposal?** It doesn't wait for them, but they're mailed a code, and can reject it.
+- **Should one operator be able to change a block alone?** They can take a holder's token, point every contact at their own mailboxes, and then propose and approve. The old addresses are told nothing. The desk could tell them, or ask a second operator.
+- **May blocks overlap?** One may lie inside another, and the outer block's holders can then authorize a route for the inner one without its contacts being asked or told, and the other way around. The desk could refuse overlaps, or ask both blocks' contacts.
+- **Is it enough that a contact can ask for a code that never came?** If the server dies just after saving a proposal and the holder doesn't send it again, nobody is mailed. Nor is anyone but the log told of mail that's given up. The code library can't queue inside a transaction, so closing the first gap takes a table of the desk's own for codes.
+- **How much mail may one holder cause?** By proposing and rejecting, they can send each contact 600 letters an hour, and all blocks' codes share one queue. A lower limit would also slow a holder who has many blocks.
+- **Are the contacts' addresses secret?** No reply gives them away, but a stranger who guesses one can confirm it by how long a request for a code takes. Hiding that would mean saving something for every guess.
 
 ## What must always hold
 1. No holder changes our block alone. Its routing authorization and reverse-lookup servers change only when every contact who was listed at the time of the proposal has approved it, and then to just what was proposed.
@@ -18,18 +23,20 @@
 ## Other rules
 - The desk keeps the approved records, and doesn't publish them to RPKI or the DNS.
 - A block has 2 to 20 holders, and each has at least one contact. It has at most 100 contacts, 200 routes and 20 name servers.
-- No two of a block's contacts have the same address. Addresses and host names are kept in lower case.
+- No two of a block's contacts have the same address. Addresses and host names are kept in lower case, so an address at an IPv6 literal is refused.
 - No two blocks have the same prefix, but one may lie inside another. Each has its own holders and records. A block can't be deleted.
 - An account's name is unique, and has no control characters.
-- Operators set a block's first records, and can't change them or propose afterward.
+- Operators set a block's first records, and can't change them or propose afterward with their own accounts.
 - A holder sees a block and its proposals only while they hold it. Anyone else gets 404.
 - Proposing isn't approving: the proposer's own contacts have to approve too.
 - A proposal that would change nothing gets 409. One that the same holder already has pending gets that proposal back, and mails new codes to those who haven't approved. Once it has been rejected or has lapsed, the same request makes a new proposal.
+- Lists are kept and compared as they're given, so a new order or a repeated route counts as a change.
 - A holder can have 10 proposals pending for a block, and send 600 an hour. A proposal doesn't expire.
 - A code lasts 72 hours, and can be entered more than once, so a contact can reject what they've approved while it's still pending. A new code doesn't end an earlier one.
-- A contact is sent at most five codes an hour for a proposal, counted anew when an operator changes their address. Further requests succeed and send nothing.
+- At most five codes an hour are queued for a contact and a proposal, counted anew when an operator changes their address. Further requests succeed and send nothing. Codes that have waited for the relay arrive together.
 - One client address can send 600 answers or requests for a code a minute.
-- Each copy of the server counts those limits on proposals, codes and answers for itself, from when it started. A request that's refused or fails for another reason still counts.
-- Codes are queued just after a proposal or a contact is saved. If the request fails in between, sending it again queues them, and so does a contact's request for a new code.
+- Each copy of the server counts those limits on proposals, codes and answers for itself, from when it started. A request that's refused or fails for another reason still counts. A copy counts codes for 100,000 pairs of a contact and a proposal at a time. Further pairs share counts, so one may not get its code.
+- Codes are queued just after a proposal or a contact is saved. If the request fails in between, sending it again queues them, and so does a contact's request for a new code. But five tries that fail to queue a code use up that hour's five.
+- Mail that the relay refuses for good, or hasn't taken in 72 hours, is logged and given up.
 - An answer with a valid code to a proposal that has ended gets 200 if it ended the way that the answer asks, and otherwise 409.
 - Contacts are mailed when a proposal applies, and not when it's rejected or lapses.

@@ -16,6 +16,7 @@ An HTTP service for address blocks that several organizations hold together. A h
 | `SMTP_LOGIN` | user:password@HOST, if the relay needs a login |
 | `MAIL_FROM`, `PUBLIC_URL` | The mail's sender, and the desk's address as the mail gives it |
 | `HOST`, `PORT`, `HOSTS` | Where it listens, 127.0.0.1:8080 by default, and the names that it answers to |
+| `STET_BEHIND_PROXY` | `https`, if it's behind a proxy. Otherwise all contacts share one client's limit on answers, and a stranger can use it up |
 
 An operator adds two holders and their block, and one of them proposes a change:
 
@@ -47,7 +48,7 @@ Each contact then answers with the code from their mail:
 | `GET /proposals/:id` | Operators, and the block's holders | Its `status` is `pending`, `applied`, `rejected` or `lapsed` |
 | `POST /proposals/:id/approve` or `/reject` | Contacts | `email`, `code` |
 | `POST /proposals/:id/codes` | Anyone | `email`. Mails a new code, if that's a contact's and the proposal is pending |
-| `GET /healthz` | Anyone | |
+| `GET /healthz` | Anyone | It doesn't check the database or the relay |
 
 A list has up to 100 `items`, and a `next` to pass as `?after=`. A refusal has an `error`, and often a `code` such as `bad_code` or `lapsed`. If a write gets a 5xx or no reply, it's safe to send it again.
 
@@ -59,7 +60,7 @@ These hold for every change that the program makes to a block, from its registra
 - A new proposal asks every contact who's listed, and applies only once each of them has approved. So each holder has a contact who approved, and that's at least two different addresses.
 - An approval or a rejection is recorded only for the proposal in the request, and the contact who has the request's address now. The code library has to have accepted the request's code for that proposal, that contact and that version of their address. The route for approving can't reject, nor the other way around.
 - An approval is listed once. A new address has a new version, and takes back that contact's approvals of pending proposals. Nothing else takes one back.
-- A proposal applies only to the delegation version that it recorded, and no proposal for an earlier version stays pending. The version goes up when one applies or the holders change, and otherwise only when an operator delegates the block anew.
+- A proposal applies only to the delegation version that it recorded, and no proposal for an earlier version stays pending. The version goes up when one applies or an operator delegates the block anew, and at no other time. The holders can't change without that.
 - A proposal lapses only when the version goes up, or a contact whom it asked is removed.
 
 The rules also let valid requests through. Once the block is loaded, a holder who has room can propose any change, an approval with a valid code counts if that contact was asked, the last approval applies the proposal, and a rejection ends it.
@@ -68,7 +69,8 @@ Saving (src/store.stet):
 - A block is saved only after one change that keeps those rules. Each proposal that has ended is then taken out of the block, and passed to the insert that records it as ended.
 - When one has applied, a notice is queued for each of the block's contacts before the save returns. None is queued for any other proposal.
 
-Mail (src/codes.stet, src/mailer.stet):
+Mail (src/email.stet, src/codes.stet, src/mailer.stet):
+- An address that's accepted is in lower case, and is one that the mail library takes.
 - A code is mailed only to the address that was just read for its contact, and only if that's the version of their address that it was made for. The letter has no other recipient, and is made from that code and its proposal's number.
 - The name that the code library knows a code by is different for each proposal, contact and version of an address.
 
@@ -80,12 +82,13 @@ Mail (src/codes.stet, src/mailer.stet):
 
 ## What's checked as it runs
 - Each save checks that a block with contacts has two holders and no address twice, and that its pending proposals are for this version and ask someone from each holder. If another program has broken that, a change that doesn't mend it gets 500. Delegating the block anew mends it.
-- The database refuses an address that's twice in a block, and a proposal that ends twice.
+- The database refuses an address that's twice in a block, a proposal that ends twice, and a stored token for the first operator.
 
 ## What's only tested
 - Locking and saving a block. The tests race answers against each other and against operators, cut requests short with a sample of crashes and lost replies, and run two real copies on one database (test/largest.py, or slow/fullest.sh at every limit).
 - Finding the contact and the block for an answer, so that a valid one isn't refused.
-- That codes and notices are sent and have the right words, that a notice goes to the right address, and that a code expires.
-- Who may call each route and see each block. Outsiders get the same replies whatever a block's holders propose and whoever its contacts are, though how long a reply takes isn't compared. They can tell from the ids how many blocks, contacts and proposals there are.
+- That codes and notices are sent and have the right words, that a notice goes to the right address, that a code expires, and that none is queued for a proposal that has ended.
+- That an account has one token that works.
+- Who may call each route and see each block. Outsiders get the same replies whatever a block's holders propose and whoever its contacts are, though how long a reply takes can confirm a guess at a contact's address. They can also tell from the ids how many blocks, contacts and proposals there are.
 - The checks on input, such as that a route is inside its block, and that an address has one spelling. Nothing can tell if two addresses reach the same mailbox.
 - The limits in NOTES.md. Those on proposals an hour, codes an hour and answers a minute are tested on one copy of the server, from one client address.

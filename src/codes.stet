@@ -50,7 +50,7 @@ fn recipient_of(alias: Str) -> Recipient? {
 // The library's own limit refills as the hour goes on, so alone it would let nine through.
 const mailings = rate.Rate { name: "codes", n: 5, per: 1h }
 
-// Queues a code for each recipient, unless they've been sent five in the last hour. It can't be
+// Queues a code for each recipient, unless five have been queued in the last hour. It can't be
 // part of a transaction, so call it once the change that needs them has been saved.
 pub fn request(asking: http.Request, recipients: [Recipient]) {
   for recipient in recipients {

@@ -70,7 +70,7 @@ Saving (src/store.stet):
 - When one has applied, a notice is queued for each of the block's contacts before the save returns. None is queued for any other proposal.
 
 Mail (src/email.stet, src/codes.stet, src/mailer.stet):
-- An address that's accepted is in lower case, and is one that the mail library takes.
+- Each address is kept in lower case, in a form that the mail library takes.
 - A code is mailed only to the address that was just read for its contact, and only if that's the version of their address that it was made for. The letter has no other recipient, and is made from that code and its proposal's number.
 - The name that the code library knows a code by is different for each proposal, contact and version of an address.
 

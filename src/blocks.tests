@@ -56,6 +56,37 @@ test "a block's first routes have to be inside it" {
   })
 }
 
+fn two_contacts() -> List<Listed> {
+  [listed(add_holder("north"), ann), listed(add_holder("south"), bo)]
+}
+
+fn count_blocks() -> Int { operator().get("/blocks").int_at("items.size") }
+
+test "a block that contains a registered one or lies inside it is refused, whoever would hold it" {
+  with_server(() => {
+    ours = two_contacts()
+    theirs: List<Listed> = [
+      listed(add_holder("east"), "eve@east.example"),
+      listed(add_holder("west"), "wes@west.example"),
+    ]
+    expect desk.register("198.51.100.0/24", ours).status() == 201
+    for contacts in [theirs, ours] {
+      for prefix in ["198.51.100.0/23", "198.51.100.128/25", "0.0.0.0/0"] {
+        reply = desk.register(prefix, contacts)
+        expect reply.status() == 409 and reply.text_at("code") == "overlaps"
+        expect reply.text_at("error").contains("198.51.100.0/24")
+      }
+
+      expect refusal(desk.register("198.51.100.0/24", contacts)) == "409 prefix_taken"
+    }
+
+    expect count_blocks() == 1
+    for prefix in ["198.51.101.0/24", "::ffff:198.51.100.0/120"] {
+      expect desk.register(prefix, theirs).status() == 201
+    }
+  })
+}
+
 const di: Str = "di@north.example"
 
 test "a proposal lapses when the block is delegated anew, and a former holder loses the block" {

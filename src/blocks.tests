@@ -1,5 +1,7 @@
+import addr { Net }
 import json
 import keys { KeyChecks }
+import tasks
 import server/scenarios { anonymous, checkpoint, last_as_reply, set_peer, wait }
 import ./desk {
   Listed, add_holder, add_joint_block, ann, bo, code_for, codes_mailed, cy, listed, operator,
@@ -84,6 +86,52 @@ test "a block that contains a registered one or lies inside it is refused, whoev
     for prefix in ["198.51.101.0/24", "::ffff:198.51.100.0/120"] {
       expect desk.register(prefix, theirs).status() == 201
     }
+  })
+}
+
+// These nest, touch and lie apart, at both ends of each family, and in IPv4's mapped form.
+const prefixes: List<Text> = [
+  "0.0.0.0/0", "0.0.0.0/32", "9.0.0.0/8", "10.0.0.0/8", "10.0.0.0/9", "10.128.0.0/9",
+  "10.255.255.255/32", "100.0.0.0/8", "255.255.255.254/31", "255.255.255.255/32",
+  "::/0", "::/128", "::10.0.0.0/104", "::ffff:0.0.0.0/96", "::ffff:10.0.0.0/104", "a00::/8",
+  "2001:db8::/64", "2001:db8::/65", "2001:db8:0:0:8000::/65", "2001:db8:0:1::/64", "ffff::/16",
+  "ffff:ffff:ffff:ffff:ffff:ffff:ffff:ffff/128",
+]
+
+fn net(text: Str) -> Net { addr.parse_net(text) else panic("not a network") }
+
+test "in any order, a block is registered just if it shares no address with an earlier one" {
+  set_time_limit(2m)
+  with_server(() => {
+    (contacts, first) = (two_contacts(), each(0..prefixes.size))
+    var registered = List<Net>()
+    for prefix in prefixes[first..] + prefixes.reversed() {
+      reply = desk.register(prefix, contacts)
+      sharing = registered.filter(other => other.overlaps(net(prefix)))
+      if sharing.is_empty() {
+        expect reply.status() == 201
+        registered.push(net(prefix))
+      } else if sharing.has(net(prefix)) {
+        expect refusal(reply) == "409 prefix_taken"
+      } else {
+        expect reply.status() == 409 and reply.text_at("code") == "overlaps"
+        expect sharing.any(other => reply.text_at("error").ends_with(" {other}"))
+      }
+    }
+
+    expect count_blocks() == registered.size
+  })
+}
+
+test "of two overlapping blocks that are registered at once, just one is saved" {
+  set_time_limit(2m)
+  with_server(() => {
+    (contacts, rivals) = (two_contacts(), ["2001:db8::/32", "2001:db8:1::/48"])
+    replies =
+      simulate(only: [], () => tasks.map_index(2, at => desk.register(rivals[at], contacts)))
+    expect replies.map(reply => reply.status()).sorted() == [201, 409]
+    expect replies.any(reply => reply.status() == 409 and reply.text_at("code") == "overlaps")
+    expect count_blocks() == 1
   })
 }
 

@@ -1,6 +1,7 @@
 #!/usr/bin/env python3
 """Runs two copies of the built server on one database, and takes the largest block through each
-route. All of its contacts approve at once, half at each copy."""
+route. All of its contacts approve at once, half at each copy. Then the copies race to register
+blocks that overlap."""
 import itertools
 import json
 import os
@@ -18,7 +19,7 @@ HOLDERS, CONTACTS = 20, 100
 PENDING_EACH = int(os.environ.get("PENDING_EACH", 1))  # slow/fullest.sh raises this to its limit.
 
 
-def call(method, path, body=None, token=ADMIN, copy=0, expect=200):
+def call(method, path, body=None, token=ADMIN, copy=0, expect=200, or_else=None):
     headers = {"content-type": "application/json"}
     if token:
         headers["authorization"] = f"Bearer {token}"
@@ -29,7 +30,7 @@ def call(method, path, body=None, token=ADMIN, copy=0, expect=200):
     except urllib.error.HTTPError as refusal:
         reply = refusal
     text = reply.read()
-    assert reply.status == expect, (method, path, reply.status, text[:300])
+    assert reply.status in (expect, or_else), (method, path, reply.status, text[:300])
     return json.loads(text) if text.startswith(b"{") else None
 
 
@@ -121,6 +122,15 @@ def main():
     call("DELETE", f"{path}/contacts/{block['contacts'][-1]['id']}", expect=204)
     call("POST", f"{path}/contacts", contacts[-1], expect=201)
     assert call("PUT", f"{path}/delegation", {"replaces_version": 2, "contacts": contacts})["version"] == 3
+
+    def register(prefix, copy):
+        return call("POST", "/blocks", {"prefix": prefix, "contacts": contacts[:2]}, copy=copy, expect=201, or_else=409)
+
+    pairs = [prefix for n in range(50) for prefix in [f"10.{n}.0.0/16", f"10.{n}.1.0/24"]]
+    with ThreadPoolExecutor(len(pairs)) as pool:
+        outcomes = [reply.get("code", "added") for reply in pool.map(register, pairs, itertools.cycle([0, 1]))]
+    assert all(sorted(pair) == ["added", "overlaps"] for pair in zip(outcomes[::2], outcomes[1::2])), outcomes
+    assert len(call("GET", "/blocks")["items"]) == 1 + 50
 
 
 settings = {"ADMIN_TOKEN": ADMIN, "SMTP": "log", "MAIL_FROM": "desk@example.net", "PUBLIC_URL": os.environ["URL"]}

@@ -6,7 +6,6 @@
 - **What if a contact is removed during a proposal?** They were listed when it was proposed, but no longer have an address to confirm at, so the proposal lapses, even if they had approved it.
 - **What if a contact is added during a proposal?** It doesn't wait for them, but they're mailed a code, and can reject it.
 - **Should one operator be able to change a block alone?** They can take a holder's token, point every contact at their own mailboxes, and then propose and approve. The old addresses are told nothing. The desk could tell them, or ask a second operator.
-- **May blocks overlap?** One may lie inside another, and the outer block's holders can then authorize a route for the inner one without its contacts being asked or told, and the other way around. The desk could refuse overlaps, or ask both blocks' contacts.
 - **Is it enough that a contact can ask for a code that never came?** If the server dies just after saving a proposal and the holder doesn't send it again, nobody is mailed. Nor is anyone but the log told of mail that's given up. The code library can't queue inside a transaction, so closing the first gap takes a table of the desk's own for codes.
 - **How much mail may one holder cause?** By proposing and rejecting, they can send each contact 600 letters an hour, and all blocks' codes share one queue. A lower limit would also slow a holder who has many blocks.
 - **Are the contacts' addresses secret?** No reply gives them away, but a stranger who guesses one can confirm it by how long a request for a code takes. Hiding that would mean saving something for every guess.
@@ -19,12 +18,14 @@
 5. My approval counts once, however often I send it.
 6. A proposal applies at most once, and one that was rejected or has lapsed never applies.
 7. When the last of us approves, the change applies, and we're all told.
+8. No newly registered block shares an address with another, even if two are registered at once on two copies of the server.
 
 ## Other rules
 - The desk keeps the approved records, and doesn't publish them to RPKI or the DNS.
 - A block has 2 to 20 holders, and each has at least one contact. It has at most 100 contacts, 200 routes and 20 name servers.
 - No two of a block's contacts have the same address. Addresses and host names are kept in lower case, so an address at an IPv6 literal is refused.
-- No two blocks have the same prefix, but one may lie inside another. Each has its own holders and records. A block can't be deleted.
+- A new block that contains a registered one or lies inside one gets 409 `overlaps`, whoever holds them, and the error names such a block. The same prefix gets `prefix_taken`. An IPv4 block never overlaps an IPv6 one, even its mapped form.
+- A block can't be deleted.
 - An account's name is unique, and has no control characters.
 - Operators set a block's first records, and can't change them or propose afterward with their own accounts.
 - A holder sees a block and its proposals only while they hold it. Anyone else gets 404.

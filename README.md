@@ -52,6 +52,8 @@ Each contact then answers with the code from their mail:
 
 A list has up to 100 `items`, and a `next` to pass as `?after=`. A refusal has an `error`, and often a `code` such as `bad_code` or `lapsed`. If a write gets a 5xx or no reply, it's safe to send it again.
 
+A new block can't overlap a registered one. Blocks that overlap already, from before that was refused, keep working. Each has its own holders and records, so the holders of one can still authorize a route for the addresses that it shares, without the other's contacts being asked or told.
+
 ## What's proved
 These hold for every change that the program makes to a block, from its registration on (src/rules.stet):
 - It has two holders or more, and no address is listed twice. Only an operator's request changes its contacts.
@@ -82,13 +84,14 @@ Mail (src/email.stet, src/codes.stet, src/mailer.stet):
 
 ## What's checked as it runs
 - Each save checks that a block with contacts has two holders and no address twice, and that its pending proposals are for this version and ask someone from each holder. If another program has broken that, a change that doesn't mend it gets 500. Delegating the block anew mends it.
-- The database refuses an address that's twice in a block, a proposal that ends twice, and a stored token for the first operator.
+- The database refuses a new block that overlaps another, an address that's twice in a block, a proposal that ends twice, and a stored token for the first operator.
 
 ## What's only tested
 - Locking and saving a block. The tests race answers against each other and against operators, cut requests short with a sample of crashes and lost replies, and run two real copies on one database (test/largest.py, or slow/fullest.sh at every limit).
 - Finding the contact and the block for an answer, so that a valid one isn't refused.
 - That codes and notices are sent and have the right words, that a notice goes to the right address, that a code expires, and that none is queued for a proposal that has ended.
 - That an account has one token that works.
+- That a block which overlaps none is accepted, that a refusal names the right block, and that blocks which overlap already keep working.
 - Who may call each route and see each block. Outsiders get the same replies whatever a block's holders propose and whoever its contacts are, though how long a reply takes can confirm a guess at a contact's address. They can also tell from the ids how many blocks, contacts and proposals there are.
 - The checks on input, such as that a route is inside its block, and that an address has one spelling. Nothing can tell if two addresses reach the same mailbox.
 - The limits in NOTES.md. Those on proposals an hour, codes an hour and answers a minute are tested on one copy of the server, from one client address.

@@ -11,3 +11,4 @@ limits src/main.stet
   only src/codes may use src/access.all_accounts
   only src/store may use src/access.writable_blocks, src/access.writable_ended
   only src/store may use db.unchecked
+  only src/store may use error.any_text

@@ -124,22 +124,22 @@ test "someone who's a contact of two blocks answers for each with its own code" 
   with_server(() => {
     (joint, east, since) = (add_joint_block(), add_holder("east"), checkpoint())
     eve = "eve@east.example"
-    added = desk.register("192.0.2.0/25", [desk.listed(east, eve), desk.listed(joint.north, ann)])
-    inner = desk.Joint { north: joint.north, south: east, path: "/blocks/{added.int_at("id")}" }
-    (id, inner_id) = (joint.propose("a.example.net"), inner.propose("b.example.net"))
-    expect refusal(desk.answer("approve", inner_id, ann, code_for(since, id, ann)))
+    added = desk.register("192.0.3.0/24", [desk.listed(east, eve), desk.listed(joint.north, ann)])
+    other = desk.Joint { north: joint.north, south: east, path: "/blocks/{added.int_at("id")}" }
+    (id, other_id) = (joint.propose("a.example.net"), other.propose("b.example.net"))
+    expect refusal(desk.answer("approve", other_id, ann, code_for(since, id, ann)))
       == "403 bad_code"
-    expect refusal(desk.answer("reject", id, eve, code_for(since, inner_id, eve))) == "403 bad_code"
+    expect refusal(desk.answer("reject", id, eve, code_for(since, other_id, eve))) == "403 bad_code"
     expect ask_for_code(id, eve) == 204
 
-    // One block lies inside the other, but each has its own records and versions.
-    for email in [ann, eve] { expect desk.approve(since, inner_id, email).status() == 200 }
-    expect inner.name_server() == "b.example.net" and joint.name_server() == "old.example.net"
+    // Each has its own records and versions.
+    for email in [ann, eve] { expect desk.approve(since, other_id, email).status() == 200 }
+    expect other.name_server() == "b.example.net" and joint.name_server() == "old.example.net"
     expect status_of(id) == "pending"
     expect operator().get("/proposals/{id}").json_at("approved") == "[]"
 
     wait(30s)
-    expect codes_mailed(since, id, eve).is_empty() and codes_mailed(since, inner_id, bo).is_empty()
+    expect codes_mailed(since, id, eve).is_empty() and codes_mailed(since, other_id, bo).is_empty()
     expect [ann, eve, bo].map(email => desk.notices_mailed(since, email).size) == [1, 1, 0]
   })
 }

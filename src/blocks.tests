@@ -135,6 +135,42 @@ test "of two overlapping blocks that are registered at once, just one is saved" 
   })
 }
 
+const overlapping_blocks: Sql = """
+  insert into account (name, role) values ('north', 'holder'), ('south', 'holder');
+  insert into block (prefix, version, records)
+    select prefix, 1, '\{"routes":[],"name_servers":["old.example.net"]}'
+    from unnest(array['198.51.100.0/24', '198.51.100.0/23', '198.51.100.0/25', '10.0.0.0/8']) prefix;
+  insert into contact (block_id, holder_id, email)
+    select id, 2, 'ann@north.example' from block union all select id, 3, 'bo@south.example' from block
+  """
+
+test "blocks that overlapped before that was refused keep working, and no new one overlaps them" {
+  desk.with_upgraded_server(10, [overlapping_blocks], () => {
+    token = operator().post("/accounts/2/token", "").text_at("token")
+    (north, since) = (desk.with_token("north", token), checkpoint())
+    for block_id in 1..=3 {
+      expect operator().get("/blocks/{block_id}").int_at("version") == 1
+      id = north.post("/blocks/{block_id}/proposals", `{"name_servers":[]}`).int_at("id")
+      expect desk.approve(since, id, ann).text_at("status") == "pending"
+      expect desk.approve(since, id, bo).text_at("status") == "applied"
+    }
+
+    contacts: List<Listed> = [
+      Listed { holder_id: 2, email: ann },
+      Listed { holder_id: 3, email: bo },
+    ]
+    for prefix in ["198.51.101.0/25", "198.51.100.0/26", "198.51.100.0/22", "10.1.0.0/16"] {
+      expect refusal(desk.register(prefix, contacts)) == "409 overlaps"
+    }
+
+    for prefix in ["198.51.100.0/23", "198.51.100.0/24", "198.51.100.0/25"] {
+      expect refusal(desk.register(prefix, contacts)) == "409 prefix_taken"
+    }
+
+    expect desk.register("198.51.102.0/24", contacts).status() == 201
+  })
+}
+
 const di: Str = "di@north.example"
 
 test "a proposal lapses when the block is delegated anew, and a former holder loses the block" {

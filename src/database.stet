@@ -90,5 +90,19 @@ pub Migrations is db.Schema {
           check (id <> 1 or token_hash is null)
         """,
     ),
+
+    // Blocks that overlap already are kept, so the constraint leaves out those that are inside
+    // another. The outermost one still guards all of their addresses, since none is ever deleted.
+    db.step(
+      "forbid_overlapping_blocks",
+      """
+        alter table block add is_nested boolean not null default false;
+        create index block_by_addresses on block using gist ((prefix::cidr) inet_ops);
+        update block set is_nested = true
+          where exists (select from block wider where wider.prefix::cidr >> block.prefix::cidr);
+        alter table block add constraint blocks_do_not_overlap
+          exclude using gist ((prefix::cidr) inet_ops with &&) where (not is_nested)
+        """,
+    ),
   ]
 }

@@ -2,6 +2,7 @@
 // network and clock.
 import json { Json }
 import keys { FakeKeys }
+import sql
 import server/db { Schema }
 import server/scenarios {
   Checkpoint, OutgoingCall, Reply, TestClient, anonymous, as_user, becomes_true, last_as_reply,
@@ -19,13 +20,19 @@ pub fn test_keys() -> FakeKeys {
 }
 
 pub fn with_server(scene: fn()) {
+  with_upgraded_server(database.Migrations.steps.size, [], scene)
+}
+
+// Starts on a database that has had only its first migrations, and has the rows of `inserts`.
+pub fn with_upgraded_server(migrations: Int, inserts: [Sql], scene: fn()) {
   settings = [
     "SMTP={mail_relay_address("smtp")}",
     "MAIL_FROM=desk@registry.example",
     "PUBLIC_URL=https://desk.registry.example",
   ]
 
-  test_db.run(main.main, database.Migrations.steps, settings: settings.map(line => line[..]), scene)
+  steps = database.Migrations.steps[..migrations]
+  test_db.run(main.main, steps, settings: settings.map(line => line[..]), inserts: inserts, scene)
 }
 
 pub fn with_token(name: Str, token: Str) -> TestClient {

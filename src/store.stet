@@ -28,11 +28,25 @@ pub fn add_block(
   id = tx.execute_one<Int>("""
     insert into {access.writable_blocks()} (prefix, version, records)
     values ({prefix}, 0, {json.AsText(first)})
-    on conflict (prefix) do nothing returning id
+    on conflict do nothing returning id
     """)
-    else fail error.conflict("a block has that prefix", code: "prefix_taken")
+    else fail addresses_taken(edit tx, prefix)
   delegate(operator, edit tx, id, 0, listed)
   id
+}
+
+// Says which block kept the table from taking one with this prefix.
+fn addresses_taken(edit tx: Tx, prefix: Net) -> error.Error {
+  other = row.required(tx.one<Net>("""
+    select prefix from {access.all_blocks()} where prefix::cidr && {prefix}::text::cidr
+    order by prefix = {prefix} desc, id limit 1
+    """))
+  if other == prefix {
+    return error.conflict("a block has that prefix", code: "prefix_taken")
+  }
+
+  // The message is logged too, which is harmless for a prefix.
+  error.conflict(error.any_text("that overlaps the block {other}"), code: "overlaps")
 }
 
 pub fn next_contact_id(edit tx: Tx) -> Int { db_group.next_id(edit tx, "contact (id)") }

@@ -112,6 +112,10 @@ pub fn notices_mailed(since: Checkpoint, email: Str) -> List<OutgoingCall> {
   since.outgoing_calls("MAIL {email}").filter(letter => letter.contains("has applied"))
 }
 
+pub fn removals_mailed(since: Checkpoint, email: Str) -> List<OutgoingCall> {
+  since.outgoing_calls("MAIL {email}").filter(letter => letter.contains("taken this address off"))
+}
+
 // `verb` is "approve" or "reject".
 pub fn answer(verb: Str, id: Int, email: Str, code: Str) -> Reply {
   body = json.object().put("email", email).put("code", code).finish()

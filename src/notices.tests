@@ -1,6 +1,11 @@
 import keys { KeyChecks }
-import server/scenarios { becomes_true, checkpoint, consistently, kill, set_peer, start, wait }
-import ./desk { add_joint_block, ann, bo, code_for, cy, notices_mailed, test_keys, with_server }
+import server/scenarios {
+  becomes_true, checkpoint, consistently, kill, last_as_reply, set_peer, start, wait,
+}
+import ./desk {
+  add_holder, add_joint_block, ann, bo, code_for, cy, listed, notices_mailed, operator,
+  removals_mailed, test_keys, with_server,
+}
 
 with scenarios
 with Keys, KeyChecks = test_keys()
@@ -49,5 +54,50 @@ test "a notice goes to a contact who wasn't asked, follows one who moves, and sk
     wait(2m)
     expect [ann, di, moved, bo, cy].map(email => notices_mailed(since, email).size)
       == [1, 1, 1, 0, 0]
+  })
+}
+
+test "a contact's old address is told once that it's been taken off, and nothing else" {
+  with_server(() => {
+    (joint, ann2) = (add_joint_block(), "ann2@north.example")
+    id = joint.propose("new.example.net")
+    wait(30s)
+
+    since = checkpoint()
+    for _ in 0..2 { expect joint.move_contact(1, ann2).status() == 204 }
+
+    expect joint.move_contact(1, bo).status() == 409
+    _ = code_for(since, id, ann2)
+    wait(30s)
+    expect [ann, bo, cy].map(email => since.outgoing_calls("MAIL {email}").size) == [1, 0, 0]
+    expect removals_mailed(since, ann2).is_empty()
+
+    letter = last_as_reply(since.outgoing_calls("MAIL {ann}"))
+    expect letter.header("subject") == "This address is no longer a contact for 192.0.2.0/24"
+    expect letter.body.trim()
+      == "An operator has taken this address off the contacts of 192.0.2.0/24."
+    expect [ann2, bo, cy].all(email => not letter.contains(email))
+  })
+}
+
+test "a contact who's removed or left out of a new delegation is told, even after a crash" {
+  with_server(() => {
+    (north, south) = (add_holder("north"), add_holder("south"))
+    _ = desk.register("192.0.2.0/24", [listed(north, ann), listed(north, cy), listed(south, bo)])
+    (joint, since) = (desk.Joint { north, south, path: "/blocks/1" }, checkpoint())
+    expect desk.refusal(operator().delete("/blocks/1/contacts/3")) == "409 last_contact"
+
+    set_peer("smtp", :down)
+    expect operator().delete("/blocks/1/contacts/2").status() == 204
+    kill()
+    set_peer("smtp", :ok)
+    start([])
+    wait(2m)
+    expect removals_mailed(since, cy).size == 1 and since.outgoing_calls("MAIL").size == 1
+
+    contacts = [listed(add_holder("east"), ann), listed(add_holder("west"), "di@west.example")]
+    expect joint.delegate(1, contacts).status() == 200
+    wait(2m)
+    expect removals_mailed(since, bo).size == 1 and since.outgoing_calls("MAIL").size == 2
   })
 }

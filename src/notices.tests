@@ -1,9 +1,9 @@
 import keys { KeyChecks }
 import server/scenarios {
-  becomes_true, checkpoint, consistently, kill, last_as_reply, set_peer, start, wait,
+  Reply, becomes_true, checkpoint, consistently, kill, last_as_reply, set_peer, start, wait,
 }
 import ./desk {
-  add_holder, add_joint_block, ann, bo, code_for, cy, listed, notices_mailed, operator,
+  Joint, add_holder, add_joint_block, ann, bo, code_for, cy, listed, notices_mailed, operator,
   removals_mailed, test_keys, with_server,
 }
 
@@ -84,7 +84,7 @@ test "a contact who's removed or left out of a new delegation is told, even afte
   with_server(() => {
     (north, south) = (add_holder("north"), add_holder("south"))
     _ = desk.register("192.0.2.0/24", [listed(north, ann), listed(north, cy), listed(south, bo)])
-    (joint, since) = (desk.Joint { north, south, path: "/blocks/1" }, checkpoint())
+    (joint, since) = (Joint { north, south, path: "/blocks/1" }, checkpoint())
     expect desk.refusal(operator().delete("/blocks/1/contacts/3")) == "409 last_contact"
 
     set_peer("smtp", :down)
@@ -99,5 +99,82 @@ test "a contact who's removed or left out of a new delegation is told, even afte
     expect joint.delegate(1, contacts).status() == 200
     wait(2m)
     expect removals_mailed(since, bo).size == 1 and since.outgoing_calls("MAIL").size == 2
+  })
+}
+
+// A small world, so that addresses often leave and come back. A contact is picked by their place in
+// the block's list, and the last place is often empty.
+const mailboxes: List<Text> = [ann, bo, cy, "di@north.example"]
+
+type Pick = Int where 0 <= it <= 3
+
+type ContactEdit =
+  | add(is_north: Bool, mailbox: Pick)
+  | move(place: Pick, mailbox: Pick)
+  | remove(place: Pick)
+  | delegate(for_north: Pick, for_south: Pick)
+
+fn send_edit(joint: Joint, change: ContactEdit) {
+  seen = operator().get(joint.path)
+  match change {
+    :add(is_north, mailbox) => {
+      listing = listed(if is_north { joint.north } else { joint.south }, mailboxes[mailbox])
+      _ = operator().post("{joint.path}/contacts", json.encode(listing))
+    }
+    :move(place, mailbox) => _ = joint.move_contact(id_at(seen, place), mailboxes[mailbox])
+    :remove(place) => _ = operator().delete("{joint.path}/contacts/{id_at(seen, place)}")
+    :delegate(for_north, for_south) => _ = joint.delegate(seen.int_at("version"), [
+      listed(joint.north, mailboxes[for_north]),
+      listed(joint.south, mailboxes[for_south]),
+    ])
+  }
+}
+
+fn id_at(seen: Reply, place: Int) -> Int {
+  if place < seen.int_at("contacts.size") { seen.int_at("contacts.{place}.id") } else { 999 }
+}
+
+fn addresses_of(joint: Joint) -> List<Text> {
+  seen = operator().get(joint.path)
+  List.filled_by(seen.int_at("contacts.size"), at => seen.text_at("contacts.{at}.email"))
+}
+
+test "an address gets one notice for each time that it leaves the list" (edits: List<ContactEdit>) {
+  set_time_limit(5m)
+  with_server(() => {
+    (joint, since) = (add_joint_block(), checkpoint())
+
+    // So that no notice goes out until the last edit, when its address may be listed again.
+    set_peer("smtp", :down, optional: true)
+    var dropped = List<Text>()
+    for change in edits {
+      earlier = addresses_of(joint)
+      send_edit(joint, change)
+      later = addresses_of(joint)
+      dropped += earlier.filter(email => not later.has(email))
+    }
+
+    set_peer("smtp", :ok, optional: true)
+    expect becomes_true(10m, () => since.outgoing_calls("MAIL").size >= dropped.size)
+    wait(3s)
+    expect mailboxes.map(email => removals_mailed(since, email).size)
+      == mailboxes.map(email => dropped.count(other => other == email))
+  })
+}
+
+test "whatever fails, an address is told just if it has been taken off" {
+  set_time_limit(10m)
+  with_server(() => {
+    (joint, since) = (add_joint_block(), checkpoint())
+    simulate(() => {
+      _ = joint.move_contact(1, "di@north.example")
+      wait(1s)
+    })
+
+    if addresses_of(joint).has(ann) {
+      expect consistently(30s, () => removals_mailed(since, ann).is_empty())
+    } else {
+      expect becomes_true(10m, () => not removals_mailed(since, ann).is_empty())
+    }
   })
 }

@@ -5,7 +5,6 @@
 - **Who keeps the list of contacts?** Only operators. A holder who could edit it could put their own address in every place, and approve alone.
 - **What if a contact is removed during a proposal?** They were listed when it was proposed, but no longer have an address to confirm at, so the proposal lapses, even if they had approved it.
 - **What if a contact is added during a proposal?** It doesn't wait for them, but they're mailed a code, and can reject it.
-- **Should one operator be able to change a block alone?** They can take a holder's token, point every contact at their own mailboxes, and then propose and approve. The old addresses are told nothing. The desk could tell them, or ask a second operator.
 - **Is it enough that a contact can ask for a code that never came?** If the server dies just after saving a proposal and the holder doesn't send it again, nobody is mailed. Nor is anyone but the log told of mail that's given up. The code library can't queue inside a transaction, so closing the first gap takes a table of the desk's own for codes.
 - **How much mail may one holder cause?** By proposing and rejecting, they can send each contact 600 letters an hour, and all blocks' codes share one queue. A lower limit would also slow a holder who has many blocks.
 - **Are the contacts' addresses secret?** No reply gives them away, but a stranger who guesses one can confirm it by how long a request for a code takes. Hiding that would mean saving something for every guess.
@@ -19,6 +18,7 @@
 6. A proposal applies at most once, and one that was rejected or has lapsed never applies.
 7. When the last of us approves, the change applies, and we're all told.
 8. No newly registered block shares an address with another, even if two are registered at once on two copies of the server.
+9. If my address is taken off a block, I'm told at that address.
 
 ## Other rules
 - The desk keeps the approved records, and doesn't publish them to RPKI or the DNS.
@@ -27,7 +27,8 @@
 - A new block that contains a registered one or lies inside one gets 409 `overlaps`, whoever holds them, and the error names such a block. The same prefix gets `prefix_taken`. An IPv4 block never overlaps an IPv6 one, even its mapped form.
 - A block can't be deleted.
 - An account's name is unique, and has no control characters.
-- Operators set a block's first records, and can't change them or propose afterward with their own accounts.
+- Operators set a block's first records, and can't change them or propose afterward with their own accounts. They're trusted, though: one alone can take a holder's token and replace every contact.
+- Each change that leaves an address no longer listed for a block mails it one notice, even if it's listed again before that goes out. The notice gives the prefix and says that an operator took the address off, and has no code and no other address. An address that passes to another of the block's holders is still listed.
 - A holder sees a block and its proposals only while they hold it. Anyone else gets 404.
 - Proposing isn't approving: the proposer's own contacts have to approve too.
 - A proposal that would change nothing gets 409. One that the same holder already has pending gets that proposal back, and mails new codes to those who haven't approved. Once it has been rejected or has lapsed, the same request makes a new proposal.

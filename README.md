@@ -1,6 +1,6 @@
 # Joint Block Change Desk
 
-An HTTP service for address blocks that several organizations hold together. A holder proposes a change to a block's routing authorization or reverse-lookup servers, and each of the block's contacts is mailed a code. The change applies when the last of them approves. It ends if any of them rejects it, and lapses if the block's delegation changes first. NOTES.md has the rules.
+An HTTP service for address blocks that several organizations hold together. A holder proposes a change to a block's routing authorization or reverse-lookup servers, and each of the block's contacts is mailed a code. The change applies when the last of them approves. It ends if any of them rejects it, and lapses if the block's delegation changes first. An address that an operator takes off a block is told so. NOTES.md has the rules.
 
 ## Running it
 `stet build` writes the program to tmp/main. It needs Postgres 14 or later, and makes its own tables. Several copies can share a database.
@@ -67,13 +67,15 @@ These hold for every change that the program makes to a block, from its registra
 
 The rules also let valid requests through. Once the block is loaded, a holder who has room can propose any change, an approval with a valid code counts if that contact was asked, the last approval applies the proposal, and a rejection ends it.
 
-Saving (src/store.stet):
+Saving (src/store.stet, src/notices.stet):
 - A block is saved only after one change that keeps those rules. Each proposal that has ended is then taken out of the block, and passed to the insert that records it as ended.
 - When one has applied, a notice is queued for each of the block's contacts before the save returns. None is queued for any other proposal.
+- Each address that the block listed before the change, and doesn't list as it's saved, has a notice of its removal queued before the save returns. None is queued for any other address.
 
-Mail (src/email.stet, src/codes.stet, src/mailer.stet):
+Mail (src/email.stet, src/codes.stet, src/notices.stet, src/mailer.stet):
 - Each address is kept in lower case, in a form that the mail library takes.
 - A code is mailed only to the address that was just read for its contact, and only if that's the version of their address that it was made for. The letter has no other recipient, and is made from that code and its proposal's number.
+- A notice of removal is mailed only to the address in its job, and the job doesn't succeed until the relay has taken it.
 - The name that the code library knows a code by is different for each proposal, contact and version of an address.
 
 ### Where the proofs stop
@@ -89,7 +91,7 @@ Mail (src/email.stet, src/codes.stet, src/mailer.stet):
 ## What's only tested
 - Locking and saving a block. The tests race answers against each other and against operators, cut requests short with a sample of crashes and lost replies, and run two real copies on one database (test/largest.py, or slow/fullest.sh at every limit).
 - Finding the contact and the block for an answer, so that a valid one isn't refused.
-- That codes and notices are sent and have the right words, that a notice goes to the right address, that a code expires, and that none is queued for a proposal that has ended.
+- That codes and notices are sent and have the right words, that a notice's job holds what it was queued for, that the notice of an applied change goes to the right address, that a removal gets just one, that a code expires, and that none is queued for a proposal that has ended.
 - That an account has one token that works.
 - That a block which overlaps none is accepted, that a refusal names the right block, and that blocks which overlap already keep working.
 - Who may call each route and see each block. Outsiders get the same replies whatever a block's holders propose and whoever its contacts are, though how long a reply takes can confirm a guess at a contact's address. They can also tell from the ids how many blocks, contacts and proposals there are.

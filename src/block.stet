@@ -57,7 +57,11 @@ fn Block.is_held_by(self, holder_id: Int) -> Bool {
   @contacts.any((_, contact) => contact.holder_id == holder_id)
 }
 
-fn Block.lists(self, email: Email) -> Bool { @contacts.any((_, contact) => contact.email == email) }
+pub fn Block.lists(self, email: Email) -> Bool {
+  @contacts.any((_, contact) => contact.email == email)
+}
+
+pub fn Block.addresses(self) -> List<Email> { @contacts.map((_, contact) => copy contact.email) }
 
 // Gives the block to the holders that `listed` names. A contact who stays keeps their id.
 // `seen_version` keeps a repeated request from lapsing the proposals that were made in between.

@@ -64,6 +64,13 @@ pub fn applied_letter(proposal_id: Int, prefix: Net, applied: Records) -> Letter
   }
 }
 
+pub fn removal_letter(prefix: Net) -> Letter {
+  Letter {
+    subject: "This address is no longer a contact for {prefix}",
+    text: "An operator has taken this address off the contacts of {prefix}.",
+  }
+}
+
 fn describe(records: Records) -> Text {
   routes = records.routes.map(describe_route)
   servers = records.name_servers.map(name => "  reverse-lookup server {name}")

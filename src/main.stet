@@ -50,10 +50,14 @@ claim never uses store.answer except [answers.approve, answers.reject]
 // Codes are made in one place, and all mail goes through functions that say whom it's for.
 claim never uses email_codes.send_codes except [codes.send_requested]
 claim never uses mail.try_send_smtp except [Mailer.send]
-claim never uses Mailer.send except [codes.forward, notices.send]
+claim never uses Mailer.send except [codes.forward, notices.send, notices.send_removal]
 
 // Only the save that applies a proposal queues its notices.
 claim never uses notices.queue except [store.save_ended]
+
+// Only the save that takes an address off a block tells it so.
+claim never uses notices.queue_removals except [store.update]
+claim never uses notices.add_removal except [notices.queue_removals]
 
 fn add_routes(edit router: http.Router<Text>, post: Mailer) {
   from post
@@ -67,6 +71,7 @@ fn add_routes(edit router: http.Router<Text>, post: Mailer) {
   answers.add_routes(edit router)
   router.background(() => codes.send_requested(post))
   router.background(() => notices.send_queued(post))
+  router.background(() => notices.send_queued_removals(post))
   router.health("/healthz", () => true)
 }
 

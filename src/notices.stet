@@ -1,15 +1,19 @@
-// Tells each contact when a change has applied.
+// Tells each contact when a change has applied, and an address when it's taken off a block.
 import addr { Net }
 import json { Json }
 import sql { Row }
 import server/db { Tx }
 import server/jobs
 import server/jobs_sql
+import server/row
 import ./access
+import ./block { Block }
 import ./email { Email }
 import ./letters
 import ./mailer { Mailer }
 import ./records { Records }
+
+// ## Applied changes
 
 data Notice { proposal_id: Int, contact_id: Int }
 Notice is Json { is_saved = true }
@@ -58,4 +62,59 @@ fn send(by: Mailer, job: jobs.Job<Notice>) {
 
   letter = letters.applied_letter(notice.proposal_id, found.prefix, found.records.value)
   by.send(found.email, letter, key: job.idempotency_key)
+}
+
+// ## Removed addresses
+
+// This holds the address itself, since the block no longer does.
+data Removal { block_id: Int, email: Email }
+Removal is Json { is_saved = true }
+
+data Removals {}
+
+Removals is jobs_sql.Queue<Text> {
+  name = "removal_notices"
+  Value = Removal
+}
+
+// Call this in the transaction that saves the block. `earlier` has the addresses that it listed.
+pub fn queue_removals(edit tx: Tx, block_id: Int, earlier: [Email], saved: Block) {
+  // Each address that has gone is told, and no other.
+  claim every email in earlier {
+    if succeeds and (every _, contact in saved.contacts { contact.email != email }) {
+      add_removal(removal: Removal { block_id, email }) returned _
+    }
+  }
+
+  claim before add_removal(_, removal) {
+    removal.block_id == block_id
+      and earlier.has(removal.email)
+      and every _, contact in saved.contacts { contact.email != removal.email }
+  }
+
+  for email in earlier {
+    if not saved.lists(email) { add_removal(edit tx, Removal { block_id, email }) }
+  }
+}
+
+// Like `add`, this is for claims to name.
+fn add_removal(edit tx: Tx, removal: Removal) {
+  claim jobs_sql.Queue.add returned _
+
+  Removals {}.add(edit tx, "{removal.block_id}", removal)
+}
+
+pub fn send_queued_removals(by: Mailer) {
+  Removals {}.run_calls(:one_peer, (_: Text, job: jobs.Job<Removal>) => send_removal(by, job))
+}
+
+fn send_removal(by: Mailer, job: jobs.Job<Removal>) {
+  // It goes to the address that was taken off, whatever the block lists by now.
+  claim before Mailer.send(_, to, _, _) { to == job.value.email }
+  claim if succeeds { Mailer.send returned _ }
+
+  prefix = row.required(
+    db.one<Net>("select prefix from {access.all_blocks()} where id = {job.value.block_id}")
+  )
+  by.send(job.value.email, letters.removal_letter(prefix), key: job.idempotency_key)
 }

@@ -87,7 +87,7 @@ test "a contact who's removed or left out of a new delegation is told, even afte
     (joint, since) = (Joint { north, south, path: "/blocks/1" }, checkpoint())
     expect desk.refusal(operator().delete("/blocks/1/contacts/3")) == "409 last_contact"
 
-    set_peer("smtp", :down)
+    set_peer("smtp", :down, optional: true)  // The kill may come before the first try.
     expect operator().delete("/blocks/1/contacts/2").status() == 204
     kill()
     set_peer("smtp", :ok)

@@ -117,9 +117,17 @@ fn update<T: Owned>(
       and any save_ended(_, _, given, kept) returned _ { given == removed and kept == result.1 }
   }
 
+  // So are the addresses that it listed, so that any that have gone are told.
+  claim if succeeds {
+    last Block.addresses returned listed
+      and any notices.queue_removals(_, block_id, given, kept) returned _ {
+        block_id == id and given == listed and kept == result.1
+      }
+  }
+
   empty = Block { delegation: Delegation { version: 0, records: json.AsText(Records {}) } }
   key = db_group.key(["{id}"])
-  ((returned, ended), saved) = db_group.update(
+  ((returned, ended, earlier), saved) = db_group.update(
     edit tx,
     key,
     empty,
@@ -133,12 +141,19 @@ fn update<T: Owned>(
         last rules.keep(kept, _, _) returned _ and is_split(kept, id, group, result.1)
       }
 
+      // Those are the addresses from before the change.
+      claim if succeeds {
+        result.2 == (old group).contacts.values().map(contact => contact.email)
+      }
+
+      addresses = group.addresses()
       returned = rules.keep(edit group, cause, change)
-      (returned, remove_ended(edit group, id))
+      (returned, remove_ended(edit group, id), addresses)
     },
   )
 
   save_ended(edit tx, id, ended, saved)
+  notices.queue_removals(edit tx, id, earlier, saved)
   (returned, saved)
 }
 

@@ -51,6 +51,7 @@ def is_up(copy):
 
 codes = {}  # by proposal and address
 noticed = set()  # the addresses that were told of an applied change
+removals = []  # the addresses that were told that they've been taken off
 
 
 def read_mail(server):
@@ -63,6 +64,8 @@ def read_mail(server):
             email, proposal = header[1], int(header[2])
             if "has applied" in line:
                 noticed.add(email)
+        elif header := re.search(r'not sent, to "(.+)": "This address is no longer', line):
+            removals.append(header[1])
         elif code := re.search(r'"Your code: (.+)"', line):
             codes[proposal, email] = code[1]
 
@@ -122,6 +125,10 @@ def main():
     call("DELETE", f"{path}/contacts/{block['contacts'][-1]['id']}", expect=204)
     call("POST", f"{path}/contacts", contacts[-1], expect=201)
     assert call("PUT", f"{path}/delegation", {"replaces_version": 2, "contacts": contacts})["version"] == 3
+    successors = [{**contact, "email": f"new.{contact['email']}"} for contact in contacts]
+    call("PUT", f"{path}/delegation", {"replaces_version": 3, "contacts": successors})
+    dropped = [emails[0], emails[-1], moved, *emails]
+    wait_for("the notices of removal", lambda: sorted(removals) == sorted(dropped))
 
     def register(prefix, copy):
         return call("POST", "/blocks", {"prefix": prefix, "contacts": contacts[:2]}, copy=copy, expect=201, or_else=409)

@@ -118,3 +118,38 @@ test "whichever route asks, and however a proposal stands, each code that's made
       == since.outgoing_calls("MAIL").count(letter => letter.contains("Your code: "))
   })
 }
+
+// Has the database refuse the jobs that have these numbers, counting the next one as 1.
+fn refuse_jobs(numbers: List<Int>) {
+  with Db = test_db.of_scene() {
+    _ = db.execute("create table refused (number bigserial)")
+    _ = db.execute("insert into refused select unnest({numbers}::int8[])")
+    _ = db.execute("""
+      create function refuse() returns trigger language plpgsql as $$
+      declare this bigint := nextval('refused_number_seq');
+      begin
+        if this in (select number from refused) then raise exception 'the queue is broken'; end if;
+        return new;
+      end $$
+      """)
+    _ = db.execute(
+      "create trigger refuse before insert on st_call for each row execute function refuse()"
+    )
+  }
+}
+
+test "a proposal that gets 201 after five tries that queued nothing mails each contact" {
+  with_server(() => {
+    (joint, since) = (add_joint_block(), checkpoint())
+    refuse_jobs([1, 2, 3, 4, 5])
+    for _ in 0..5 {
+      expect joint.try_propose(joint.north, "new.example.net").status() == 500
+    }
+
+    made = joint.try_propose(joint.north, "new.example.net")
+    expect made.status() == 201 and desk.operator().get("/proposals").int_at("items.size") == 1
+    wait(30s)
+    expect [ann, bo, cy].map(email => desk.codes_mailed(since, made.int_at("id"), email).size)
+      == [1, 1, 1]
+  })
+}

@@ -1,4 +1,5 @@
 import keys { KeyChecks }
+import tasks
 import server/db { Db }
 import server/scenarios { becomes_true, checkpoint, kill, last_as_reply, set_peer, start, wait }
 import server/test_db
@@ -151,5 +152,54 @@ test "a proposal that gets 201 after five tries that queued nothing mails each c
     wait(30s)
     expect [ann, bo, cy].map(email => desk.codes_mailed(since, made.int_at("id"), email).size)
       == [1, 1, 1]
+  })
+}
+
+type Asking = proposal | new_contact | new_address | new_code
+
+const di: Str = "di@north.example"
+
+fn ask(joint: desk.Joint, asking: Asking) -> Int {
+  match asking {
+    :proposal => joint.try_propose(joint.north, "new.example.net").status()
+    :new_contact => {
+      listing = json.encode(desk.listed(joint.north, di))
+      desk.operator().post("{joint.path}/contacts", listing).status()
+    }
+    :new_address => joint.move_contact(1, di).status()
+    :new_code => desk.ask_for_code(1, ann)
+  }
+}
+
+test "whichever route asks, a try that succeeds has queued a code, until a contact has had five" {
+  set_time_limit(5m)
+  with_server(() => {
+    (joint, asking) = (add_joint_block(), each(Asking.all))
+    if asking != :proposal { _ = joint.propose("new.example.net") }
+    wait(3s)
+
+    // The queue fails at first, for one of a proposal's contacts each time, or never.
+    (step, failures, tries) = each((1, 5, 6), (1, 12, 18), (3, 5, 6), (1, 0, 12))
+    refuse_jobs(List.filled_by(failures, n => (n + 1) * step))
+    since = checkpoint()
+    statuses = if each(true, false) {
+      tasks.map_index(tries, _ => ask(joint, asking))
+    } else {
+      List.filled_by(tries, _ => ask(joint, asking))
+    }
+
+    wait(5s)
+    successes = statuses.count(status => status is 201 | 204)
+    expect successes >= tries - failures and statuses.all(status => status is 201 | 204 | 500)
+    emails: List<Text> = match asking {
+      :proposal => [ann, bo, cy]
+      :new_contact | :new_address => [di]
+      :new_code => [ann]
+    }
+
+    room = if asking == :new_code { 4 } else { 5 }  // The proposal has sent ann one.
+    for email in emails {
+      expect min(successes, room) <= desk.codes_mailed(since, 1, email).size <= room
+    }
   })
 }

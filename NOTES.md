@@ -19,6 +19,7 @@
 7. When the last of us approves, the change applies, and we're all told.
 8. No newly registered block shares an address with another, even if two are registered at once on two copies of the server.
 9. If my address is taken off a block, I'm told at that address.
+10. When a new proposal gets 201, even after failed tries, a code has been queued for every contact.
 
 ## Other rules
 - The desk keeps the approved records, and doesn't publish them to RPKI or the DNS.
@@ -35,10 +36,10 @@
 - Lists are kept and compared as they're given, so a new order or a repeated route counts as a change.
 - A holder can have 10 proposals pending for a block, and send 600 an hour. A proposal doesn't expire.
 - A code lasts 72 hours, and can be entered more than once, so a contact can reject what they've approved while it's still pending. A new code doesn't end an earlier one.
-- At most five codes an hour are queued for a contact and a proposal, counted anew when an operator changes their address. Further requests succeed and send nothing. Codes that have waited for the relay arrive together.
+- At most five codes an hour are queued for a contact and a proposal, counted anew when an operator changes their address. Further requests succeed and send nothing. A try that fails to queue one doesn't count, nor does one whose outcome the database never reported. Codes that have waited for the relay arrive together.
 - One client address can send 600 answers or requests for a code a minute.
-- Each copy of the server counts those limits on proposals, codes and answers for itself, from when it started. A request that's refused or fails for another reason still counts. A copy counts codes for 100,000 pairs of a contact and a proposal at a time. Further pairs share counts, so one may not get its code.
-- Codes are queued just after a proposal or a contact is saved. If the request fails in between, sending it again queues them, and so does a contact's request for a new code. But five tries that fail to queue a code use up that hour's five.
+- Each copy of the server counts those limits on proposals, codes and answers for itself, from when it started. A proposal or an answer that's refused or fails for another reason still counts. A copy counts codes for 100,000 pairs of a contact and a proposal at a time. Further pairs share counts, so one may not get its code.
+- Codes are queued just after a proposal or a contact is saved. If the request fails in between, sending it again queues them, and so does a contact's request for a new code.
 - Mail that the relay refuses for good, or hasn't taken in 72 hours, is logged and given up.
 - An answer with a valid code to a proposal that has ended gets 200 if it ended the way that the answer asks, and otherwise 409.
 - Contacts are mailed when a proposal applies, and not when it's rejected or lapses.

@@ -74,6 +74,7 @@ Saving (src/store.stet, src/notices.stet):
 
 Mail (src/email.stet, src/codes.stet, src/notices.stet, src/mailer.stet):
 - Each address is kept in lower case, in a form that the mail library takes.
+- A call that asks for codes succeeds only if each of its recipients had one queued, or the count said that they had no room. A code is counted only once it has been queued.
 - A code is mailed only to the address that was just read for its contact, and only if that's the version of their address that it was made for. The letter has no other recipient, and is made from that code and its proposal's number.
 - A notice of removal is mailed only to the address in its job, and the job doesn't succeed until the relay has taken it.
 - The name that the code library knows a code by is different for each proposal, contact and version of an address.
@@ -92,6 +93,7 @@ Mail (src/email.stet, src/codes.stet, src/notices.stet, src/mailer.stet):
 - Locking and saving a block. The tests race answers against each other and against operators, cut requests short with a sample of crashes and lost replies, and run two real copies on one database (test/largest.py, or slow/fullest.sh at every limit).
 - Finding the contact and the block for an answer, so that a valid one isn't refused.
 - That codes and notices are sent and have the right words, that a notice's job holds what it was queued for, that the notice of an applied change goes to the right address, that a removal gets just one, that a code expires, and that none is queued for a proposal that has ended.
+- That each route asks for the right contacts' codes, and that the count of five is right when requests fail or come together.
 - That an account has one token that works.
 - That a block which overlaps none is accepted, that a refusal names the right block, and that blocks which overlap already keep working.
 - Who may call each route and see each block. Outsiders get the same replies whatever a block's holders propose and whoever its contacts are, though how long a reply takes can confirm a guess at a contact's address. They can also tell from the ids how many blocks, contacts and proposals there are.

@@ -4,6 +4,7 @@
 // would approve any other too. So it's given an alias for each Recipient, and `forward` passes the
 // code on to that contact's real address.
 import addr { Net }
+import error
 import json
 import smtp
 import sql { Row }
@@ -12,6 +13,7 @@ import server/email_codes
 import server/http
 import server/members_sql
 import server/rate
+import server/slots
 import ./access
 import ./block { ContactIds, Recipient }
 import ./email { Email }
@@ -47,19 +49,56 @@ fn recipient_of(alias: Str) -> Recipient? {
   }
 }
 
-// The library's own limit refills as the hour goes on, so alone it would let nine through.
+// This has no `burst`, which could be refunded, but would let nine through in an hour.
 const mailings = rate.Rate { name: "codes", n: 5, per: 1h }
 
 // Queues a code for each recipient, unless five have been queued in the last hour. It can't be
 // part of a transaction, so call it once the change that needs them has been saved.
 pub fn request(asking: http.Request, recipients: [Recipient]) {
+  // It doesn't succeed with a recipient left out.
+  claim every recipient in recipients {
+    if succeeds {
+      any queue_if_room(_, alias) returned _ { recipient_of(alias) == recipient }
+    }
+  }
+
   for recipient in recipients {
     alias = alias_of(recipient)
-    if not rate.spend(mailings, alias, 1) { continue }
 
-    // Each route has its own limit. One here could stop partway through a proposal's contacts.
-    email_codes.request(asking, alias, members_sql.Accounts {}, max_hourly_per_ip: 0x7fff_ffff)
+    // A recipient's requests take turns, since each has to know whether the last one queued a code.
+    slots.run_when_free(alias, () => 1, forever, () => queue_if_room(asking, alias))
+      else fail error.unavailable("a code couldn't be queued in time")
   }
+}
+
+const no_limit = 0x7fff_ffff
+
+fn queue_if_room(asking: http.Request, alias: Str) {
+  // Only a code that has been queued is counted, and it's only left out if there's no room.
+  claim before rate.spend(limit, key, _) {
+    if limit.name == mailings.name {
+      key == alias and email_codes.request(email: alias) returned _
+    }
+  }
+
+  claim if succeeds {
+    email_codes.request(email: alias) returned _ or any rate.remaining(limit, key) returned left {
+      limit.name == mailings.name and key == alias and left.n <= 0
+    }
+  }
+
+  if rate.remaining(mailings, alias).n <= 0 { return }
+
+  // The library's limits count tries that fail, and could stop partway through a proposal's
+  // contacts. Each route has its own limit on a client.
+  email_codes.request(
+    asking,
+    alias,
+    members_sql.Accounts {},
+    max_hourly_per_ip: no_limit,
+    max_hourly_per_email: no_limit,
+  )
+  _ = rate.spend(mailings, alias, 1)
 }
 
 data ContactRow is Row { id: Int, email: Email, address_version: Int }

@@ -48,6 +48,7 @@ claim never uses store.propose except [proposals.propose]
 claim never uses store.answer except [answers.approve, answers.reject]
 
 // Codes are made in one place, and all mail goes through functions that say whom it's for.
+claim never uses email_codes.request except [codes.queue_if_room]
 claim never uses email_codes.send_codes except [codes.send_requested]
 claim never uses mail.try_send_smtp except [Mailer.send]
 claim never uses Mailer.send except [codes.forward, notices.send, notices.send_removal]

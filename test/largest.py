@@ -50,6 +50,7 @@ def is_up(copy):
 
 
 codes = {}  # by proposal and address
+mailed = []  # the proposal and address of each code
 noticed = set()  # the addresses that were told of an applied change
 removals = []  # the addresses that were told that they've been taken off
 
@@ -68,6 +69,7 @@ def read_mail(server):
             removals.append(header[1])
         elif code := re.search(r'"Your code: (.+)"', line):
             codes[proposal, email] = code[1]
+            mailed.append((proposal, email))
 
 
 def largest_records(number):
@@ -100,6 +102,11 @@ def main():
     first = propose(0)
     wait_for("the codes", lambda: len(codes) == CONTACTS)
 
+    # One copy's cores share a contact's count of five.
+    with ThreadPoolExecutor(50) as pool:
+        list(pool.map(lambda email: call("POST", f"/proposals/{first}/codes", {"email": email}, None, 0, 204), [emails[1]] * 50))
+    wait_for("five codes", lambda: mailed.count((first, emails[1])) >= 5)
+
     def approve(email, copy=0):
         return call("POST", f"/proposals/{first}/approve", {"email": email, "code": codes[first, email]}, None, copy)
 
@@ -121,6 +128,7 @@ def main():
     assert now["version"] == 2 and now["routes"] == largest_records(0)["routes"]
     assert call("GET", f"/proposals/{others[-1]}")["status"] == "lapsed"
     wait_for("the notices", lambda: noticed == {moved, *emails[1:]})
+    assert mailed.count((first, emails[1])) == 5
 
     call("DELETE", f"{path}/contacts/{block['contacts'][-1]['id']}", expect=204)
     call("POST", f"{path}/contacts", contacts[-1], expect=201)

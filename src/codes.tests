@@ -203,3 +203,10 @@ test "whichever route asks, a try that succeeds has queued a code, until a conta
     }
   })
 }
+
+test "however many others have had codes this hour, a new recipient has room for five" {
+  for n in 0..250_000 { _ = rate.spend(mailings, "{n}.1.1@codes.invalid", 5) }
+  for n in 0..100 {
+    expect rate.remaining(mailings, "{n}.2.1@codes.invalid").n == 5
+  }
+}

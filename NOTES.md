@@ -38,7 +38,7 @@
 - A code lasts 72 hours, and can be entered more than once, so a contact can reject what they've approved while it's still pending. A new code doesn't end an earlier one.
 - At most five codes an hour are queued for a contact and a proposal, counted anew when an operator changes their address. Further requests succeed and send nothing. A try that fails to queue one doesn't count, nor does one whose outcome the database never reported. Codes that have waited for the relay arrive together.
 - One client address can send 600 answers or requests for a code a minute.
-- Each copy of the server counts those limits on proposals, codes and answers for itself, from when it started. A proposal or an answer that's refused or fails for another reason still counts. A copy counts codes for 100,000 pairs of a contact and a proposal at a time. Further pairs share counts, so one may not get its code.
+- Each copy of the server counts those limits on proposals, codes and answers for itself, from when it started. A proposal or an answer that's refused or fails for another reason still counts.
 - Codes are queued just after a proposal or a contact is saved. If the request fails in between, sending it again queues them, and so does a contact's request for a new code.
 - Mail that the relay refuses for good, or hasn't taken in 72 hours, is logged and given up.
 - An answer with a valid code to a proposal that has ended gets 200 if it ended the way that the answer asks, and otherwise 409.

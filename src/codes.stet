@@ -49,8 +49,11 @@ fn recipient_of(alias: Str) -> Recipient? {
   }
 }
 
-// This has no `burst`, which could be refunded, but would let nine through in an hour.
-const mailings = rate.Rate { name: "codes", n: 5, per: 1h }
+const no_limit = 0x7fff_ffff
+
+// A `burst` would allow refunds, but let nine through in an hour. Past `max_keys`, recipients would
+// share counts. Only a queued code adds a key, so the limit on proposals bounds them.
+const mailings = rate.Rate { name: "codes", n: 5, per: 1h, max_keys: no_limit }
 
 // Queues a code for each recipient, unless five have been queued in the last hour. It can't be
 // part of a transaction, so call it once the change that needs them has been saved.
@@ -70,8 +73,6 @@ pub fn request(asking: http.Request, recipients: [Recipient]) {
       else fail error.unavailable("a code couldn't be queued in time")
   }
 }
-
-const no_limit = 0x7fff_ffff
 
 fn queue_if_room(asking: http.Request, alias: Str) {
   // Only a code that has been queued is counted, and it's only left out if there's no room.

@@ -1,3 +1,4 @@
+import json
 import keys { KeyChecks }
 import server/scenarios { anonymous, checkpoint, wait }
 import ./desk {
@@ -52,6 +53,70 @@ test "a proposal has to fit the block, and change something" {
     expect north.post(path, `{"name_servers":null}`).status() == 400
     expect refusal(north.post(path, `{}`)) == "409 no_change"
     expect refusal(joint.try_propose(joint.north, "OLD.example.net")) == "409 no_change"
+  })
+}
+
+// `extra` is more of the route's JSON.
+fn route(asn: Int, extra: Str = "") -> Text {
+  "\{\"asn\":{asn},\"prefix\":\"203.0.113.0/24\"{extra}}"
+}
+
+fn routes(listed: [Text]) -> Text { "\{\"routes\":[{listed.join(",")}]}" }
+
+// North and south hold it, and it has two routes and two name servers.
+fn add_routed_block() -> desk.Joint {
+  (north, south) = (add_holder("north"), add_holder("south"))
+  contacts: List<desk.Listed> = [desk.listed(north, ann), desk.listed(south, bo)]
+  added = operator().post(
+    "/blocks",
+    """
+      \{"prefix":"203.0.113.0/24","contacts":{json.encode(contacts)},
+       "routes":[{route(64500)},{route(64501)}],"name_servers":["a.example","b.example"]}
+      """,
+  )
+  desk.Joint { north, south, path: "/blocks/{added.int_at("id")}" }
+}
+
+test "a new order, a repeated route or a max_length that adds nothing is no change" {
+  with_server(() => {
+    (joint, since) = (add_routed_block(), checkpoint())
+    (north, path) = (joint.north.client, "{joint.path}/proposals")
+    for body in [
+      routes([route(64501), route(64500)]),
+      routes([route(64500), route(64501), route(64500)]),
+      routes([route(64500, `,"max_length":24`), route(64501, `,"max_length":24`)]),
+      Text(`{"name_servers":["b.example","a.example"]}`),
+    ] {
+      reply = north.post(path, body)
+      expect reply.status() == 409 and reply.text_at("code") == "no_change"
+    }
+
+    expect refusal(north.post(path, `{"name_servers":["a.example","b.example","a.example"]}`))
+      == "400 listed_twice"
+    wait(30s)
+    expect since.outgoing_calls("MAIL").is_empty()
+
+    longer = routes([route(64500, `,"max_length":25`), route(64501, `,"max_length":25`)])
+    expect north.post(path, longer).status() == 201
+  })
+}
+
+test "a holder's pending proposal in another order is the same one, and lists are kept as given" {
+  with_server(() => {
+    joint = add_routed_block()
+    (north, path) = (joint.north.client, "{joint.path}/proposals")
+    first = north.post(path, `{"name_servers":["c.example","d.example"]}`)
+    reversed = `{"name_servers":["d.example","c.example"]}`
+    expect north.post(path, reversed).body == first.body
+
+    other = joint.south.client.post(path, reversed)
+    expect other.status() == 201 and other.int_at("id") != first.int_at("id")
+    expect other.json_at("records.name_servers") == `["d.example","c.example"]`
+
+    wordy = [route(64502, `,"max_length":24`), route(64500), route(64500)]
+    made = north.post(path, routes(wordy))
+    expect made.json_at("records.routes") == "[{wordy.join(",")}]"
+    expect north.post(path, routes([route(64500), route(64502)])).body == made.body
   })
 }
 

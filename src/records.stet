@@ -42,6 +42,25 @@ pub type NameServers = List<HostName> where it.size <= 20
 pub data Records { routes: Routes = [], name_servers: NameServers = [] }
 pub Records is Json { is_saved = true }
 
+// Each has every route and server of the other's, wherever and however often it's listed.
+pub spec fn are_alike(one: Records, other: Records) -> Bool {
+  has_all_of(one, other) and has_all_of(other, one)
+}
+
+spec fn has_all_of(whole: Records, part: Records) -> Bool {
+  (every name in part.name_servers { whole.name_servers.has(name) })
+    and every route in part.routes {
+      any other in whole.routes { allow_the_same(route, other) }
+    }
+}
+
+spec fn allow_the_same(one: Route, other: Route) -> Bool {
+  one.asn == other.asn
+    and one.prefix == other.prefix
+    and (one.max_length else one.prefix.prefix_length)
+      == (other.max_length else other.prefix.prefix_length)
+}
+
 // Fails with 400 unless these can be the records of the block that has `prefix`.
 pub fn Records.check_fit(self, prefix: Net) {
   for at, route in @routes {

@@ -190,6 +190,18 @@ pub fn keep<T: Owned>(
     }
   }
 
+  // It would change something, and its holder has none like it pending.
+  claim every id, proposal in group.proposals {
+    if succeeds and not (old group).proposals.has(id) {
+      not records.are_alike(proposal.records.value, (old group).delegation.records.value)
+        and every _, earlier in (old group).proposals {
+          if earlier.status == :pending and earlier.proposer_id == proposal.proposer_id {
+            not records.are_alike(proposal.records.value, earlier.records.value)
+          }
+        }
+    }
+  }
+
   // No proposal is dropped or reworded, and one that has ended stays as it is.
   claim every id, was in (old group).proposals {
     if succeeds {

@@ -59,13 +59,14 @@ These hold for every change that the program makes to a block, from its registra
 - It has two holders or more, and no address is listed twice. Only an operator's request changes its contacts.
 - Its routes and name servers change only when a pending proposal applies, and then to what that proposal says.
 - A new proposal is in the name of the holder who sent it, who holds the block. It has the lists that they gave, and the block's own for one that they left out. It's never reworded.
+- A new proposal differs from the block, and from each that its holder has pending, by more than order, a repeated route or a `max_length` equal to the route's own length.
 - A new proposal asks every contact who's listed, and applies only once each of them has approved. So each holder has a contact who approved, and that's at least two different addresses.
 - An approval or a rejection is recorded only for the proposal in the request, and the contact who has the request's address now. The code library has to have accepted the request's code for that proposal, that contact and that version of their address. The route for approving can't reject, nor the other way around.
 - An approval is listed once. A new address has a new version, and takes back that contact's approvals of pending proposals. Nothing else takes one back.
 - A proposal applies only to the delegation version that it recorded, and no proposal for an earlier version stays pending. The version goes up when one applies or an operator delegates the block anew, and at no other time. The holders can't change without that.
 - A proposal lapses only when the version goes up, or a contact whom it asked is removed.
 
-The rules also let valid requests through. Once the block is loaded, a holder who has room can propose any change, an approval with a valid code counts if that contact was asked, the last approval applies the proposal, and a rejection ends it.
+The rules also let valid requests through. Once the block is loaded, a holder who has room can propose anything that differs from the block in that way, an approval with a valid code counts if that contact was asked, the last approval applies the proposal, and a rejection ends it.
 
 Saving (src/store.stet, src/notices.stet):
 - A block is saved only after one change that keeps those rules. Each proposal that has ended is then taken out of the block, and passed to the insert that records it as ended.

@@ -204,12 +204,15 @@ fn Proposal.is_pending_from(self, holder_id: Int) -> Bool {
   @status == :pending and @proposer_id == holder_id
 }
 
-// Adds a proposal under `new_id`, and returns that. If the holder already has the same one pending,
+// Adds a proposal under `new_id`, and returns that. If the holder already has one like it pending,
 // as when they repeat a request, this returns its id instead.
 pub fn Block.propose(edit self, new_id: Int, proposer_id: Int, change: Change, now: Moment) -> Int {
   // A holder who has room can propose any change, and the result is the proposal that makes it.
   claim if (any _, contact in old @contacts { contact.holder_id == proposer_id })
-      and change.applied_to(old @delegation.records.value) != old @delegation.records.value
+      and not records.are_alike(
+        change.applied_to(old @delegation.records.value),
+        old @delegation.records.value,
+      )
       and (old @proposals).count((_, earlier) => earlier.is_pending_from(proposer_id)) < 10
       and not (old @proposals).has(new_id) {
     succeeds
@@ -219,18 +222,18 @@ pub fn Block.propose(edit self, new_id: Int, proposer_id: Int, change: Change, n
     @proposals.get(result) is some(made)
       and made.status == :pending
       and made.proposer_id == proposer_id
-      and made.records.value == change.applied_to(@delegation.records.value)
+      and records.are_alike(made.records.value, change.applied_to(@delegation.records.value))
   }
 
   if not @is_held_by(proposer_id) { fail error.not_found() }
 
-  wanted = json.AsText(change.applied_to(@delegation.records.value))
-  if wanted == @delegation.records {
+  wanted = change.applied_to(@delegation.records.value)
+  if wanted.is_like(@delegation.records.value) {
     fail error.conflict("the block is like that already", code: "no_change")
   }
 
   for id, earlier in @proposals {
-    if earlier.is_pending_from(proposer_id) and earlier.records == wanted { return id }
+    if earlier.is_pending_from(proposer_id) and wanted.is_like(earlier.records.value) { return id }
   }
 
   if @proposals.count((_, earlier) => earlier.is_pending_from(proposer_id))
@@ -245,7 +248,7 @@ pub fn Block.propose(edit self, new_id: Int, proposer_id: Int, change: Change, n
     proposer_id,
     proposed_at: now,
     version: @delegation.version,
-    records: wanted,
+    records: json.AsText(wanted),
     asked: json.AsText(@contacts.keys()),
     approved: json.AsText(List<Int>()),
   })

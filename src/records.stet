@@ -42,6 +42,18 @@ pub type NameServers = List<HostName> where it.size <= 20
 pub data Records { routes: Routes = [], name_servers: NameServers = [] }
 pub Records is Json { is_saved = true }
 
+// Order, a repeated route and a `max_length` that's the route's own length make no difference.
+pub fn Records.is_like(self, other: Records) -> Bool {
+  claim result == are_alike(self, other)
+
+  Set.of(@name_servers) == Set.of(other.name_servers)
+    and Set.of(@routes.map(spelled_out)) == Set.of(other.routes.map(spelled_out))
+}
+
+fn spelled_out(route: Route) -> Route {
+  Route { ..route, max_length: route.max_length else route.prefix.prefix_length }
+}
+
 // Each has every route and server of the other's, wherever and however often it's listed.
 pub spec fn are_alike(one: Records, other: Records) -> Bool {
   has_all_of(one, other) and has_all_of(other, one)

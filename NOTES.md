@@ -1,14 +1,5 @@
 # Notes
 
-## Open questions
-- **What is a block's delegation?** The spec doesn't say. Here it's the block's holders, its routing authorization and its reverse-lookup servers. So its version goes up when an operator delegates the block anew, and also when a proposal applies, which lapses the block's other proposals.
-- **Who keeps the list of contacts?** Only operators. A holder who could edit it could put their own address in every place, and approve alone.
-- **What if a contact is removed during a proposal?** They were listed when it was proposed, but no longer have an address to confirm at, so the proposal lapses, even if they had approved it.
-- **What if a contact is added during a proposal?** It doesn't wait for them, but they're mailed a code, and can reject it.
-- **Is it enough that a contact can ask for a code that never came?** If the server dies just after saving a proposal and the holder doesn't send it again, nobody is mailed. Nor is anyone but the log told of mail that's given up. The code library can't queue inside a transaction, so closing the first gap takes a table of the desk's own for codes.
-- **How much mail may one holder cause?** By proposing and rejecting, they can send each contact 600 letters an hour, and all blocks' codes share one queue. A lower limit would also slow a holder who has many blocks.
-- **Are the contacts' addresses secret?** No reply gives them away, but a stranger who guesses one can confirm it by how long a request for a code takes. Hiding that would mean saving something for every guess.
-
 ## What must always hold
 1. No holder changes our block alone. Its routing authorization and reverse-lookup servers change only when every contact who was listed at the time of the proposal has approved it, and then to just what was proposed.
 2. Nobody approves or rejects in my name. It takes a code that was mailed to my current address, for that proposal.
@@ -23,6 +14,10 @@
 
 ## Other rules
 - The desk keeps the approved records, and doesn't publish them to RPKI or the DNS.
+- A block's delegation is its holders, its routing authorization and its reverse-lookup servers. Its version goes up when an operator delegates the block anew, and also when a proposal applies, which lapses the block's other proposals.
+- Only operators keep the list of contacts.
+- Removing a contact lapses each proposal that asked them, even if they had approved it.
+- A proposal doesn't wait for a contact who's added later, but they're mailed a code, and can reject it.
 - A block has 2 to 20 holders, and each has at least one contact. It has at most 100 contacts, 200 routes and 20 name servers.
 - No two of a block's contacts have the same address. Addresses and host names are kept in lower case, so an address at an IPv6 literal is refused.
 - A new block that contains a registered one or lies inside one gets 409 `overlaps`, whoever holds them, and the error names such a block. The same prefix gets `prefix_taken`. An IPv4 block never overlaps an IPv6 one, even its mapped form.
@@ -34,12 +29,13 @@
 - Proposing isn't approving: the proposer's own contacts have to approve too.
 - A proposal that would change nothing gets 409. One that the same holder already has pending gets that proposal back, and mails new codes to those who haven't approved. Once it has been rejected or has lapsed, the same request makes a new proposal.
 - In judging either of those, order, a repeated route and a `max_length` equal to the route's own length make no difference. Any other difference is a change, even a route that another already covers. Lists are kept as they're given, and a server that's listed twice gets 400.
-- A holder can have 10 proposals pending for a block, and send 600 an hour. A proposal doesn't expire.
+- A holder can have 10 proposals pending for a block, and send 600 an hour, each of which may mail every contact. All blocks' codes share one queue. A proposal doesn't expire.
 - A code lasts 72 hours, and can be entered more than once, so a contact can reject what they've approved while it's still pending. A new code doesn't end an earlier one.
 - At most five codes an hour are queued for a contact and a proposal, counted anew when an operator changes their address. Further requests succeed and send nothing. A try that fails to queue one doesn't count, nor does one whose outcome the database never reported. Codes that have waited for the relay arrive together.
 - One client address can send 600 answers or requests for a code a minute.
 - Each copy of the server counts those limits on proposals, codes and answers for itself, from when it started. A proposal or an answer that's refused or fails for another reason still counts.
-- Codes are queued just after a proposal or a contact is saved. If the request fails in between, sending it again queues them, and so does a contact's request for a new code.
-- Mail that the relay refuses for good, or hasn't taken in 72 hours, is logged and given up.
+- Codes are queued just after a proposal or a contact is saved. A request that got no reply or a 5xx has to be sent again, or its codes may never be mailed. A contact can also ask for a new code.
+- Mail that the relay refuses for good, or hasn't taken in 72 hours, is given up, and only the log says so.
 - An answer with a valid code to a proposal that has ended gets 200 if it ended the way that the answer asks, and otherwise 409.
 - Contacts are mailed when a proposal applies, and not when it's rejected or lapses.
+- Contacts' addresses are kept out of replies to outsiders, but aren't secret from someone who times them. How long a request for a code takes can confirm a guess.

@@ -50,7 +50,7 @@ Each contact then answers with the code from their mail:
 | `POST /proposals/:id/codes` | Anyone | `email`. Mails a new code, if that's a contact's and the proposal is pending |
 | `GET /healthz` | Anyone | It doesn't check the database or the relay |
 
-A list has up to 100 `items`, and a `next` to pass as `?after=`. A refusal has an `error`, and often a `code` such as `bad_code` or `lapsed`. If a write gets a 5xx or no reply, it's safe to send it again.
+A list has up to 100 `items`, and a `next` to pass as `?after=`. A refusal has an `error`, and often a `code` such as `bad_code` or `lapsed`. If a write gets a 5xx or no reply, send it again. That's safe, and otherwise its codes may never be mailed.
 
 A new block can't overlap a registered one. Blocks that overlap already, from before that was refused, keep working. Each has its own holders and records, so the holders of one can still authorize a route for the addresses that it shares, without the other's contacts being asked or told.
 

@@ -29,6 +29,7 @@
 - Proposing isn't approving: the proposer's own contacts have to approve too.
 - A proposal that would change nothing gets 409. One that the same holder already has pending gets that proposal back, and mails new codes to those who haven't approved. Once it has been rejected or has lapsed, the same request makes a new proposal.
 - In judging either of those, order, a repeated route and a `max_length` equal to the route's own length make no difference. Any other difference is a change, even a route that another already covers. Lists are kept as they're given, and a server that's listed twice gets 400.
+- Those are judged when a proposal is made, so one that an earlier release left pending can still apply, even if it changes nothing.
 - A holder can have 10 proposals pending for a block, and send 600 an hour, each of which may mail every contact. All blocks' codes share one queue. A proposal doesn't expire.
 - A code lasts 72 hours, and can be entered more than once, so a contact can reject what they've approved while it's still pending. A new code doesn't end an earlier one.
 - At most five codes an hour are queued for a contact and a proposal, counted anew when an operator changes their address. Further requests succeed and send nothing. A try that fails to queue one doesn't count, nor does one whose outcome the database never reported. Codes that have waited for the relay arrive together.

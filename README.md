@@ -66,7 +66,7 @@ These hold for every change that the program makes to a block, from its registra
 - A proposal applies only to the delegation version that it recorded, and no proposal for an earlier version stays pending. The version goes up when one applies or an operator delegates the block anew, and at no other time. The holders can't change without that.
 - A proposal lapses only when the version goes up, or a contact whom it asked is removed.
 
-The rules also let valid requests through. Once the block is loaded, a holder who has room can propose anything that differs from the block in that way, an approval with a valid code counts if that contact was asked, the last approval applies the proposal, and a rejection ends it.
+The rules also let valid requests through. Once the block is loaded, a holder who has room can propose anything that would really change it, an approval with a valid code counts if that contact was asked, the last approval applies the proposal, and a rejection ends it.
 
 Saving (src/store.stet, src/notices.stet):
 - A block is saved only after one change that keeps those rules. Each proposal that has ended is then taken out of the block, and passed to the insert that records it as ended.

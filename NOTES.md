@@ -11,6 +11,9 @@
 8. No newly registered block shares an address with another, even if two are registered at once on two copies of the server.
 9. If my address is taken off a block, I'm told at that address.
 10. When a new proposal gets 201, even after failed tries, a code has been queued for every contact.
+11. The difference that I'm shown, on the page or in the mail, is everything that would change, and nothing else.
+12. Opening the link or looking at a proposal never answers it.
+13. The pages show nothing of a proposal without a code for it that was mailed to a contact's current address.
 
 ## Other rules
 - The desk keeps the approved records, and doesn't publish them to RPKI or the DNS.
@@ -33,10 +36,24 @@
 - A holder can have 10 proposals pending for a block, and send 600 an hour, each of which may mail every contact. All blocks' codes share one queue. A proposal doesn't expire.
 - A code lasts 72 hours, and can be entered more than once, so a contact can reject what they've approved while it's still pending. A new code doesn't end an earlier one.
 - At most five codes an hour are queued for a contact and a proposal, counted anew when an operator changes their address. Further requests succeed and send nothing. A try that fails to queue one doesn't count, nor does one whose outcome the database never reported. Codes that have waited for the relay arrive together.
-- One client address can send 600 answers or requests for a code a minute.
+- One client address can send 600 answers, requests for a code or forms a minute, in all. Opening the link doesn't count.
 - Each copy of the server counts those limits on proposals, codes and answers for itself, from when it started. A proposal or an answer that's refused or fails for another reason still counts.
 - Codes are queued just after a proposal or a contact is saved. A request that got no reply or a 5xx has to be sent again, or its codes may never be mailed. A contact can also ask for a new code.
 - Mail that the relay refuses for good, or hasn't taken in 72 hours, is given up, and only the log says so.
 - An answer with a valid code to a proposal that has ended gets 200 if it ended the way that the answer asks, and otherwise 409.
 - Contacts are mailed when a proposal applies, and not when it's rejected or lapses.
 - Contacts' addresses are kept out of replies to outsiders, but aren't secret from someone who times them. How long a request for a code takes can confirm a guess.
+
+### The difference and the pages
+- The difference lists the routes and servers that would be removed, and then those that would be added, each once and as it's first written, in its own list's order. It ignores what `no_change` does, so any other new `max_length` is one route removed and one added. Where nothing would be removed, or nothing added, it says so.
+- A code mail gives the difference before its two whole lists, and a link to the review that has no code or address in it.
+- The link opens the same form for any number. No GET answers a proposal or sends mail, and a query is ignored.
+- Whichever button is pressed, a malformed address gets 400 and the form. Spaces around an address are ignored. The form keeps the address that was typed, and never the code.
+- "Mail me a new code" works as the JSON request does, shares its five an hour, and says the same for any well-formed address.
+- A review takes a code that would be valid for an answer. Any other gets 403 and the form, always with the same message.
+- The review of a pending proposal has its prefix, proposer and time in UTC, the difference, all that the block would have, how many of each holder's contacts who were asked have approved, and whether the reader has. It has no other contact's address.
+- It offers "Approve" and "Reject", and warns that rejecting ends the proposal for everyone. A contact who has approved, or was listed later, is told so and gets only "Reject".
+- The review of a proposal that has ended has just its prefix and how it ended.
+- A button is judged when it's pressed, and gets the status that the JSON answer would. The next page says what came of it, and shows the proposal as it now stands if the code is still valid.
+- A code is never in a URL, or in the log except as printed mail. An open review holds it in a hidden field.
+- The pages need no script or cookie, load nothing else, and can't be cached or framed. Names and typed text are never markup, and removals stand out by more than color.

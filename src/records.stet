@@ -73,6 +73,28 @@ spec fn allow_the_same(one: Route, other: Route) -> Bool {
       == (other.max_length else other.prefix.prefix_length)
 }
 
+// What a block would lose and gain.
+pub data Difference { removed: Records, added: Records }
+
+pub fn difference(current: Records, proposed: Records) -> Difference {
+  Difference { removed: current.without(proposed), added: proposed.without(current) }
+}
+
+// The routes and servers that `other` lacks, in order, and each as it's first written.
+fn Records.without(self, other: Records) -> Records {
+  var routes = List<Route>(), seen_routes = Set.of(other.routes.map(spelled_out))
+  for route in @routes {
+    if seen_routes.add(spelled_out(route)) { routes.push(route) }
+  }
+
+  var name_servers = List<HostName>()
+  for name in @name_servers {
+    if not other.name_servers.has(name) { name_servers.push_unique(name) }
+  }
+
+  Records { routes, name_servers }
+}
+
 // Fails with 400 unless these can be the records of the block that has `prefix`.
 pub fn Records.check_fit(self, prefix: Net) {
   for at, route in @routes {

@@ -46,3 +46,85 @@ test "a change has at most 200 routes and 20 name servers" {
     }
   }
 }
+
+fn route(asn: Asn, max_length: PrefixLength? = none, prefix: Str = "203.0.113.0/24") -> Route {
+  Route { asn, prefix: net(prefix), max_length }
+}
+
+fn hosts(names: [Str]) -> NameServers { names.map(name => HostName("{name}.example")) }
+
+test "a difference ignores order, a repeated route and a max_length that adds nothing" {
+  current = Records { routes: [route(64500), route(64501)], name_servers: hosts(["a", "b"]) }
+  proposed = Records {
+    routes: [route(64502), route(64500, 24), route(64502)],
+    name_servers: hosts(["b", "c"]),
+  }
+
+  expect difference(current, proposed) == Difference {
+    removed: Records { routes: [route(64501)], name_servers: hosts(["a"]) },
+    added: Records { routes: [route(64502)], name_servers: hosts(["c"]) },
+  }
+}
+
+test "any other new max_length is one route removed and one added" {
+  current = Records { routes: [route(64500), route(64501)] }
+  expect difference(current, Records { routes: [route(64500), route(64501, 25)] }) == Difference {
+    removed: Records { routes: [route(64501)] },
+    added: Records { routes: [route(64501, 25)] },
+  }
+}
+
+// These are drawn from few values, so that two lists often share some.
+type Few = Int where 0 <= it <= 3
+
+data Drawn { routes: List<(Bool, Bool, Few)>, servers: List<Few> }
+  where routes.size <= 200 and servers.size <= 20
+
+fn Drawn.records(self) -> Records {
+  Records {
+    routes: @routes.map(
+      ((is_first, is_half, length)) => route(
+        if is_first { 64500 } else { 64501 },
+        if length == 0 { none } else { 23 + length },
+        if is_half { "203.0.113.0/25" } else { "203.0.113.0/24" },
+      )
+    ),
+    name_servers: @servers.map(n => HostName("ns{n}.example")),
+  }
+}
+
+// Keeps each item that's neither in the other list nor earlier in its own.
+fn slowly_missing(own: Records, other: Records) -> Records {
+  var missing = Records {}
+  for at, one in own.routes {
+    is_elsewhere = (other.routes + own.routes[..at]).any(rival => {
+      (rival.asn, rival.prefix) == (one.asn, one.prefix)
+        and match (one.max_length, rival.max_length) {
+          (some(length), none) | (none, some(length)) => length == one.prefix.prefix_length
+          else => one.max_length == rival.max_length
+        }
+    })
+
+    if not is_elsewhere { missing.routes.push(one) }
+  }
+
+  for at, name in own.name_servers {
+    if not (other.name_servers + own.name_servers[..at]).has(name) {
+      missing.name_servers.push(name)
+    }
+  }
+
+  missing
+}
+
+test "a difference matches a slow model, and is empty just when a proposal changes nothing" (
+  first: Drawn,
+  second: Drawn,
+) {
+  (current, proposed) = (first.records(), second.records())
+  found = difference(current, proposed)
+  expect found.removed == slowly_missing(current, proposed)
+  expect found.added == slowly_missing(proposed, current)
+  expect (found == Difference { removed: Records {}, added: Records {} })
+    == current.is_like(proposed)
+}

@@ -25,6 +25,12 @@ test "each contact is mailed the proposal, with a code that goes nowhere else" {
       north has proposed a change to 192.0.2.0/24.
       It won't apply unless you and the block's other contacts approve it.
 
+      Would be removed:
+        reverse-lookup server old.example.net
+
+      Would be added:
+        AS64500 may announce 192.0.2.0/24, and its parts down to /25
+
       The block now has:
         no authorized routes
         reverse-lookup server old.example.net
@@ -34,6 +40,27 @@ test "each contact is mailed the proposal, with a code that goes nowhere else" {
         no reverse-lookup servers
       """)
     expect letter.contains("POST https://desk.registry.example/proposals/1/approve")
+  })
+}
+
+test "the mail says so if nothing would be removed, or nothing added" {
+  with_server(() => {
+    (joint, since) = (add_joint_block(), checkpoint())
+    (servers, difference) = each(
+      (
+        `[]`,
+        "Would be removed:\n  reverse-lookup server old.example.net\n\nNothing would be added.",
+      ),
+      (
+        `["new.example.net","old.example.net"]`,
+        "Nothing would be removed.\n\nWould be added:\n  reverse-lookup server new.example.net",
+      ),
+    )
+
+    made = joint.north.client.post("{joint.path}/proposals", "\{\"name_servers\":{servers}}")
+    _ = code_for(since, made.int_at("id"), bo)
+    letter = last_as_reply(since.outgoing_calls("MAIL {bo}")).body.replace("\r\n", "\n")
+    expect letter.contains("approve it.\n\n{difference}\n\nThe block now has:")
   })
 }
 

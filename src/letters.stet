@@ -1,7 +1,7 @@
 // The words of each mail.
 import addr { Net }
 import json
-import ./records { Records, Route }
+import ./records { Records }
 
 pub data Letter { subject: Text, text: Text }
 
@@ -29,11 +29,16 @@ pub fn code_letter(
     "It doesn't wait for your approval, since you were listed later, but you can reject it."
   }
 
+  difference = records.difference(question.current, question.proposed)
   Letter {
     subject: "Proposal {question.proposal_id} to change {question.prefix}",
     text: """
       {question.proposer} has proposed a change to {question.prefix}.
       {stake}
+
+      {describe_changes("removed", difference.removed)}
+
+      {describe_changes("added", difference.added)}
 
       The block now has:
       {describe(question.current)}
@@ -71,16 +76,11 @@ pub fn removal_letter(prefix: Net) -> Letter {
   }
 }
 
-fn describe(records: Records) -> Text {
-  routes = records.routes.map(describe_route)
-  servers = records.name_servers.map(name => "  reverse-lookup server {name}")
-  [
-    if routes.is_empty() { "  no authorized routes" } else { routes.join("\n") },
-    if servers.is_empty() { "  no reverse-lookup servers" } else { servers.join("\n") },
-  ].join("\n")
+fn describe(whole: Records) -> Text { indent(whole.lines_in_full()) }
+
+fn describe_changes(verb: Str, changed: Records) -> Text {
+  lines = changed.lines()
+  if lines.is_empty() { "Nothing would be {verb}." } else { "Would be {verb}:\n{indent(lines)}" }
 }
 
-fn describe_route(route: Route) -> Text {
-  parts = route.max_length.map(length => ", and its parts down to /{length}") else ""
-  "  AS{route.asn} may announce {route.prefix}{parts}"
-}
+fn indent(lines: [Text]) -> Text { lines.map(line => "  {line}").join("\n") }

@@ -95,6 +95,24 @@ fn Records.without(self, other: Records) -> Records {
   Records { routes, name_servers }
 }
 
+// Each route and then each server, in the words that a contact is shown.
+pub fn Records.lines(self) -> List<Text> {
+  @routes.map(describe_route) + @name_servers.map(name => "reverse-lookup server {name}")
+}
+
+// The same, with a line for a list that's empty.
+pub fn Records.lines_in_full(self) -> List<Text> {
+  var lines = @lines()
+  if @routes.is_empty() { lines.insert(0, "no authorized routes") }
+  if @name_servers.is_empty() { lines.push("no reverse-lookup servers") }
+  lines
+}
+
+fn describe_route(route: Route) -> Text {
+  parts = route.max_length.map(length => ", and its parts down to /{length}") else ""
+  "AS{route.asn} may announce {route.prefix}{parts}"
+}
+
 // Fails with 400 unless these can be the records of the block that has `prefix`.
 pub fn Records.check_fit(self, prefix: Net) {
   for at, route in @routes {

@@ -24,8 +24,8 @@ pub fn add_routes(edit router: http.Router<Text>) {
 }
 
 // This only bounds the load. A code is too long to guess.
-type Answers {}
-Answers is http.Limit { rate = rate.Rate { name: "answers", n: 600, per: 1m } }
+pub type Answers {}
+pub Answers is http.Limit { rate = rate.Rate { name: "answers", n: 600, per: 1m } }
 
 data Answer is Json { email: Email, code: Text }
 data Outcome is Json { id: Int, status: Status }
@@ -73,10 +73,10 @@ fn outcome(edit tx: Tx, id: Int, wanted: Status) -> Outcome {
   Outcome { id, status }
 }
 
-data CodeWanted is Json { email: Email }
+pub data CodeWanted is Json { email: Email }
 
 // The reply is the same for any address, though a contact's takes longer (NOTES.md).
-fn send_new_code(_: Anyone<Answers>, request: http.Request, id: Int, wanted: CodeWanted) {
+pub fn send_new_code(_: Anyone<Answers>, request: http.Request, id: Int, wanted: CodeWanted) {
   // Ended proposals pile up, so codes for them could crowd out the counts and jobs of other blocks.
   if codes.find_recipient(access.all_pending(), id, wanted.email) is some(recipient) {
     codes.request(request, [recipient])

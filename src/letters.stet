@@ -49,6 +49,9 @@ pub fn code_letter(
       Your code: {code}
 
       It's only for this proposal, and lasts {lifetime.seconds() / 3600} hours. Don't pass it on.
+      You can review the proposal and answer it in a browser, at:
+        {url}/review
+
       To answer, send {json.object().put("email", email).put("code", code).finish()} to one of these:
         POST {url}/approve
         POST {url}/reject

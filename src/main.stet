@@ -20,6 +20,7 @@ import ./database
 import ./mailer { Mailer }
 import ./notices
 import ./proposals
+import ./reviews
 import ./store
 
 // Only these functions write to the app's tables.
@@ -70,6 +71,7 @@ fn add_routes(edit router: http.Router<Text>, post: Mailer) {
   blocks.add_routes(edit router)
   proposals.add_routes(edit router)
   answers.add_routes(edit router)
+  reviews.add_routes(edit router)
   router.background(() => codes.send_requested(post))
   router.background(() => notices.send_queued(post))
   router.background(() => notices.send_queued_removals(post))

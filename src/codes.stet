@@ -102,7 +102,7 @@ fn queue_if_room(asking: http.Request, alias: Str) {
   _ = rate.spend(mailings, alias, 1)
 }
 
-data ContactRow is Row { id: Int, email: Email, address_version: Int }
+pub data ContactRow is Row { id: Int, email: Email, address_version: Int }
 
 // Finds the contact who has this address now, in the block of one of these proposals.
 pub fn find_recipient<T: sql.Named>(

@@ -179,7 +179,7 @@ test "each route keeps the holders of different blocks apart" {
     :untested("/blocks/:id/delegation"),
     :untested("/blocks/:id/contacts/*"),
 
-    // These go by a code and not by an account. answers.tests tries them.
+    // These go by a code and not by an account. answers.tests and reviews.tests try them.
     :untested("POST /proposals/*"),
   ])
 }
@@ -202,6 +202,7 @@ test "outsiders can't tell what a block's holders have proposed, even one who us
 
     // A holder would be told that this is a repeat in one world.
     for outsider in [joint.south, east] { _ = joint.try_propose(outsider, "a.example.net") }
+    _ = anonymous().post("/proposals/2/review", "email={bo}&code=k7qm-2x9d-ht4b", :form)
     worlds.also_get(["/proposals?block_id=1", "/proposals?limit=1"])
   })
 }
@@ -220,6 +221,11 @@ test "outsiders can't tell who a block's contacts are, even by guessing right" {
     )
 
     for verb in ["approve", "reject"] { _ = desk.answer(verb, id, guess, "k7qm-2x9d-ht4b") }
+
+    for button in ["show", "new_code"] {
+      form = "email={guess}&code=k7qm-2x9d-ht4b&button={button}"
+      _ = anonymous().post("/proposals/{id}/review", form, :form)
+    }
 
     // This goes past the limit on a contact's codes.
     for _ in 0..6 {

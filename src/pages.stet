@@ -1,38 +1,101 @@
 // The words and markup of each page.
 import markup
+import time
 import server/http
 import server/page
+import ./records { Records }
+import ./review { Approval, Pending, Review }
 
 const style: Html = embed "style.html"
 
 // What came of the form that was sent.
-pub table Notice | status: u16 | words: Str {
-  code_requested | 200         | "If that address is a contact's and the proposal is pending, a new code is on its way, unless five have been sent in the last hour."
-  bad_address    | 400         | "That isn't an email address. Check it, and try again."
+pub type Notice = code_requested | bad_address | bad_code
+
+table describe(notice: Notice) -> (u16, Str) {
+  :code_requested => (200, "If that's a contact's address and the proposal is pending, a new code is on its way. A contact is sent at most five an hour.")
+  :bad_address    => (400, "That isn't an email address. Check it, and try again.")
+  :bad_code       => (403, "That code isn't valid for this address and proposal. Check them, or ask for a new code.")
 }
 
 // Asks for an address and a code. `typed` is the address that was last sent.
 pub fn form(id: Int, typed: Str, notice: Notice?) -> http.Response {
   // The action is relative, since the desk's public address may have a path. The address isn't of
-  // type "email", since a browser would refuse some that the desk accepts.
+  // type "email", since a browser would refuse some that the desk accepts. Enter presses the first
+  // button.
   respond("Review proposal {id}", notice, """
+    <p>Enter the address that the proposal was mailed to, and the code from that mail.</p>
     <form method="post" action="review">
       <label for="email">Email address</label>
       <input id="email" name="email" value="{typed}" required inputmode="email"
         autocomplete="email" autocapitalize="none" spellcheck="false">
+      <label for="code">Code</label>
+      <input id="code" name="code" autocomplete="off" autocapitalize="none" spellcheck="false">
       <div class="buttons">
+        <button name="button" value="show" class="main">Show the proposal</button>
         <button name="button" value="new_code">Mail me a new code</button>
       </div>
     </form>
     """)
 }
 
-fn respond(title: Str, notice: Notice?, content: Html) -> http.Response {
-  status = notice?.status else 200
-  role = if status == 200 { "status" } else { "alert" }
-  banner: Html = if notice is some(given) {
+pub fn proposal(shown: Review, notice: Notice?) -> http.Response {
+  content: Html = match shown.stage {
+    :pending(pending) => details(pending)
+    :applied => "<p>This proposal has applied.</p>"
+    :rejected => "<p>This proposal was rejected, and will never apply.</p>"
+    :lapsed => "<p>This proposal has lapsed, and will never apply. The block's delegation or its contacts changed first.</p>"
+  }
+
+  respond("Proposal {shown.id} to change {shown.prefix}", notice, content)
+}
+
+fn details(pending: Pending) -> Html {
+  difference = records.difference(pending.current, pending.proposed)
+  (date, clock) = (time.date(pending.proposed_at), time.time_of_day(pending.proposed_at))
+  whole = pending.proposed.lines_in_full().map(line => item("{line}"))
+  var tallies = List<Html>()
+  for tally in pending.tallies {
+    tallies.push("""
+      <tr><th scope="row"><bdi>{tally.holder}</bdi></th> <td>{tally.approved} of {tally.asked}</td></tr>
+      """)
+  }
+
+  """
+    <p>Proposed by <bdi>{pending.proposer}</bdi> on {date} at {clock.hour.zero_pad(2)}:{clock.minute.zero_pad(2)} UTC.</p>
+    <h2>The difference</h2>
+    {changes("removed", difference.removed.lines().map(line => item("<del>{line}</del>")))}
+    {changes("added", difference.added.lines().map(line => item("<ins>{line}</ins>")))}
+    <h2>All that the block would have</h2>
+    <ul>{whole}</ul>
+    <h2>Approvals</h2>
+    <table>{tallies}</table>
+    <h2>Your answer</h2>
+    <p>{describe_approval(pending.own_approval)}</p>
     """
-      <p class="notice" role="{role}">{given.words}</p>
+}
+
+fn item(content: Html) -> Html { "<li>{content}</li>\n" }
+
+fn changes(verb: Literal, items: [Html]) -> Html {
+  if items.is_empty() { return "<p>Nothing would be {verb}.</p>" }
+  """
+    <h3>Would be {verb}</h3>
+    <ul class="{verb}">{items}</ul>
+    """
+}
+
+table describe_approval(approval: Approval) -> Str {
+  :awaited   => "Your approval isn't in yet, and the proposal is waiting for it."
+  :given     => "You have approved this proposal, so your approval is in."
+  :not_asked => "This proposal doesn't wait for your approval, since you were listed later."
+}
+
+fn respond(title: Str, notice: Notice?, content: Html) -> http.Response {
+  (status, words) = notice.map(describe) else (u16(200), "")
+  role = if status == 200 { "status" } else { "alert" }
+  banner: Html = if notice is not none {
+    """
+      <p class="notice" role="{role}">{words}</p>
       """
   } else {
     ""

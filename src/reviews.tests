@@ -1,7 +1,9 @@
 import html
 import json
 import keys { KeyChecks }
-import server/scenarios { Checkpoint, Reply, anonymous, checkpoint, last_as_reply, wait }
+import server/scenarios {
+  Checkpoint, Reply, anonymous, checkpoint, last_as_reply, move_clock, wait,
+}
 import ./desk {
   Joint, add_holder, ann, ask_for_code, bo, code_for, codes_mailed, listed, operator, test_keys,
   with_server,
@@ -43,6 +45,19 @@ fn read_page(reply: Reply) -> Page {
 }
 
 fn Page.says(self, words: Str) -> Bool { @lines.any(line => line.contains(words)) }
+
+// The lines between two headings.
+fn Page.between(self, first: Str, next: Str) -> List<Text> {
+  (start, end) =
+    (@lines.find(first) else panic("no {first}"), @lines.find(next) else panic("no {next}"))
+  copy @lines[start + 1..end]
+}
+
+fn Page.difference(self) -> List<Text> {
+  @between("The difference", "All that the block would have")
+}
+
+fn Page.counts(self) -> List<Text> { @between("Approvals", "Your answer") }
 fn Page.labels(self) -> List<Text> { @buttons.map(button => copy button.label) }
 
 fn link(id: Int) -> Text { "/proposals/{id}/review" }
@@ -57,12 +72,19 @@ fn Page.send(self, id: Int, label: Str) -> Reply {
 fn Page.press(self, id: Int, label: Str) -> Page { read_page(@send(id, label)) }
 
 // Opens the link, and fills in its form.
-fn fill_in(id: Int, email: Str) -> Page {
+fn fill_in(id: Int, email: Str, code: Str = "") -> Page {
   var page = read_page(anonymous().get(link(id)))
   page.fields["email"] = email
+  page.fields["code"] = code
   page
 }
 
+// Opens the review with the newest code that the contact has.
+fn look(since: Checkpoint, id: Int, email: Str) -> Page {
+  fill_in(id, email, code_for(since, id, email)).press(id, show)
+}
+
+const show: Str = "Show the proposal"
 const new_code: Str = "Mail me a new code"
 
 // ## The block
@@ -71,16 +93,22 @@ const new_code: Str = "Mail me a new code"
 const cy: Str = "cy@north.example"
 const stranger: Str = "eve@east.example"
 
-fn route(asn: Int) -> Text { "\{\"asn\":{asn},\"prefix\":\"203.0.113.0/24\"}" }
+fn route(asn: Int, max_length: Int? = none) -> Text {
+  json.object()
+    .put("asn", asn)
+    .put("prefix", "203.0.113.0/24")
+    .put("max_length", max_length)
+    .finish()
+}
 
-fn add_block() -> Joint {
-  (north, south) = (add_holder("North"), add_holder("South"))
+fn add_block(north_name: Str = "North", asns: [Int] = [64500, 64501]) -> Joint {
+  (north, south) = (add_holder(north_name), add_holder("South"))
   contacts = json.encode([listed(north, ann), listed(north, cy), listed(south, bo)])
   added = operator().post(
     "/blocks",
     """
       \{"prefix": "203.0.113.0/24", "contacts": {contacts},
-        "routes": [{route(64500)}, {route(64501)}], "name_servers": ["a.example", "b.example"]}
+        "routes": [{asns.map(asn => route(asn)).join(",")}], "name_servers": ["a.example", "b.example"]}
       """,
   )
   Joint { north, south, path: "/blocks/{added.int_at("id")}" }
@@ -89,6 +117,12 @@ fn add_block() -> Joint {
 fn last_letter(since: Checkpoint, id: Int, email: Str) -> Text {
   _ = code_for(since, id, email)
   last_as_reply(since.outgoing_calls("MAIL {email}")).body.replace("\r\n", "\n")
+}
+
+// The difference in that letter, laid out as the page has it.
+fn mailed_difference(since: Checkpoint, id: Int, email: Str) -> List<Text> {
+  lines = last_letter(since, id, email).cut_text("The block now has:").0.lines()
+  lines[2..].filter(line => line != "").map(line => Text(line.trim().trim_suffix(":")))
 }
 
 // ## The link and its form
@@ -109,7 +143,7 @@ test "the link opens the same form for any number, and a query changes nothing" 
     (real, unknown) = (anonymous().get(link(id)), anonymous().get(link(999999)))
     expect real.status() == 200 and unknown.status() == 200
     expect real.body == unknown.body.replace("999999", "{id}")
-    expect read_page(real).labels() == [new_code]
+    expect read_page(real).labels() == [show, new_code]
 
     query = "email={ann}&code={code_for(since, id, ann)}"
     for button in Button.all {
@@ -160,8 +194,15 @@ test "a malformed address gets 400 and the form again, which keeps it as text" {
 
 test "a page can't be cached or framed, and needs no script, cookie or other file" {
   with_server(() => {
-    form = fill_in(1, ann)
-    for reply in [anonymous().get(link(1)), form.send(1, new_code)] {
+    (joint, since) = (add_block(), checkpoint())
+    id = joint.propose("c.example")
+    (right, wrong) = (fill_in(id, ann, code_for(since, id, ann)), fill_in(id, ann, "wrong"))
+    for reply in [
+      anonymous().get(link(id)),
+      right.send(id, show),
+      wrong.send(id, show),
+      wrong.send(id, new_code),
+    ] {
       expect reply.header("content-type") == "text/html; charset=utf-8"
       expect reply.header("cache-control") == "no-store"
       expect reply.header("x-frame-options") == "DENY"
@@ -171,5 +212,143 @@ test "a page can't be cached or framed, and needs no script, cookie or other fil
 
       expect not ["set-cookie", "<script", "src=", "url(", "//"].any(text => reply.contains(text))
     }
+  })
+}
+
+// ## The review
+
+test "the review and the mail give just what would be removed and added" {
+  with_server(() => {
+    (joint, since) = (add_block(), checkpoint())
+    routes = [route(64502), route(64500, 24), route(64502)].join(",")
+    body = "\{\"routes\": [{routes}], \"name_servers\": [\"b.example\", \"c.example\"]}"
+    id = joint.north.client.post("{joint.path}/proposals", body).int_at("id")
+    page = look(since, id, bo)
+    expect page.status == 200 and page.difference() == mailed_difference(since, id, bo)
+    expect page.lines[1..].join("\n").starts_with("""
+      Proposal 1 to change 203.0.113.0/24
+      Proposed by North on 2027-03-01 at 09:00 UTC.
+      The difference
+      Would be removed
+      AS64501 may announce 203.0.113.0/24
+      reverse-lookup server a.example
+      Would be added
+      AS64502 may announce 203.0.113.0/24
+      reverse-lookup server c.example
+      All that the block would have
+      AS64502 may announce 203.0.113.0/24
+      AS64500 may announce 203.0.113.0/24, and its parts down to /24
+      AS64502 may announce 203.0.113.0/24
+      reverse-lookup server b.example
+      reverse-lookup server c.example
+      Approvals
+      North 0 of 2
+      South 0 of 1
+      Your answer
+      Your approval isn't in yet
+      """)
+  })
+}
+
+test "a new max_length is one route removed and one added, and a new order is nothing" {
+  with_server(() => {
+    (joint, since) = (add_block(), checkpoint())
+    (body, expected) = each(
+      (
+        "\{\"routes\": [{route(64500)}, {route(64501, 25)}]}",
+        """
+          Would be removed
+          AS64501 may announce 203.0.113.0/24
+          Would be added
+          AS64501 may announce 203.0.113.0/24, and its parts down to /25
+          """,
+      ),
+      (
+        Text(`{"name_servers": ["b.example", "a.example", "c.example"]}`),
+        """
+          Nothing would be removed.
+          Would be added
+          reverse-lookup server c.example
+          """,
+      ),
+    )
+
+    id = joint.south.client.post("{joint.path}/proposals", body).int_at("id")
+    page = look(since, id, ann)
+    expect page.says("Proposed by South") and page.difference().join("\n") == expected
+    expect mailed_difference(since, id, ann) == page.difference()
+  })
+}
+
+test "a name is shown as text, and one route that's dropped from 200 stands alone" {
+  with_server(() => {
+    (name, asns) = (`<b>North</b> & "Co"`, List.filled_by(200, n => 64501 + n))
+    (joint, since) = (add_block(name, asns), checkpoint())
+    routes = asns.filter(asn => asn != 64617).reversed().map(asn => route(asn)).join(",")
+    id = joint.north.client.post("{joint.path}/proposals", "\{\"routes\": [{routes}]}").int_at("id")
+    page = look(since, id, bo)
+    expect page.says("Proposed by {name} on") and page.counts() == ["{name} 0 of 2", "South 0 of 1"]
+    expect page.difference()
+      == ["Would be removed", "AS64617 may announce 203.0.113.0/24", "Nothing would be added."]
+    expect mailed_difference(since, id, bo) == page.difference()
+  })
+}
+
+test "a review counts each holder's approvals, gives no address away, and answers nothing" {
+  with_server(() => {
+    (joint, since) = (add_block(), checkpoint())
+    id = joint.propose("c.example")
+    expect desk.approve(since, id, cy).status() == 200
+    reply = fill_in(id, ann, code_for(since, id, ann)).send(id, show)
+    expect read_page(reply).counts() == ["North 1 of 2", "South 0 of 1"]
+    expect read_page(reply).says("Your approval isn't in yet")
+    expect not reply.contains(cy) and not reply.contains(bo)
+    expect look(since, id, cy).says("your approval is in")
+    expect operator().get("/proposals/{id}").json_at("approved") == "[2]"
+  })
+}
+
+test "any mistake but a malformed address gets 403 and the same form" {
+  with_server(() => {
+    (joint, since) = (add_block(), checkpoint())
+    (id, other) = (joint.propose("c.example"), joint.propose("d.example"))
+    code = code_for(since, id, ann)
+    first = fill_in(id, ann, "k7qm-2x9d-ht4b").send(id, show)
+    expect first.status() == 403 and read_page(first).says("That code isn't valid")
+    expect read_page(first).labels() == [show, new_code]
+    expect not ["203.0.113", "North", "South", "k7qm"].any(text => first.body.contains(text))
+
+    for wrong in ["", code_for(since, id, bo), code_for(since, other, ann)] {
+      reply = fill_in(id, ann, wrong).send(id, show)
+      expect reply.status() == 403 and reply.body == first.body
+    }
+
+    outsider = fill_in(id, stranger, code).send(id, show)
+    expect outsider.status() == 403 and outsider.body.replace(stranger, ann) == first.body
+    unknown = fill_in(999999, ann, code).send(999999, show)
+    expect unknown.status() == 403 and unknown.body.replace("999999", "{id}") == first.body
+
+    expect look(since, id, ann).status == 200
+    move_clock(73h)
+    expect fill_in(id, ann, code).send(id, show).body == first.body
+  })
+}
+
+test "the review of a proposal that has ended has just its prefix and how it ended" {
+  with_server(() => {
+    (joint, since) = (add_block(), checkpoint())
+    id = joint.propose("c.example")
+    _ = code_for(since, id, ann)
+    ending = each("has applied", "was rejected", "has lapsed")
+    match ending {
+      "has applied" => for email in [ann, cy, bo] { _ = desk.approve(since, id, email) }
+      "was rejected" => _ = desk.reject(since, id, bo)
+      else => _ = operator().delete("{joint.path}/contacts/2")
+    }
+
+    page = look(since, id, ann)
+    [_, title, outcome] = page.lines else panic("it shows more")
+    expect page.status == 200 and title == "Proposal {id} to change 203.0.113.0/24"
+    expect outcome.starts_with("This proposal {ending}") and page.buttons.is_empty()
   })
 }

@@ -27,8 +27,8 @@ pub fn add_routes(edit router: http.Router<Text>) {
 pub type Answers {}
 pub Answers is http.Limit { rate = rate.Rate { name: "answers", n: 600, per: 1m } }
 
-data Answer is Json { email: Email, code: Text }
-data Outcome is Json { id: Int, status: Status }
+pub data Answer is Json { email: Email, code: Text }
+pub data Outcome is Json { id: Int, status: Status }
 
 // The change is for the request's proposal and address, and the request's code stands for it.
 spec fn is_from(cause: Cause, id: Int, answer: Answer, verdict: Verdict) -> Bool {
@@ -39,7 +39,7 @@ spec fn is_from(cause: Cause, id: Int, answer: Answer, verdict: Verdict) -> Bool
     and codes.was_accepted(by, answer.code)
 }
 
-fn approve(_: Anyone<Answers>, id: Int, answer: Answer) -> Outcome {
+pub fn approve(_: Anyone<Answers>, id: Int, answer: Answer) -> Outcome {
   claim before store.update(_, _, cause, _) { is_from(cause, id, answer, :approve) }
   claim if succeeds { block.Block.approve returned _ }
 
@@ -50,7 +50,7 @@ fn approve(_: Anyone<Answers>, id: Int, answer: Answer) -> Outcome {
   })
 }
 
-fn reject(_: Anyone<Answers>, id: Int, answer: Answer) -> Outcome {
+pub fn reject(_: Anyone<Answers>, id: Int, answer: Answer) -> Outcome {
   claim before store.update(_, _, cause, _) { is_from(cause, id, answer, :reject) }
   claim if succeeds { block.Block.reject returned _ }
 

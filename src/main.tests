@@ -202,7 +202,10 @@ test "outsiders can't tell what a block's holders have proposed, even one who us
 
     // A holder would be told that this is a repeat in one world.
     for outsider in [joint.south, east] { _ = joint.try_propose(outsider, "a.example.net") }
-    _ = anonymous().post("/proposals/2/review", "email={bo}&code=k7qm-2x9d-ht4b", :form)
+    for outsider in [joint.south.client, east.client, anonymous()] {
+      _ = outsider.post("/proposals/2/review", "email={bo}&code=k7qm-2x9d-ht4b", :form)
+    }
+
     worlds.also_get(["/proposals?block_id=1", "/proposals?limit=1"])
   })
 }
@@ -222,7 +225,7 @@ test "outsiders can't tell who a block's contacts are, even by guessing right" {
 
     for verb in ["approve", "reject"] { _ = desk.answer(verb, id, guess, "k7qm-2x9d-ht4b") }
 
-    for button in ["show", "new_code"] {
+    for button in ["show", "new_code", "approve", "reject"] {
       form = "email={guess}&code=k7qm-2x9d-ht4b&button={button}"
       _ = anonymous().post("/proposals/{id}/review", form, :form)
     }

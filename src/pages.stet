@@ -3,18 +3,32 @@ import markup
 import time
 import server/http
 import server/page
+import ./answers { Answer }
 import ./records { Records }
 import ./review { Approval, Pending, Review }
 
 const style: Html = embed "style.html"
 
 // What came of the form that was sent.
-pub type Notice = code_requested | bad_address | bad_code
+pub type Notice =
+  | code_requested
+  | approved
+  | applied
+  | rejected
+  | bad_address
+  | bad_code
+  | not_asked
+  | too_late
 
 table describe(notice: Notice) -> (u16, Str) {
   :code_requested => (200, "If that's a contact's address and the proposal is pending, a new code is on its way. A contact is sent at most five an hour.")
+  :approved       => (200, "Your approval has been recorded.")
+  :applied        => (200, "Every contact who was asked has approved, so the change has applied.")
+  :rejected       => (200, "The proposal is rejected, which ends it for everyone.")
+  :not_asked      => (409, "Your approval wasn't recorded, since you were listed after this was proposed.")
+  :too_late       => (409, "Your answer changed nothing, since the proposal had already ended.")
   :bad_address    => (400, "That isn't an email address. Check it, and try again.")
-  :bad_code       => (403, "That code isn't valid for this address and proposal. Check them, or ask for a new code.")
+  :bad_code       => (403, "That code isn't valid for this address and proposal, so nothing was done. Check them, or ask for a new code.")
 }
 
 // Asks for an address and a code. `typed` is the address that was last sent.
@@ -38,9 +52,10 @@ pub fn form(id: Int, typed: Str, notice: Notice?) -> http.Response {
     """)
 }
 
-pub fn proposal(shown: Review, notice: Notice?) -> http.Response {
+// `entered` is what the reader gave to see it, which the buttons send again.
+pub fn proposal(shown: Review, entered: Answer, notice: Notice?) -> http.Response {
   content: Html = match shown.stage {
-    :pending(pending) => details(pending)
+    :pending(pending) => details(pending, entered)
     :applied => "<p>This proposal has applied.</p>"
     :rejected => "<p>This proposal was rejected, and will never apply.</p>"
     :lapsed => "<p>This proposal has lapsed, and will never apply. The block's delegation or its contacts changed first.</p>"
@@ -49,7 +64,7 @@ pub fn proposal(shown: Review, notice: Notice?) -> http.Response {
   respond("Proposal {shown.id} to change {shown.prefix}", notice, content)
 }
 
-fn details(pending: Pending) -> Html {
+fn details(pending: Pending, entered: Answer) -> Html {
   difference = records.difference(pending.current, pending.proposed)
   (date, clock) = (time.date(pending.proposed_at), time.time_of_day(pending.proposed_at))
   whole = pending.proposed.lines_in_full().map(line => item("{line}"))
@@ -62,6 +77,7 @@ fn details(pending: Pending) -> Html {
 
   """
     <p>Proposed by <bdi>{pending.proposer}</bdi> on {date} at {clock.hour.zero_pad(2)}:{clock.minute.zero_pad(2)} UTC.</p>
+    <p><a href="#answer">Skip to your answer</a></p>
     <h2>The difference</h2>
     {changes("removed", difference.removed.lines().map(line => item("<del>{line}</del>")))}
     {changes("added", difference.added.lines().map(line => item("<ins>{line}</ins>")))}
@@ -69,8 +85,31 @@ fn details(pending: Pending) -> Html {
     <ul>{whole}</ul>
     <h2>Approvals</h2>
     <table>{tallies}</table>
-    <h2>Your answer</h2>
-    <p>{describe_approval(pending.own_approval)}</p>
+    <h2 id="answer">Your answer</h2>
+    {answer_form(pending.own_approval, entered)}
+    """
+}
+
+fn answer_form(own: Approval, entered: Answer) -> Html {
+  approve: Html = if own == :awaited {
+    """
+      <button name="button" value="approve" class="main">Approve</button>
+      """
+  } else {
+    ""
+  }
+
+  """
+    <p>{describe_approval(own)}</p>
+    <p><strong>Rejecting ends the proposal for everyone,</strong> and can't be undone.</p>
+    <form method="post" action="review">
+      <input type="hidden" name="email" value="{Text(entered.email)}">
+      <input type="hidden" name="code" value="{entered.code}">
+      <div class="buttons">
+        {approve}
+        <button name="button" value="reject" class="danger">Reject</button>
+      </div>
+    </form>
     """
 }
 

@@ -2,9 +2,9 @@
 import error
 import server/http { Anyone }
 import server/verbs { Verbs }
-import ./answers { Answers }
+import ./answers { Answer, Answers }
 import ./email { Email }
-import ./pages
+import ./pages { Notice }
 import ./review
 
 // Every form is posted to the link's own address, so a browser that reopens a page gets the first.
@@ -17,24 +17,49 @@ pub fn add_routes(edit router: http.Router<Text>) {
 
 fn open_link(_: Anyone, id: Int) -> http.Response { pages.form(id, "", none) }
 
-type Button = show | new_code
+type Button = show | new_code | approve | reject
 data Sent is http.Form { email: Text = "", code: Text = "", button: Button = :show }
 
+// The buttons call the JSON routes' handlers, so they're judged by the same rules.
 fn submit(caller: Anyone<Answers>, request: http.Request, id: Int, sent: Sent) -> http.Response {
   // A phone's keyboard often adds a space.
   email = Email.read(sent.email.trim()) else return pages.form(id, sent.email, :bad_address)
+  answer = Answer { email, code: sent.code }
 
-  match sent.button {
-    :show => {
-      found = review.find(id, email, sent.code) catch error.Error { status: 403, .. } {
-        return pages.form(id, sent.email, :bad_code)
-      }
-
-      pages.proposal(found, none)
-    }
+  notice: Notice? = match sent.button {
+    :show => none
     :new_code => {
       answers.send_new_code(caller, request, id, answers.CodeWanted { email })
-      pages.form(id, sent.email, :code_requested)
+      return pages.form(id, sent.email, :code_requested)
     }
+    :approve => notice_of(() => answers.approve(caller, id, answer))
+    :reject => notice_of(() => answers.reject(caller, id, answer))
+  }
+
+  if notice == :bad_code { return pages.form(id, sent.email, notice) }
+
+  // An answer stands, even if its code has just stopped being valid.
+  found = review.find(id, email, sent.code) catch error.Error { code: "bad_code", .. } {
+    return pages.form(id, sent.email, notice else :bad_code)
+  }
+
+  pages.proposal(found, answer, notice)
+}
+
+fn notice_of(send: fn() -> answers.Outcome fails error.Error) -> Notice {
+  outcome = send() catch e {
+    match e.code {
+      "bad_code" => return :bad_code
+      "not_asked" => return :not_asked
+      "applied" | "rejected" | "lapsed" => return :too_late
+      else => fail e
+    }
+  }
+
+  match outcome.status {
+    :pending => :approved
+    :applied => :applied
+    :rejected => :rejected
+    :lapsed => panic("an answer to a proposal that has lapsed is refused")
   }
 }

@@ -1,6 +1,7 @@
 import html
 import json
 import keys { KeyChecks }
+import tasks
 import server/scenarios {
   Checkpoint, Reply, anonymous, checkpoint, last_as_reply, move_clock, wait,
 }
@@ -58,6 +59,7 @@ fn Page.difference(self) -> List<Text> {
 }
 
 fn Page.counts(self) -> List<Text> { @between("Approvals", "Your answer") }
+fn Page.notice(self) -> Text { "{@status} {@lines[2]}" }
 fn Page.labels(self) -> List<Text> { @buttons.map(button => copy button.label) }
 
 fn link(id: Int) -> Text { "/proposals/{id}/review" }
@@ -228,6 +230,7 @@ test "the review and the mail give just what would be removed and added" {
     expect page.lines[1..].join("\n").starts_with("""
       Proposal 1 to change 203.0.113.0/24
       Proposed by North on 2027-03-01 at 09:00 UTC.
+      Skip to your answer
       The difference
       Would be removed
       AS64501 may announce 203.0.113.0/24
@@ -350,5 +353,128 @@ test "the review of a proposal that has ended has just its prefix and how it end
     [_, title, outcome] = page.lines else panic("it shows more")
     expect page.status == 200 and title == "Proposal {id} to change 203.0.113.0/24"
     expect outcome.starts_with("This proposal {ending}") and page.buttons.is_empty()
+  })
+}
+
+// ## Answering
+
+test "contacts approve by page or by JSON, and the last one is told that the change has applied" {
+  with_server(() => {
+    (joint, since) = (add_block(), checkpoint())
+    id = joint.propose("c.example")
+    opened = look(since, id, ann)
+    expect opened.counts() == ["North 0 of 2", "South 0 of 1"]
+    expect opened.labels() == ["Approve", "Reject"]
+      and opened.says("ends the proposal for everyone")
+    expect operator().get("/proposals/{id}").json_at("approved") == "[]"
+
+    for _ in 0..2 {
+      page = opened.press(id, "Approve")
+      expect page.notice() == "200 Your approval has been recorded."
+      expect page.counts() == ["North 1 of 2", "South 0 of 1"]
+      expect page.says("your approval is in") and page.labels() == ["Reject"]
+    }
+
+    expect desk.approve(since, id, cy).text_at("status") == "pending"
+    last = look(since, id, bo).press(id, "Approve")
+    expect last.status == 200 and last.says("the change has applied") and last.buttons.is_empty()
+    expect joint.name_server() == "c.example"
+
+    expect opened.press(id, "Approve").notice() == last.notice()
+    late = opened.press(id, "Reject")
+    expect late.notice().starts_with("409 Your answer changed nothing") and late.says("has applied")
+
+    wait(30s)
+    expect [ann, bo, cy].map(email => desk.notices_mailed(since, email).size) == [1, 1, 1]
+    expect look(since, id, ann).says("has applied") and look(since, id, ann).buttons.is_empty()
+    for email in [ann, bo, cy] {
+      expect since.places_reached(code_for(since, id, email)) == [:mail(email)]
+    }
+  })
+}
+
+test "an open review is no good once the contact's address has changed" {
+  with_server(() => {
+    (joint, since) = (add_block(), checkpoint())
+    id = joint.propose("c.example")
+    (opened, old_code) = (look(since, id, ann).press(id, "Approve"), code_for(since, id, ann))
+    moved = "ann@new.example"
+    expect joint.move_contact(1, moved).status() == 204
+
+    refused = opened.press(id, "Reject")
+    expect refused.status == 403 and refused == fill_in(id, ann, "wrong").press(id, show)
+    expect fill_in(id, each(ann, moved), old_code).press(id, show).status == 403
+    expect desk.status_of(id) == "pending"
+
+    page = look(since, id, moved)
+    expect page.counts() == ["North 0 of 2", "South 0 of 1"]
+    expect page.labels() == ["Approve", "Reject"]
+
+    // The old code stays ended, even if the address comes back.
+    expect joint.move_contact(1, ann).status() == 204
+    expect fill_in(id, ann, old_code).press(id, show) == refused
+  })
+}
+
+test "an answer from an open review gets 409 once the block has been delegated anew" {
+  with_server(() => {
+    (joint, since) = (add_block(), checkpoint())
+    id = joint.propose("c.example")
+    for email in [ann, cy] { expect desk.approve(since, id, email).status() == 200 }
+    (opened, before) = (look(since, id, bo), operator().get(joint.path))
+    contacts = [listed(joint.north, ann), listed(joint.north, cy), listed(joint.south, bo)]
+    expect joint.delegate(1, contacts).status() == 200
+
+    page = opened.press(id, each("Approve", "Reject"))
+    expect page.status == 409 and page.says("This proposal has lapsed") and page.buttons.is_empty()
+    for list in ["routes", "name_servers"] {
+      expect operator().get(joint.path).json_at(list) == before.json_at(list)
+    }
+  })
+}
+
+test "a contact who was listed later isn't counted, and can only reject" {
+  with_server(() => {
+    (joint, since) = (add_block(), checkpoint())
+    (id, di) = (joint.propose("c.example"), "di@south.example")
+    anns = look(since, id, ann)
+    listing = json.encode(listed(joint.south, di))
+    expect operator().post("{joint.path}/contacts", listing).status() == 201
+
+    opened = look(since, id, di)
+    expect opened.says("doesn't wait for your approval") and opened.labels() == ["Reject"]
+    expect opened.counts() == ["North 0 of 2", "South 0 of 1"]
+
+    forged = Page { ..opened, buttons: anns.buttons }.press(id, "Approve")
+    expect forged.notice().starts_with("409 Your approval wasn't recorded")
+    expect forged.counts() == opened.counts() and forged.labels() == ["Reject"]
+
+    for _ in 0..2 {
+      expect opened.press(id, "Reject").notice().starts_with("200 The proposal is rejected")
+    }
+
+    expect desk.status_of(id) == "rejected" and look(since, id, ann).says("was rejected")
+    late = anns.press(id, "Approve")
+    expect late.status == 409 and late.says("was rejected")
+  })
+}
+
+test "when an answer races with a new address, its page tells the truth" {
+  set_time_limit(5m)
+  with_server(() => {
+    (joint, since) = (add_block(), checkpoint())
+    id = joint.propose("c.example")
+    opened = look(since, id, ann)
+    (page, moved) = simulate(
+      only: [],
+      () => tasks.all(
+        () => opened.press(id, "Reject"),
+        () => joint.move_contact(1, "ann@new.example"),
+      ),
+    )
+
+    expect moved.status() == 204
+    expect (desk.status_of(id), page.status, page.says("is rejected")) is ("rejected", 200, true)
+      | ("pending", 403, false)
   })
 }

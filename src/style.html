@@ -59,4 +59,5 @@
   }
 
   button.main { color: var(--paper); background: var(--accent); }
+  button.danger { color: var(--bad); border-color: var(--bad); }
 </style>

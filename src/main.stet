@@ -108,7 +108,7 @@ fn main() {
         port,
         http_config,
         request => access.sign_in(request, admin_token),
-        http.json_errors,
+        reviews.errors,
         router => add_routes(edit router, post),
       )
     }

@@ -19,16 +19,40 @@ pub type Notice =
   | bad_code
   | not_asked
   | too_late
+  | failed(status: u16)
 
-table describe(notice: Notice) -> (u16, Str) {
-  :code_requested => (200, "If that's a contact's address and the proposal is pending, a new code is on its way. A contact is sent at most five an hour.")
-  :approved       => (200, "Your approval has been recorded.")
-  :applied        => (200, "Every contact who was asked has approved, so the change has applied.")
-  :rejected       => (200, "The proposal is rejected, which ends it for everyone.")
-  :not_asked      => (409, "Your approval wasn't recorded, since you were listed after this was proposed.")
-  :too_late       => (409, "Your answer changed nothing, since the proposal had already ended.")
-  :bad_address    => (400, "That isn't an email address. Check it, and try again.")
-  :bad_code       => (403, "That code isn't valid for this address and proposal, so nothing was done. Check them, or ask for a new code.")
+fn describe(notice: Notice) -> (u16, Str) {
+  match notice {
+    :code_requested => (
+      200,
+      """
+        If that's a contact's address and the proposal is pending, a new code is on its way. A contact
+        is sent at most five an hour.
+        """,
+    )
+    :approved => (200, "Your approval has been recorded.")
+    :applied => (200, "Every contact who was asked has approved, so the change has applied.")
+    :rejected => (200, "The proposal is rejected, which ends it for everyone.")
+    :bad_address => (400, "That isn't an email address. Check it, and try again.")
+    :bad_code => (
+      403,
+      """
+        That code isn't valid for this address and proposal, so nothing was done. Check them, or ask
+        for a new code.
+        """,
+    )
+    :not_asked => (409, "Your approval wasn't recorded, since you were listed after the proposal.")
+    :too_late => (409, "Your answer changed nothing, since the proposal had already ended.")
+    :failed(429) => (429, "The desk has had too many requests. Wait a minute, and try again.")
+    :failed(status) if status < 500 => (status, "That was refused, and nothing was done.")
+    :failed(status) => (
+      status,
+      """
+        Something went wrong at the desk, so what you sent may not have been recorded. It's safe to
+        send it again.
+        """,
+    )
+  }
 }
 
 // Asks for an address and a code. `typed` is the address that was last sent.

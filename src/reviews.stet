@@ -15,6 +15,18 @@ pub fn add_routes(edit router: http.Router<Text>) {
   })
 }
 
+// A refusal that the handlers below didn't make, such as the limit's, is a page too. Every other
+// route's is JSON.
+pub fn errors(request: http.Request, failure: error.Error) -> http.Response {
+  if request.route() == "/proposals/:id/review"
+      and request.path.split('/').get(2) is some(number)
+      and number.to_int() is some(id) {
+    return pages.form(id, "", :failed(failure.status))
+  }
+
+  http.json_errors(request, failure)
+}
+
 fn open_link(_: Anyone, id: Int) -> http.Response { pages.form(id, "", none) }
 
 type Button = show | new_code | approve | reject

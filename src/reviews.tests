@@ -2,6 +2,8 @@ import html
 import json
 import keys { KeyChecks }
 import tasks
+import server/db { Db }
+import server/test_db
 import server/scenarios {
   Checkpoint, Reply, anonymous, checkpoint, last_as_reply, move_clock, wait,
 }
@@ -476,5 +478,81 @@ test "when an answer races with a new address, its page tells the truth" {
     expect moved.status() == 204
     expect (desk.status_of(id), page.status, page.says("is rejected")) is ("rejected", 200, true)
       | ("pending", 403, false)
+  })
+}
+
+// ## Limits and failures
+
+test "each form counts toward the same 600 answers a minute, and opening the link doesn't" {
+  set_time_limit(2m)
+  with_server(() => {
+    (joint, since) = (add_block(), checkpoint())
+    id = joint.propose("c.example")
+    opened = look(since, id, ann)
+    wait(2m)
+
+    for _ in 0..100 {
+      expect anonymous().get(link(id)).status() == 200
+      expect desk.answer("approve", id, ann, "wrong").status() == 403
+      expect anonymous().post(link(id), "email=nobody", :form).status() == 400
+      for button in Button.all {
+        reply = anonymous().post(link(id), "email={stranger}&button={button.name}", :form)
+        expect reply.status() == if button == :new_code { 200 } else { 403 }
+      }
+    }
+
+    refused = opened.send(id, "Approve")
+    expect read_page(refused).notice().starts_with("429 The desk has had too many requests.")
+    expect refused.header("retry-after") != "" and refused.header("cache-control") == "no-store"
+    expect desk.answer("approve", id, ann, code_for(since, id, ann)).text_at("error") != ""
+    expect anonymous().get(link(id)).status() == 200
+    expect operator().get("/proposals/{id}").json_at("approved") == "[]"
+
+    wait(65s)
+    expect opened.press(id, "Approve").status == 200
+  })
+}
+
+test "a form that can't be read gets 400 and the form, and its code isn't logged" {
+  with_server(() => {
+    (joint, since) = (add_block(), checkpoint())
+    id = joint.propose("c.example")
+    code = code_for(since, id, ann)
+    for fields in [
+      "email=%FF",
+      "email=a%00@b.example",
+      "email={code}",
+      "email={ann}&button={code}",
+    ] {
+      page = read_page(anonymous().post(link(id), "code={code}&{fields}", :form))
+      expect page.status == 400 and page.labels() == [show, new_code]
+    }
+
+    _ = anonymous().get("{link(id)}?code={code}")
+    wait(2m)
+    expect since.places_reached(code) == [:mail(ann)]
+  })
+}
+
+test "an answer that the database fails to save gets a page that says to send it again" {
+  with_server(() => {
+    (joint, since) = (add_block(), checkpoint())
+    id = joint.propose("c.example")
+    opened = look(since, id, ann)
+    with Db = test_db.of_scene() {
+      _ = db.execute("""
+        create function refuse() returns trigger language plpgsql as $$
+        begin raise exception 'the table is broken'; end $$
+        """)
+      _ = db.execute(
+        "create trigger refuse before update on pending_proposal execute function refuse()"
+      )
+      page = opened.press(id, "Approve")
+      expect page.status == 500 and page.says("It's safe to send it again.")
+      _ = db.execute("drop trigger refuse on pending_proposal")
+    }
+
+    expect opened.press(id, "Approve").counts() == ["North 1 of 2", "South 0 of 1"]
+    expect since.places_reached(code_for(since, id, ann)) == [:mail(ann)]
   })
 }

@@ -10,7 +10,9 @@ import ./review
 // Every form is posted to the link's own address, so a browser that reopens a page gets the first.
 pub fn add_routes(edit router: http.Router<Text>) {
   router.read("GET /proposals/:id/review", open_link)
-  router.with(http.Options { sensitive: true }, group => {
+
+  // An answer needs as much time here as it has on the JSON routes.
+  router.with(http.Options { cpu: 2s, sensitive: true }, group => {
     group.write("POST /proposals/:id/review", submit)
   })
 }

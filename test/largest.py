@@ -1,15 +1,17 @@
 #!/usr/bin/env python3
 """Runs two copies of the built server on one database, and takes the largest block through each
-route. All of its contacts approve at once, half at each copy. Then the copies race to register
-blocks that overlap."""
+route. All of its contacts approve at once, half at each copy, some by JSON and some by the page.
+Then the copies race to register blocks that overlap."""
 import itertools
 import json
 import os
 import re
 import subprocess
+import tempfile
 import threading
 import time
 import urllib.error
+import urllib.parse
 import urllib.request
 from concurrent.futures import ThreadPoolExecutor
 
@@ -34,6 +36,14 @@ def call(method, path, body=None, token=ADMIN, copy=0, expect=200, or_else=None)
     return json.loads(text) if text.startswith(b"{") else None
 
 
+def press(button, proposal, email, copy=0):
+    """Sends the review's form as a browser does, and returns the page."""
+    origin = f"http://127.0.0.1:{PORTS[copy]}"
+    form = urllib.parse.urlencode({"email": email, "code": codes[proposal, email], "button": button})
+    request = urllib.request.Request(f"{origin}/proposals/{proposal}/review", form.encode(), {"origin": origin})
+    return urllib.request.urlopen(request, timeout=60).read().decode()
+
+
 def wait_for(what, is_done):
     deadline = time.time() + 120
     while not is_done():
@@ -55,9 +65,22 @@ noticed = set()  # the addresses that were told of an applied change
 removals = []  # the addresses that were told that they've been taken off
 
 
-def read_mail(server):
+def follow(log):
+    """Yields each line of a file as it's written."""
+    with open(log.name, "rb") as file:
+        line = b""
+        while True:
+            line += file.readline()
+            if line.endswith(b"\n"):
+                yield line.decode()
+                line = b""
+            else:
+                time.sleep(0.05)
+
+
+def read_mail(log):
     """With SMTP=log, a server prints each mail, one quoted line at a time."""
-    for line in server.stdout:
+    for line in follow(log):
         if "mail: " not in line:
             if "audit: " not in line:
                 print(line, end="")
@@ -80,7 +103,7 @@ def largest_records(number):
             {"asn": 4294967295, "prefix": prefix.format(0x1000 + number, 0x1000 + n), "max_length": 128}
             for n in range(200)
         ],
-        "name_servers": [f"ns{n:03}.{label}.{label}.{label}.{label}" for n in range(20)],
+        "name_servers": [f"{number:03}{n:02}.{label}.{label}.{label}.{label}" for n in range(20)],
     }
 
 
@@ -110,12 +133,23 @@ def main():
     def approve(email, copy=0):
         return call("POST", f"/proposals/{first}/approve", {"email": email, "code": codes[first, email]}, None, copy)
 
+    page = press("show", first, emails[0])
+    assert (page.count("<del>"), page.count("<ins>"), page.count("<li>"), page.count("0 of 5")) == (220, 220, 660, HOLDERS)
+
     with ThreadPoolExecutor(CONTACTS) as pool:
-        statuses = [reply["status"] for reply in pool.map(approve, emails[:-1], itertools.cycle([0, 1]))]
-    assert statuses == ["pending"] * (CONTACTS - 1)
+        replies = pool.map(approve, emails[:50], itertools.cycle([0, 1]))
+        pages = pool.map(lambda email, copy: press("approve", first, email, copy), emails[50:-1], itertools.cycle([0, 1]))
+        assert [reply["status"] for reply in replies] == ["pending"] * 50
+        assert all("your approval is in" in page for page in pages)
 
     others = [propose(number) for number in range(1, HOLDERS * PENDING_EACH)]
     assert len(call("GET", "/proposals")["items"]) == min(1 + len(others), 100)
+
+    # The block is now at its fullest.
+    page = press("approve", first, emails[1])
+    assert (page.count("5 of 5"), page.count("4 of 5")) == (HOLDERS - 1, 1)
+    wait_for("a code for another proposal", lambda: (others[0], emails[2]) in codes)
+    assert "The proposal is rejected" in press("reject", others[0], emails[2])
 
     moved = "moved@example.net"
     call("PUT", f"{path}/contacts/{block['contacts'][0]['id']}", {"email": moved}, expect=204)
@@ -149,19 +183,21 @@ def main():
 
 
 settings = {"ADMIN_TOKEN": ADMIN, "SMTP": "log", "MAIL_FROM": "desk@example.net", "PUBLIC_URL": os.environ["URL"]}
+
+# A server drops the lines that a pipe's reader is too slow for, and a mail here has about 900.
+logs = [tempfile.NamedTemporaryFile() for _ in PORTS]
 servers = [
     subprocess.Popen(
         [os.environ["PROGRAM"]],
         env={**os.environ, **settings, "PORT": str(port)},
-        stdout=subprocess.PIPE,
-        text=True,
+        stdout=log,
         stderr=subprocess.STDOUT,
     )
-    for port in PORTS
+    for port, log in zip(PORTS, logs)
 ]
 try:
-    for server in servers:
-        threading.Thread(target=read_mail, args=[server], daemon=True).start()
+    for log in logs:
+        threading.Thread(target=read_mail, args=[log], daemon=True).start()
     wait_for("the servers", lambda: is_up(0) and is_up(1))
     main()
 finally:

@@ -31,7 +31,7 @@ pub data Answer is Json { email: Email, code: Text }
 pub data Outcome is Json { id: Int, status: Status }
 
 // The change is for the request's proposal and address, and the request's code stands for it.
-spec fn is_from(cause: Cause, id: Int, answer: Answer, verdict: Verdict) -> Bool {
+pub spec fn is_from(cause: Cause, id: Int, answer: Answer, verdict: Verdict) -> Bool {
   cause is :answer(by, email, given)
     and given == verdict
     and by.proposal_id == id

@@ -19,6 +19,7 @@ import ./codes
 import ./database
 import ./mailer { Mailer }
 import ./notices
+import ./pages
 import ./proposals
 import ./reviews
 import ./store
@@ -47,6 +48,9 @@ claim never uses store.update except [
 // Only these routes, whose claims tie it to the request, record a proposal or an answer.
 claim never uses store.propose except [proposals.propose]
 claim never uses store.answer except [answers.approve, answers.reject]
+
+// Only this route, whose claims tie it to the form's code, shows a proposal on a page.
+claim never uses pages.proposal except [reviews.submit]
 
 // Codes are made in one place, and all mail goes through functions that say whom it's for.
 claim never uses email_codes.request except [codes.queue_if_room]

@@ -77,22 +77,71 @@ spec fn allow_the_same(one: Route, other: Route) -> Bool {
 pub data Difference { removed: Records, added: Records }
 
 pub fn difference(current: Records, proposed: Records) -> Difference {
+  claim is_all_that_goes(result.removed, current, proposed)
+  claim is_all_that_goes(result.added, proposed, current)
+
+  // The harm: a contact is told that nothing would change, when something would.
+  claim (result.removed == Records {} and result.added == Records {})
+    == are_alike(current, proposed)
+
   Difference { removed: current.without(proposed), added: proposed.without(current) }
+}
+
+// `listed` has each route and server that `whole` has and `other` lacks, once, and nothing else.
+spec fn is_all_that_goes(listed: Records, whole: Records, other: Records) -> Bool {
+  are_routes_that_go(listed.routes, whole.routes, other.routes)
+    and are_names_that_go(listed.name_servers, whole.name_servers, other.name_servers)
+}
+
+spec fn are_routes_that_go(listed: [Route], whole: [Route], other: [Route]) -> Bool {
+  (every route in listed { whole.has(route) and not has_route(other, route) })
+    and (every route in whole { has_route(other, route) or has_route(listed, route) })
+    and every at, route in listed { not has_route(listed[..at], route) }
+}
+
+spec fn has_route(routes: [Route], route: Route) -> Bool {
+  any other in routes { allow_the_same(route, other) }
+}
+
+spec fn are_names_that_go(listed: [HostName], whole: [HostName], other: [HostName]) -> Bool {
+  (every name in listed { whole.has(name) and not other.has(name) })
+    and (every name in whole { other.has(name) or listed.has(name) })
+    and listed.all_distinct(name => name)
 }
 
 // The routes and servers that `other` lacks, in order, and each as it's first written.
 fn Records.without(self, other: Records) -> Records {
-  var routes = List<Route>(), seen_routes = Set.of(other.routes.map(spelled_out))
-  for route in @routes {
-    if seen_routes.add(spelled_out(route)) { routes.push(route) }
+  Records {
+    routes: routes_without(@routes, other.routes),
+    name_servers: names_without(@name_servers, other.name_servers),
+  }
+}
+
+fn routes_without(routes: [Route], others: [Route]) -> List<Route> {
+  claim are_routes_that_go(result, routes, others)
+
+  var missing = List<Route>(), seen = Set.of(others.map(spelled_out))
+  for at, route in routes {
+    invariant are_routes_that_go(missing, routes[..at], others)
+    invariant every one: Route {
+      seen.has(spelled_out(one)) == (has_route(others, one) or has_route(missing, one))
+    }
+
+    if seen.add(spelled_out(route)) { missing.push(route) }
   }
 
-  var name_servers = List<HostName>()
-  for name in @name_servers {
-    if not other.name_servers.has(name) { name_servers.push_unique(name) }
+  missing
+}
+
+fn names_without(names: [HostName], others: [HostName]) -> List<HostName> {
+  claim are_names_that_go(result, names, others)
+
+  var missing = List<HostName>()
+  for name in names {
+    if not others.has(name) { missing.push_unique(name) }
   }
 
-  Records { routes, name_servers }
+  missing
 }
 
 // Each route and then each server, in the words that a contact is shown.

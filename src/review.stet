@@ -42,6 +42,24 @@ data Stored is Row {
 
 // Fails with 403 unless the code would be valid for an answer.
 pub fn find(id: Int, email: Email, code: Str) -> Review {
+  // The code was made for this proposal, and for a contact who had this address, at the same
+  // version, when the proposal was read.
+  claim if succeeds {
+    result.id == id
+      and any Tx.one<Stored>(_, _) returned some(stored) {
+        stored.contact.email == email
+          and stored.prefix == result.prefix
+          and codes.was_accepted(
+            block.Recipient {
+              proposal_id: id,
+              contact_id: stored.contact.id,
+              address_version: stored.contact.address_version,
+            },
+            code,
+          )
+      }
+  }
+
   by = codes.confirm(id, email, code).recipient
   db.snapshot(tx => {
     stored = tx.one<Stored>("""

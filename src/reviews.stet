@@ -3,9 +3,11 @@ import error
 import server/http { Anyone }
 import server/verbs { Verbs }
 import ./answers { Answer, Answers }
+import ./codes
 import ./email { Email }
 import ./pages { Notice }
 import ./review
+import ./store
 
 // Every form is posted to the link's own address, so a browser that reopens a page gets the first.
 pub fn add_routes(edit router: http.Router<Text>) {
@@ -29,13 +31,39 @@ pub fn errors(request: http.Request, failure: error.Error) -> http.Response {
   http.json_errors(request, failure)
 }
 
-fn open_link(_: Anyone, id: Int) -> http.Response { pages.form(id, "", none) }
+// Mail scanners open links, so this can't reach the database or the relay.
+fn open_link(_: Anyone, id: Int) -> http.Response uses nothing { pages.form(id, "", none) }
 
 type Button = show | new_code | approve | reject
 data Sent is http.Form { email: Text = "", code: Text = "", button: Button = :show }
 
 // The buttons call the JSON routes' handlers, so they're judged by the same rules.
 fn submit(caller: Anyone<Answers>, request: http.Request, id: Int, sent: Sent) -> http.Response {
+  // Only "Approve" and "Reject" change a block, each with its own verdict, for the form's address
+  // and code.
+  claim before store.update(_, _, cause, _) {
+    Email.read(sent.email.trim()) is some(email)
+      and sent.button is :approve | :reject
+      and answers.is_from(
+        cause,
+        id,
+        Answer { email, code: sent.code },
+        if sent.button == :approve { :approve } else { :reject },
+      )
+  }
+
+  claim if sent.button != :new_code { codes.request never called }
+
+  // A proposal is shown only as it was just found for that address and code.
+  claim before pages.proposal(shown, _, _) {
+    any review.find(given_id, email, code) returned found {
+      found == shown
+        and given_id == id
+        and Email.read(sent.email.trim()) == email
+        and code == sent.code
+    }
+  }
+
   // A phone's keyboard often adds a space.
   email = Email.read(sent.email.trim()) else return pages.form(id, sent.email, :bad_address)
   answer = Answer { email, code: sent.code }

@@ -47,7 +47,7 @@
 ### The difference and the pages
 - The difference lists the routes and servers that would be removed, and then those that would be added, each once and as it's first written, in its own list's order. It ignores what `no_change` does, so any other new `max_length` is one route removed and one added. Where nothing would be removed, or nothing added, it says so.
 - A code mail gives the difference before its two whole lists, and a link to the review that has no code or address in it.
-- The link opens the same form for any number. No GET answers a proposal or sends mail, and a query is ignored.
+- The link opens the same form for any number, though one that's too large for 64 bits gets 404, as on every route. No GET answers a proposal or sends mail, and a query is ignored.
 - Whichever button is pressed, a malformed address gets 400 and the form. Spaces around an address are ignored. The form keeps the address that was typed, and never the code.
 - "Mail me a new code" works as the JSON request does, shares its five an hour, and says the same for any well-formed address.
 - A review takes a code that would be valid for an answer. Any other gets 403 and the form, always with the same message.
@@ -55,5 +55,6 @@
 - It offers "Approve" and "Reject", and warns that rejecting ends the proposal for everyone. A contact who has approved, or was listed later, is told so and gets only "Reject".
 - The review of a proposal that has ended has just its prefix and how it ended.
 - A button is judged when it's pressed, and gets the status that the JSON answer would. The next page says what came of it, and shows the proposal as it now stands if the code is still valid.
+- A form that's over the limit, can't be read, comes from another site or fails gets the usual status, with the form and a message in place of JSON.
 - A code is never in a URL, or in the log except as printed mail. An open review holds it in a hidden field.
 - The pages need no script or cookie, load nothing else, and can't be cached or framed. Names and typed text are never markup, and removals stand out by more than color.

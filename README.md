@@ -1,6 +1,6 @@
 # Joint Block Change Desk
 
-An HTTP service for address blocks that several organizations hold together. A holder proposes a change to a block's routing authorization or reverse-lookup servers, and each of the block's contacts is mailed a code. The change applies when the last of them approves. It ends if any of them rejects it, and lapses if the block's delegation changes first. An address that an operator takes off a block is told so. NOTES.md has the rules.
+An HTTP service for address blocks that several organizations hold together. A holder proposes a change to a block's routing authorization or reverse-lookup servers, and each of the block's contacts is mailed a code, and a link at which to review the change and answer it. The change applies when the last of them approves. It ends if any of them rejects it, and lapses if the block's delegation changes first. An address that an operator takes off a block is told so. NOTES.md has the rules.
 
 ## Running it
 `stet build` writes the program to tmp/main. It needs Postgres 14 or later, and makes its own tables. Several copies can share a database.
@@ -15,7 +15,7 @@ An HTTP service for address blocks that several organizations hold together. A h
 | `SMTP` | The relay's HOST:PORT, which has to offer TLS. `log` prints each mail instead, for trying it out |
 | `SMTP_LOGIN` | user:password@HOST, if the relay needs a login |
 | `MAIL_FROM`, `PUBLIC_URL` | The mail's sender, and the desk's address as the mail gives it |
-| `HOST`, `PORT`, `HOSTS` | Where it listens, 127.0.0.1:8080 by default, and the names that it answers to |
+| `HOST`, `PORT`, `HOSTS` | Where it listens, 127.0.0.1:8080 by default, and the names that it answers to. Put `PUBLIC_URL`'s name in `HOSTS`, or the pages' forms get 403 over plain http and from older browsers |
 | `STET_BEHIND_PROXY` | `https`, if it's behind a proxy. Otherwise all contacts share one client's limit on answers, and a stranger can use it up |
 
 An operator adds two holders and their block, and one of them proposes a change:
@@ -30,7 +30,7 @@ An operator adds two holders and their block, and one of them proposes a change:
       "routes": [{"asn": 64500, "prefix": "192.0.2.0/24", "max_length": 25}],
       "name_servers": ["ns1.north.example", "ns1.south.example"]}'
 
-Each contact then answers with the code from their mail:
+Each contact then opens the link in their mail, http://127.0.0.1:8080/proposals/1/review, and enters their address and code. That shows what would be removed and added and how many of each holder's contacts have approved, with buttons to answer. They can also answer by JSON:
 
     curl $desk/proposals/1/approve --json '{"email": "ann@north.example", "code": "CODE"}'
 
@@ -48,9 +48,11 @@ Each contact then answers with the code from their mail:
 | `GET /proposals/:id` | Operators, and the block's holders | Its `status` is `pending`, `applied`, `rejected` or `lapsed` |
 | `POST /proposals/:id/approve` or `/reject` | Contacts | `email`, `code` |
 | `POST /proposals/:id/codes` | Anyone | `email`. Mails a new code, if that's a contact's and the proposal is pending |
+| `GET /proposals/:id/review` | Anyone | None. It's a page with the form |
+| `POST /proposals/:id/review` | The pages | A form with `email`, `code` and `button`, which is `show`, `new_code`, `approve` or `reject`. The reply is a page |
 | `GET /healthz` | Anyone | It doesn't check the database or the relay |
 
-A list has up to 100 `items`, and a `next` to pass as `?after=`. A refusal has an `error`, and often a `code` such as `bad_code` or `lapsed`. If a write gets a 5xx or no reply, send it again. That's safe, and otherwise its codes may never be mailed.
+A list has up to 100 `items`, and a `next` to pass as `?after=`. A JSON refusal has an `error`, and often a `code` such as `bad_code` or `lapsed`. If a write gets a 5xx or no reply, send it again. That's safe, and otherwise its codes may never be mailed.
 
 A new block can't overlap a registered one. Blocks that overlap already, from before that was refused, keep working. Each has its own holders and records, so the holders of one can still authorize a route for the addresses that it shares, without the other's contacts being asked or told.
 
@@ -80,6 +82,11 @@ Mail (src/email.stet, src/codes.stet, src/notices.stet, src/mailer.stet):
 - A notice of removal is mailed only to the address in its job, and the job doesn't succeed until the relay has taken it.
 - The name that the code library knows a code by is different for each proposal, contact and version of an address.
 
+The difference and the pages (src/records.stet, src/review.stet, src/reviews.stet):
+- The difference that's worked out for two sets of records has each route and server that would be removed or added, once, and nothing else. It's empty just when `no_change` would say so. Its order, and putting it into the mail and the page, are only tested.
+- Opening the link reaches neither the database nor the relay. A form changes a block only if its button is "Approve" or "Reject", and then as that answer, for the link's proposal and the form's address and code. It asks for a code only if its button is "Mail me a new code".
+- A review is shown only if the code library has accepted the form's code for the link's proposal, and for a contact who had the form's address, at that version, when the proposal was read.
+
 ### Where the proofs stop
 - They don't see what SQL does. They trust that a block is locked, loaded and saved as it was left, that a query gives a contact's id, address and version from one row, that an id isn't used again, and that a transaction is all or nothing. So "at most once" is proved up to the statements that are sent.
 - They trust the libraries to say who's signed in and who's an operator, to accept only a code that was made for that name, and to run queued jobs.
@@ -95,6 +102,7 @@ Mail (src/email.stet, src/codes.stet, src/notices.stet, src/mailer.stet):
 - Finding the contact and the block for an answer, so that a valid one isn't refused.
 - That codes and notices are sent and have the right words, that a notice's job holds what it was queued for, that the notice of an applied change goes to the right address, that a removal gets just one, that a code expires, and that none is queued for a proposal that has ended.
 - That each route asks for the right contacts' codes, and that the count of five is right when requests fail or come together.
+- What each page says and its status, its counts and buttons, that it has no other contact's address, that the form gives nothing away, that names stay text, its headers, and that a code stays out of the log. The tests read the pages' HTML, and none draws it, so the layout isn't tested.
 - That an account has one token that works.
 - That a block which overlaps none is accepted, that a refusal names the right block, and that blocks which overlap already keep working.
 - Who may call each route and see each block. Outsiders get the same replies whatever a block's holders propose and whoever its contacts are, though how long a reply takes can confirm a guess at a contact's address. They can also tell from the ids how many blocks, contacts and proposals there are.

@@ -1,5 +1,8 @@
 # Notes
 
+## Open questions
+- **What should correcting a prefix do to pending proposals?** The ticket doesn't say. Here one lapses if any of its routes would lie outside the new prefix, since it could otherwise authorize a route for someone else's addresses. The others go on, with the approvals that were given under the old prefix. Counting the prefix as part of the delegation would lapse them all. Refusing the correction would let one holder prevent it for good.
+
 ## What must always hold
 1. No holder changes our block alone. Its routing authorization and reverse-lookup servers change only when every contact who was listed at the time of the proposal has approved it, and then to just what was proposed.
 2. Nobody approves or rejects in my name. It takes a code that was mailed to my current address, for that proposal.
@@ -8,12 +11,15 @@
 5. My approval counts once, however often I send it.
 6. A proposal applies at most once, and one that was rejected or has lapsed never applies.
 7. When the last of us approves, the change applies, and we're all told.
-8. No newly registered block shares an address with another, even if two are registered at once on two copies of the server.
+8. No newly registered or corrected block shares an address with another, even if two are registered or corrected at once on two copies of the server.
 9. If my address is taken off a block, I'm told at that address.
 10. When a new proposal gets 201, even after failed tries, a code has been queued for every contact.
 11. The difference that I'm shown, on the page or in the mail, is everything that would change, and nothing else.
 12. Opening the link or looking at a proposal never answers it.
 13. The pages show nothing of a proposal without a code for it that was mailed to a contact's current address.
+14. Only an operator changes a block's prefix.
+15. Correcting our block's prefix never adds, drops or rewrites one of its routes or servers.
+16. No block authorizes a route outside its prefix, even by a proposal from before the prefix was corrected.
 
 ## Other rules
 - The desk keeps the approved records, and doesn't publish them to RPKI or the DNS.
@@ -43,6 +49,13 @@
 - An answer with a valid code to a proposal that has ended gets 200 if it ended the way that the answer asks, and otherwise 409.
 - Contacts are mailed when a proposal applies, and not when it's rejected or lapses.
 - Contacts' addresses are kept out of replies to outsiders, but aren't secret from someone who times them. How long a request for a code takes can confirm a guess.
+
+### Correcting a prefix
+- An operator can give a block any other prefix, of either family. The one that it has, however it's spelled, gets 200 and changes nothing, even if the block overlaps another from before that was refused.
+- A correction gets 409 and changes nothing if another block has the prefix (`prefix_taken`), or else if it contains another block or lies inside one (`overlaps`), or else if one of the block's routes would lie outside it (`outside_block`). The error names such a block, or the first such route's prefix. The block's own old prefix is never in the way.
+- It leaves the version as it is, and sends no mail. It lapses just the pending proposals that have a route outside the new prefix, and correcting it back doesn't revive them.
+- Replies, pages and mail give the prefix that the block has when they're written, even for an earlier proposal or a notice that was already queued.
+- Addresses that no block has any longer can be registered again. Those of a block that lay inside the corrected one can't.
 
 ### The difference and the pages
 - The difference lists the routes and servers that would be removed, and then those that would be added, each once and as it's first written, in its own list's order. It ignores what `no_change` does, so any other new `max_length` is one route removed and one added. Where nothing would be removed, or nothing added, it says so.

@@ -1,5 +1,6 @@
 // A block with its contacts and pending proposals, as one value, and each way that it can change.
 // Nothing here does I/O.
+import addr { Net }
 import error
 import json { Json }
 import maps
@@ -13,7 +14,8 @@ const max_contacts = 100
 // This is for each holder, so that one can't use up the others' room.
 const max_pending_per_holder = 10
 
-pub data Delegation { version: Int, records: json.AsText<Records> }
+// The block's own row. Correcting `prefix` doesn't make a new version.
+pub data Delegation { prefix: Net, version: Int, records: json.AsText<Records> }
 pub Delegation is Row
 
 // `address_version` goes up with each new address, even one that the contact has had before.
@@ -196,6 +198,26 @@ pub fn Block.change_address(edit self, id: Int, email: Email) {
 
 fn address_taken() -> error.Error {
   error.conflict("another of the block's contacts has that address", code: "address_taken")
+}
+
+// ## The prefix
+
+pub data RouteOutside { prefix: Net }
+
+// Only the block's own routes can stand in the way, or a holder could prevent a correction just by
+// leaving a proposal pending. One that no longer fits lapses instead.
+pub fn Block.correct_prefix(edit self, prefix: Net) {
+  if @delegation.records.value.first_route_outside(prefix) is some(outside) {
+    fail RouteOutside { prefix: outside }
+  }
+
+  @delegation.prefix = prefix
+  for _, edit proposal in @proposals {
+    if proposal.status == :pending
+        and proposal.records.value.first_route_outside(prefix) is not none {
+      proposal.status = :lapsed
+    }
+  }
 }
 
 // ## Proposals

@@ -1,9 +1,24 @@
-import ./records { HostName }
+import ./records { HostName, Route }
 
 // A small world, so that random steps often meet. Contacts 0 and 1 are there from the start, and
 // contact 2 comes and goes.
 type Who = Int where 0 <= it <= 2
 type Age = Int where 0 <= it <= 1  // 0 is the newest proposal, and 1 is the one before it.
+
+// The block's prefix is one of these. Each proposal has a route for the whole block as it then is.
+type Span = low | high | both
+
+fn Span.net(self) -> Net {
+  text = match self {
+    :low => "192.0.2.0/24"
+    :high => "192.0.3.0/24"
+    :both => "192.0.2.0/23"
+  }
+
+  addr.parse_net(text) else panic("not a network")
+}
+
+fn Span.covers(self, other: Span) -> Bool { self == :both or self == other }
 
 type Step =
   | propose
@@ -14,11 +29,13 @@ type Step =
   | add_third
   | remove_third
   | delegate
+  | correct(Span)
 
 // The model follows SPEC.md and NOTES.md. It remembers the addresses that have confirmed, where
 // the code remembers contacts. No address is used twice.
 data Asking {
   version: Int,
+  route: Span,
   asked: List<Int>,
   confirmed: List<Text> = [],
   status: Status = :pending,
@@ -27,6 +44,7 @@ data Asking {
 data Model {
   addresses: Map<Int, Text>,
   proposals: List<Asking> = [],
+  prefix: Span = :both,
   version: Int = 1,
   in_force: Int? = none,
 }
@@ -34,7 +52,9 @@ data Model {
 fn Model.settle(edit self) {
   for id, edit proposal in @proposals {
     if proposal.status != :pending { continue }
-    if proposal.version != @version or proposal.asked.any(who => not @addresses.has(who)) {
+    if proposal.version != @version
+        or proposal.asked.any(who => not @addresses.has(who))
+        or not @prefix.covers(proposal.route) {
       proposal.status = :lapsed
     } else if proposal.asked.all(who => proposal.confirmed.has(@addresses.get(who) else "")) {
       proposal.status = :applied
@@ -48,7 +68,7 @@ fn Model.settle(edit self) {
 fn Model.take_step(edit self, step: Step, fresh_address: Str) {
   match step {
     :propose => if @proposals.count(proposal => proposal.status == :pending) < 10 {
-      @proposals.push(Asking { version: @version, asked: @addresses.keys() })
+      @proposals.push(Asking { version: @version, route: @prefix, asked: @addresses.keys() })
     }
     :approve(age, who) => if edit @proposals.get(@proposals.size - 1 - age) is some(proposal) {
       if @addresses.get(who) is some(address) { proposal.confirmed.push(address) }
@@ -61,17 +81,23 @@ fn Model.take_step(edit self, step: Step, fresh_address: Str) {
     :add_third => if not @addresses.has(2) { @addresses[2] = fresh_address }
     :remove_third => _ = @addresses.swap_remove(2)
     :delegate => @version += 1
+    :correct(span) => if @in_force.map(id => span.covers(@proposals[id].route)) else true {
+      @prefix = span
+    }
   }
 
   @settle()
 }
 
-fn change_for(id: Int) -> Change { Change { name_servers: [HostName("ns{id}.example.net")] } }
+fn change_for(id: Int, prefix: Net) -> Change {
+  Change { routes: [Route { asn: 64500, prefix }], name_servers: [HostName("ns{id}.example.net")] }
+}
 
 fn Block.take_step(edit self, step: Step, fresh_address: Str) {
   newest = @proposals.size - 1
   match step {
-    :propose => _ = @propose(newest + 1, 0, change_for(newest + 1), Moment.epoch())
+    :propose =>
+      _ = @propose(newest + 1, 0, change_for(newest + 1, @delegation.prefix), Moment.epoch())
     :approve(age, who) => @approve(@recipient(newest - age, who))
     :approve_with_old_code(age, who) => {
       current = @recipient(newest - age, who)
@@ -82,6 +108,7 @@ fn Block.take_step(edit self, step: Step, fresh_address: Str) {
     :add_third => _ = @add_contact(2, Listing { holder_id: 1, email: Email(fresh_address) })
     :remove_third => @remove_contact(2)
     :delegate => @delegate(@delegation.version, @contacts.map((_, contact) => contact.listing()))
+    :correct(span) => @correct_prefix(span.net()) catch RouteOutside(_) {}
   }
 }
 
@@ -92,7 +119,11 @@ fn Block.recipient(self, proposal_id: Int, contact_id: Int) -> Recipient {
 
 fn new_block() -> Block {
   Block {
-    delegation: Delegation { version: 1, records: json.AsText(Records {}) },
+    delegation: Delegation {
+      prefix: Span.both.net(),
+      version: 1,
+      records: json.AsText(Records {}),
+    },
     contacts: Map.of(
       [0, 1],
       who => (who, Contact { holder_id: who, email: Email("{who}@a.example") }),
@@ -107,6 +138,7 @@ test "a block agrees with the model" (steps: List<Step>) {
     model.take_step(step, "{at}@b.example")
     real.take_step(step, "{at}@b.example") catch e { expect 400 <= e.status < 500 }
 
+    expect real.delegation.prefix == model.prefix.net()
     expect real.delegation.version == model.version
     expect real.proposals.map((_, proposal) => proposal.status)
       == model.proposals.map(proposal => proposal.status)
@@ -118,7 +150,9 @@ test "a block agrees with the model" (steps: List<Step>) {
     }
 
     expect real.delegation.records.value
-      == (model.in_force.map(id => change_for(id).applied_to(Records {})) else Records {})
+      == (model.in_force.map(
+        id => change_for(id, model.proposals[id].route.net()).applied_to(Records {})
+      ) else Records {})
   }
 }
 
@@ -148,5 +182,5 @@ test "proposals that have ended take none of a holder's room" {
   var group = new_block()
   for _ in 0..10 { group.take_step(:propose, "") }
   group.take_step(:delegate, "")
-  expect group.propose(10, 0, change_for(0), Moment.epoch()) == 10
+  expect group.propose(10, 0, change_for(0, Span.both.net()), Moment.epoch()) == 10
 }

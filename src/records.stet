@@ -183,6 +183,11 @@ pub fn Records.check_fit(self, prefix: Net) {
   }
 }
 
+// Returns that route's prefix.
+pub fn Records.first_route_outside(self, prefix: Net) -> Net? {
+  @routes.first_where(route => not is_inside(route.prefix, prefix))?.prefix
+}
+
 // `Net.contains_net` would take an IPv4 network and its IPv4-mapped form for the same one.
 fn is_inside(part: Net, whole: Net) -> Bool {
   whole.contains_exact(part.first) and part.prefix_length >= whole.prefix_length

@@ -14,6 +14,16 @@ test "a route may not reach outside the block" {
   expect check_route("192.0.2.0/24", prefix) fails e and e.code == "outside_block"
 }
 
+test "the first route outside a prefix is found in the list's own order" {
+  listed = ["192.0.2.0/25", "192.0.3.128/25", "192.0.3.0/25"]
+  whole = Records { routes: listed.map(prefix => route(64500, prefix: prefix)) }
+  expect whole.first_route_outside(net("192.0.2.0/23")) is none
+  expect whole.first_route_outside(net("192.0.2.0/25")) == net("192.0.3.128/25")
+  for prefix in ["192.0.2.0/26", "192.0.3.0/24", "::/0", "::ffff:192.0.2.0/119"] {
+    expect whole.first_route_outside(net(prefix)) == net("192.0.2.0/25")
+  }
+}
+
 test "max_length runs from the route's own length to that of one address" {
   check_route("192.0.2.0/24", "192.0.2.0/25", each(25, 32))
   expect check_route("192.0.2.0/24", "192.0.2.0/25", each(24, 33)) fails e

@@ -103,6 +103,15 @@ pub fn answer(edit tx: Tx, confirmed: Confirmed, verdict: Verdict) {
 
 // ## Saving
 
+// No change sees this, since a block's row is either loaded over it or gets 404.
+const unloaded = Block {
+  delegation: Delegation {
+    prefix: addr.parse_net("::/128") else panic("that's a network"),
+    version: 0,
+    records: json.AsText(Records {}),
+  },
+}
+
 // Locks the block and lets `change` edit it. That's given the cause again, since the proof of
 // `rules.keep` knows nothing of what a closure has captured.
 fn update<T: Owned>(
@@ -125,12 +134,11 @@ fn update<T: Owned>(
       }
   }
 
-  empty = Block { delegation: Delegation { version: 0, records: json.AsText(Records {}) } }
   key = db_group.key(["{id}"])
   ((returned, ended, earlier), saved) = db_group.update(
     edit tx,
     key,
-    empty,
+    unloaded,
     tables,
     rules.is_sound,
     group => {

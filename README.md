@@ -40,6 +40,7 @@ Each contact then opens the link in their mail, http://127.0.0.1:8080/proposals/
 | `POST /accounts/:id/token` | Operators | None. The account's last token stops working. Account 1 gets 409, so change `ADMIN_TOKEN` instead |
 | `POST /blocks` | Operators | `prefix`, `contacts`, and any first `routes` and `name_servers` |
 | `PUT /blocks/:id/delegation` | Operators | `replaces_version`, and the `contacts` of all the new holders |
+| `PUT /blocks/:id/prefix` | Operators | The right `prefix`. It can't overlap another block, or leave out one of this one's routes. A pending proposal with a route outside it lapses |
 | `POST /blocks/:id/contacts` | Operators | `holder_id`, `email` |
 | `PUT` or `DELETE /blocks/:id/contacts/:contact_id` | Operators | For a `PUT`, the new `email` |
 | `GET /blocks`, `GET /blocks/:id` | Operators, and the block's holders | |

@@ -1,4 +1,5 @@
-// Operators register blocks and keep their contacts, and their holders can look at them.
+// Operators register blocks and keep their prefixes and contacts, and their holders can look at
+// them.
 import addr { Net }
 import error
 import json { Json }
@@ -19,6 +20,7 @@ pub fn add_routes(edit router: http.Router<Text>) {
   router.query("GET /blocks/:id", show_block)
   router.change("POST /blocks", register)
   router.change("PUT /blocks/:id/delegation", delegate)
+  router.change("PUT /blocks/:id/prefix", correct_prefix)
   router.write("POST /blocks/:id/contacts", add_contact)
   router.write("PUT /blocks/:id/contacts/:contact_id", change_address)
   router.change("DELETE /blocks/:id/contacts/:contact_id", remove_contact)
@@ -93,6 +95,13 @@ fn check_holders(operator: Staff<Text>, edit tx: Tx, listed: [Listing]) {
   if named.first_where(id => not known.has(id)) is some(unknown) {
     fail error.bad_request("account {unknown} isn't a holder's", code: "not_a_holder")
   }
+}
+
+data NewPrefix is Json { prefix: Net }
+
+fn correct_prefix(operator: Staff<Text>, edit tx: Tx, id: Int, new: NewPrefix) -> BlockView {
+  store.correct_prefix(operator, edit tx, id, new.prefix)
+  view(edit tx, access.all_blocks(), id)
 }
 
 // ## Contacts

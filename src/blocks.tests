@@ -2,9 +2,11 @@ import addr { Net }
 import json
 import keys { KeyChecks }
 import tasks
-import server/scenarios { anonymous, checkpoint, last_as_reply, set_peer, wait }
+import server/scenarios {
+  Checkpoint, Reply, anonymous, becomes_true, checkpoint, last_as_reply, set_peer, wait,
+}
 import ./desk {
-  Listed, add_holder, add_joint_block, ann, bo, code_for, codes_mailed, cy, listed, operator,
+  Joint, Listed, add_holder, add_joint_block, ann, bo, code_for, codes_mailed, cy, listed, operator,
   refusal, status_of, test_keys, with_server,
 }
 
@@ -302,5 +304,173 @@ test "an address that couldn't be mailed in lower case is refused" {
     expect joint.delegate(1, contacts).status() == 400
     expect operator().post("{joint.path}/contacts", json.encode(contacts[0])).status() == 400
     expect joint.move_contact(1, email).status() == 400
+  })
+}
+
+// ## Correcting a prefix
+
+// North and South hold 192.0.2.0/23, which has a route for its first half.
+fn add_mistyped_block() -> Joint {
+  (north, south) = (add_holder("north"), add_holder("south"))
+  added = operator().post(
+    "/blocks",
+    """
+      \{"prefix": "192.0.2.0/23", "contacts": {json.encode([listed(north, ann), listed(south, bo)])},
+        "routes": [\{"asn": 64500, "prefix": "192.0.2.0/24"}], "name_servers": ["a.example"]}
+      """,
+  )
+  Joint { north, south, path: "/blocks/{added.int_at("id")}" }
+}
+
+fn other_contacts() -> List<Listed> {
+  [listed(add_holder("east"), "eve@east.example"), listed(add_holder("west"), "wes@west.example")]
+}
+
+fn correct(path: Str, prefix: Str) -> Reply {
+  operator().put("{path}/prefix", json.object().put("prefix", prefix).finish())
+}
+
+fn propose_route(joint: Joint, prefix: Str) -> Reply {
+  route = json.object().put("asn", 64501).put("prefix", prefix).finish()
+  joint.north.client.post("{joint.path}/proposals", "\{\"routes\":[{route}]}")
+}
+
+fn is_conflict(reply: Reply, code: Str, named: Str) -> Bool {
+  refusal(reply) == "409 {code}" and reply.text_at("error").ends_with(" {named}")
+}
+
+fn review_of(since: Checkpoint, id: Int, email: Str) -> Reply {
+  anonymous()
+    .post("/proposals/{id}/review", "email={email}&code={code_for(since, id, email)}", :form)
+}
+
+test "a correction changes just the prefix, mails nobody, and frees the addresses that it drops" {
+  with_server(() => {
+    (joint, theirs, since) = (add_mistyped_block(), other_contacts(), checkpoint())
+    expect refusal(desk.register("192.0.3.0/24", theirs)) == "409 overlaps"
+
+    was = operator().get(joint.path).body
+    corrected = correct(joint.path, "192.0.2.0/24")
+    expect corrected.status() == 200 and corrected.text_at("prefix") == "192.0.2.0/24"
+    expect corrected.body == was.replace("192.0.2.0/23", "192.0.2.0/24")
+    expect corrected.body == operator().get(joint.path).body
+    expect joint.north.client.get("/blocks").text_at("items.0.prefix") == "192.0.2.0/24"
+    wait(30s)
+    expect since.outgoing_calls("MAIL").is_empty()
+
+    expect desk.register("192.0.3.0/24", theirs).status() == 201
+    expect refusal(desk.register("192.0.2.0/24", theirs)) == "409 prefix_taken"
+  })
+}
+
+test "after a correction, proposals are checked against the new prefix, and give it" {
+  with_server(() => {
+    (joint, since) = (add_mistyped_block(), checkpoint())
+    expect correct(joint.path, "192.0.2.0/24").status() == 200
+    expect refusal(propose_route(joint, "192.0.3.0/24")) == "400 outside_block"
+
+    id = propose_route(joint, "192.0.2.0/25").int_at("id")
+    title = "Proposal {id} to change 192.0.2.0/24"
+    expect review_of(since, id, bo).body.contains("<h1>{title}</h1>")
+    expect last_as_reply(since.outgoing_calls("MAIL {bo}")).header("subject") == title
+    expect desk.approve(since, id, ann).text_at("status") == "pending"
+    expect desk.approve(since, id, bo).text_at("status") == "applied"
+    expect operator().get(joint.path).text_at("routes.0.prefix") == "192.0.2.0/25"
+  })
+}
+
+test "a correction can't leave out one of the block's routes, and can take in more addresses" {
+  with_server(() => {
+    joint = add_mistyped_block()
+    was = operator().get(joint.path).body
+    for prefix in ["192.0.3.0/24", "192.0.2.0/25", "2001:db8::/32", "::ffff:192.0.2.0/119"] {
+      expect is_conflict(correct(joint.path, prefix), "outside_block", "192.0.2.0/24")
+      expect operator().get(joint.path).body == was
+    }
+
+    expect correct(joint.path, "192.0.0.0/22").status() == 200
+    expect is_conflict(desk.register("192.0.1.0/24", other_contacts()), "overlaps", "192.0.0.0/22")
+  })
+}
+
+test "a correction can't take another block's addresses, which is said before a route that's outside" {
+  with_server(() => {
+    joint = add_mistyped_block()
+    (was, other) = (operator().get(joint.path), desk.register("192.0.0.0/24", other_contacts()))
+    expect refusal(correct(joint.path, "192.0.0.0/24")) == "409 prefix_taken"
+    for prefix in ["192.0.0.0/22", "192.0.0.0/25"] {
+      expect is_conflict(correct(joint.path, prefix), "overlaps", "192.0.0.0/24")
+    }
+
+    for reply in [was, other] {
+      expect operator().get("/blocks/{reply.int_at("id")}").body == reply.body
+    }
+  })
+}
+
+test "a block with no routes can move to IPv6, and a correction can be repeated in any spelling" {
+  with_server(() => {
+    (_, theirs) = (add_mistyped_block(), other_contacts())
+    body = json.object().put("prefix", "198.51.100.0/24").put("contacts", theirs)
+    added = operator().post("/blocks", body.put("name_servers", ["b.example"]).finish())
+    path = "/blocks/{added.int_at("id")}"
+
+    first = correct(path, "2001:DB8:0:0::/48")
+    expect first.status() == 200 and first.text_at("prefix") == "2001:db8::/48"
+    expect first.json_at("name_servers") == `["b.example"]`
+    for prefix in ["2001:DB8:0:0::/48", "2001:db8::/48"] {
+      again = correct(path, prefix)
+      expect again.status() == 200 and again.body == first.body
+    }
+
+    expect desk.register("198.51.100.0/24", theirs).status() == 201
+  })
+}
+
+test "a correction takes an operator, a block that exists and a well-formed prefix" {
+  with_server(() => {
+    joint = add_mistyped_block()
+    (was, path) = (operator().get(joint.path).body, "{joint.path}/prefix")
+    expect anonymous().put(path, `{"prefix":"192.0.2.0/24"}`).status() == 401
+    expect joint.north.client.put(path, `{"prefix":"192.0.2.0/24"}`).status() == 403
+    for prefix in ["192.0.2.0/24", "192.0.2.0/23"] {
+      expect correct("/blocks/999999", prefix).status() == 404
+    }
+
+    expect correct(joint.path, "192.0.2.5/24").status() == 400
+    expect operator().put(path, `{}`).status() == 400
+    expect operator().get(joint.path).body == was
+  })
+}
+
+test "a correction lapses a proposal with a route outside it, and the others keep their approvals" {
+  with_server(() => {
+    (joint, since) = (add_mistyped_block(), checkpoint())
+    outside = propose_route(joint, "192.0.3.0/24").int_at("id")
+    inside = propose_route(joint, "192.0.2.0/25").int_at("id")
+    for id in [outside, inside] {
+      expect desk.approve(since, id, ann).status() == 200
+      _ = code_for(since, id, bo)
+    }
+
+    // One that's refused or changes nothing lapses nothing.
+    expect correct(joint.path, "192.0.2.0/25").status() == 409
+    expect correct(joint.path, "192.0.2.0/23").status() == 200
+    expect status_of(outside) == "pending"
+
+    later = checkpoint()
+    expect correct(joint.path, "192.0.2.0/24").status() == 200
+    expect refusal(desk.approve(since, outside, bo)) == "409 lapsed"
+    expect review_of(since, outside, bo)
+      .contains("The block's delegation, prefix or contacts changed")
+    expect review_of(since, inside, bo).contains("Proposal {inside} to change 192.0.2.0/24")
+    wait(30s)
+    expect later.outgoing_calls("MAIL").is_empty()
+
+    expect correct(joint.path, "192.0.0.0/22").status() == 200
+    expect status_of(outside) == "lapsed"
+    expect desk.approve(since, inside, bo).text_at("status") == "applied"
+    expect becomes_true(2m, () => not desk.notices_mailed(later, ann).is_empty())
+    expect desk.notices_mailed(later, ann)[0].contains("so it gave 192.0.0.0/22")
   })
 }

@@ -41,6 +41,7 @@ claim never uses store.save_ended except [store.update]
 claim never uses store.update except [
   store.delegate,
   store.edit_contacts,
+  store.correct_prefix,
   store.propose,
   store.answer,
 ]

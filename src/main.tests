@@ -177,6 +177,7 @@ test "each route keeps the holders of different blocks apart" {
     :untested("/accounts/*"),
     :untested("POST /blocks"),
     :untested("/blocks/:id/delegation"),
+    :untested("/blocks/:id/prefix"),
     :untested("/blocks/:id/contacts/*"),
 
     // These go by a code and not by an account. answers.tests and reviews.tests try them.

@@ -82,7 +82,7 @@ pub fn proposal(shown: Review, entered: Answer, notice: Notice?) -> http.Respons
     :pending(pending) => details(pending, entered)
     :applied => "<p>This proposal has applied.</p>"
     :rejected => "<p>This proposal was rejected, and will never apply.</p>"
-    :lapsed => "<p>This proposal has lapsed, and will never apply. The block's delegation or its contacts changed first.</p>"
+    :lapsed => "<p>This proposal has lapsed, and will never apply. The block's delegation, prefix or contacts changed first.</p>"
   }
 
   respond("Proposal {shown.id} to change {shown.prefix}", notice, content)

@@ -1,15 +1,17 @@
 // What no change to a block may do. Every change goes through `keep`, so its claims are proved
 // for each route, including those that are added later. They call none of block.stet's functions.
+import addr { Net }
 import error
 import ./block { Block, Proposal, Recipient }
 import ./email { Email }
 import ./records { Change }
 
-// What a request asked for, which limits what its change may do. store.stet takes the first two
+// What a request asked for, which limits what its change may do. store.stet takes the first three
 // only from an operator.
 pub type Cause =
   | new_delegation
   | contact_edit
+  | correction(prefix: Net)
   | proposal(holder_id: Int, wanted: Change)
   | answer(by: Recipient, email: Email, verdict: Verdict)  // It had `email`, and a code for `by`.
 

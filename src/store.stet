@@ -30,17 +30,22 @@ pub fn add_block(
     values ({prefix}, 0, {json.AsText(first)})
     on conflict do nothing returning id
     """)
-    else fail addresses_taken(edit tx, prefix)
+    else fail addresses_taken(prefix, row.required(find_overlap(edit tx, prefix)))
   delegate(operator, edit tx, id, 0, listed)
   id
 }
 
-// Says which block kept the table from taking one with this prefix.
-fn addresses_taken(edit tx: Tx, prefix: Net) -> error.Error {
-  other = row.required(tx.one<Net>("""
-    select prefix from {access.all_blocks()} where prefix::cidr && {prefix}::text::cidr
+// Returns the prefix of a block that shares an address with this one, and the same if there is one.
+fn find_overlap(edit tx: Tx, prefix: Net, apart_from: Int? = none) -> Net? {
+  tx.one<Net>("""
+    select prefix from {access.all_blocks()}
+    where prefix::cidr && {prefix}::text::cidr and id is distinct from {apart_from}
     order by prefix = {prefix} desc, id limit 1
-    """))
+    """)
+}
+
+// Says that the block with `other` keeps one from having `prefix`.
+fn addresses_taken(prefix: Net, other: Net) -> error.Error {
   if other == prefix {
     return error.conflict("a block has that prefix", code: "prefix_taken")
   }
@@ -71,6 +76,24 @@ pub fn edit_contacts<T: Owned>(
   update(edit tx, id, :contact_edit, (group, cause) => {
     if cause is not :contact_edit { panic("the cause is passed on") }
     change(edit group)
+  })
+}
+
+pub fn correct_prefix(_: Staff<Text>, edit tx: Tx, id: Int, prefix: Net) {
+  was = error.found(tx.one<Net>("select prefix from {access.all_blocks()} where id = {id}"))
+  if was == prefix { return }
+  if find_overlap(edit tx, prefix, apart_from: id) is some(other) {
+    fail addresses_taken(prefix, other)
+  }
+
+  _ = update(edit tx, id, :correction(prefix), (group, cause) => {
+    :correction(wanted) = cause else panic("the cause is passed on")
+    group.correct_prefix(wanted) catch block.RouteOutside(route) {
+      fail error.conflict(
+        error.any_text("that would leave out the route for {route.prefix}"),
+        code: "outside_block",
+      )
+    }
   })
 }
 

@@ -474,3 +474,64 @@ test "a correction lapses a proposal with a route outside it, and the others kee
     expect desk.notices_mailed(later, ann)[0].contains("so it gave 192.0.0.0/22")
   })
 }
+
+// This has the blocks of `overlapping_blocks`, and passes the contacts for another.
+fn with_overlapping_blocks(scene: fn(List<Listed>)) {
+  desk.with_upgraded_server(10, [overlapping_blocks], () => scene(other_contacts()))
+}
+
+test "a block that overlaps another already can keep its prefix, and gets no new one that does" {
+  with_overlapping_blocks(_ => {
+    expect correct("/blocks/1", "198.51.100.0/24").status() == 200
+    expect correct("/blocks/2", "198.51.100.0/23").status() == 200
+    expect refusal(correct("/blocks/2", "198.51.100.0/25")) == "409 prefix_taken"
+    expect is_conflict(correct("/blocks/2", "198.51.100.0/22"), "overlaps", "198.51.100.0/24")
+    expect is_conflict(correct("/blocks/1", "198.51.101.0/24"), "overlaps", "198.51.100.0/23")
+  })
+}
+
+test "as blocks that overlapped are moved apart, in any order, each keeps its addresses" {
+  with_overlapping_blocks(contacts => {
+    // Each of these lies in the block whose id is beside it, and in no narrower one.
+    parts = [("198.51.101.0/26", 2), ("198.51.100.128/26", 1), ("198.51.100.0/26", 3)]
+    var left: List<Int> = [1, 2, 3]
+    for _ in 0..3 {
+      id = left.remove(each(0..left.size))
+      expect correct("/blocks/{id}", "172.{id}.0.0/16").status() == 200
+      expect is_conflict(desk.register("172.{id}.1.0/24", contacts), "overlaps", "172.{id}.0.0/16")
+      for (part, inside) in parts {
+        if left.has(inside) {
+          expect refusal(desk.register(part, contacts)) == "409 overlaps"
+        }
+      }
+    }
+
+    expect desk.register("198.51.100.0/22", contacts).status() == 201
+  })
+}
+
+test "in any order, a block is corrected just if it would share no address with another" {
+  set_time_limit(2m)
+  with_server(() => {
+    contacts = two_contacts()
+    var held = ["10.0.0.0/9", "2001:db8::/65", "::ffff:10.0.0.0/104"].map(text => net(text))
+    for prefix in held { expect desk.register("{prefix}", contacts).status() == 201 }
+
+    first = each(0..3)
+    for step, prefix in prefixes + prefixes.reversed() {
+      at = (first + step) % 3
+      reply = correct("/blocks/{at + 1}", prefix)
+      sharing = held.filter(other => other != held[at] and other.overlaps(net(prefix)))
+      if sharing.is_empty() {
+        expect reply.status() == 200
+        held[at] = net(prefix)
+      } else if sharing.has(net(prefix)) {
+        expect refusal(reply) == "409 prefix_taken"
+      } else {
+        expect sharing.any(other => is_conflict(reply, "overlaps", "{other}"))
+      }
+
+      expect operator().get("/blocks/{at + 1}").text_at("prefix") == "{held[at]}"
+    }
+  })
+}

@@ -92,7 +92,8 @@ pub Migrations is db.Schema {
     ),
 
     // Blocks that overlap already are kept, so the constraint leaves out those that are inside
-    // another. The outermost one still guards all of their addresses, since none is ever deleted.
+    // another. The outermost one still guards all of their addresses, and if its prefix is
+    // corrected, `store.guard_outermost` passes that job on.
     db.step(
       "forbid_overlapping_blocks",
       """

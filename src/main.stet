@@ -29,6 +29,7 @@ claim never uses Db.write except [
   db_group.update,
   store.save_ended,
   store.add_block,
+  store.guard_outermost,
   accounts.add_account,
   accounts.replace_token,
 ]

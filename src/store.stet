@@ -95,6 +95,20 @@ pub fn correct_prefix(_: Staff<Text>, edit tx: Tx, id: Int, prefix: Net) {
       )
     }
   })
+
+  guard_outermost(edit tx, id, was)
+}
+
+// The constraint against overlaps leaves out blocks that lay inside another before it was added.
+// Once a block has moved away from `was`, it has to cover that one, and those that it left exposed.
+fn guard_outermost(edit tx: Tx, id: Int, was: Net) {
+  tx.execute("""
+    update {access.writable_blocks()} set is_nested = false
+    where is_nested and (id = {id} or prefix::cidr <<= {was}::text::cidr)
+      and not exists (
+        select from (select prefix from {access.all_blocks()}) wider
+        where wider.prefix::cidr >> block.prefix::cidr)
+    """)
 }
 
 // Returns the proposal's id.

@@ -20,7 +20,7 @@ pub fn add_routes(edit router: http.Router<Text>) {
   router.query("GET /blocks/:id", show_block)
   router.change("POST /blocks", register)
   router.change("PUT /blocks/:id/delegation", delegate)
-  router.change("PUT /blocks/:id/prefix", correct_prefix)
+  router.write("PUT /blocks/:id/prefix", correct_prefix)
   router.write("POST /blocks/:id/contacts", add_contact)
   router.write("PUT /blocks/:id/contacts/:contact_id", change_address)
   router.change("DELETE /blocks/:id/contacts/:contact_id", remove_contact)
@@ -99,9 +99,17 @@ fn check_holders(operator: Staff<Text>, edit tx: Tx, listed: [Listing]) {
 
 data NewPrefix is Json { prefix: Net }
 
-fn correct_prefix(operator: Staff<Text>, edit tx: Tx, id: Int, new: NewPrefix) -> BlockView {
-  store.correct_prefix(operator, edit tx, id, new.prefix)
-  view(edit tx, access.all_blocks(), id)
+fn correct_prefix(operator: Staff<Text>, id: Int, new: NewPrefix) -> BlockView {
+  // If another block gets the addresses after a try has begun, a constraint refuses that try and
+  // names no block. The next try sees which it was.
+  loop {
+    return db.transaction(tx => {
+      store.correct_prefix(operator, edit tx, id, new.prefix)
+      view(edit tx, access.all_blocks(), id)
+    }) catch error.Error { cause: :duplicate(_), .. } {
+      continue
+    }
+  }
 }
 
 // ## Contacts

@@ -535,3 +535,82 @@ test "in any order, a block is corrected just if it would share no address with 
     }
   })
 }
+
+test "a correction that races another, or a registration, for some addresses is told who won" {
+  set_time_limit(5m)
+  with_server(() => {
+    contacts = two_contacts()
+    for prefix in ["10.1.0.0/16", "10.2.0.0/16"] { _ = desk.register(prefix, contacts) }
+
+    (ours, theirs) = ("2001:db8::/32", each("2001:db8::/32", "2001:db8:1::/48"))
+    is_registration = each(true, false)
+    (own, rival) = simulate(
+      only: [],
+      () => tasks.all(
+        () => correct("/blocks/1", ours),
+        () => if is_registration {
+          desk.register(theirs, contacts)
+        } else {
+          correct("/blocks/2", theirs)
+        },
+      ),
+    )
+
+    (winner, loser) = if own.status() == 200 { (own, rival) } else { (rival, own) }
+    expect winner.status() == 200 or (is_registration and winner.status() == 201)
+    expect refusal(loser) == if ours == theirs { "409 prefix_taken" } else { "409 overlaps" }
+    expect ours == theirs or is_conflict(loser, "overlaps", winner.text_at("prefix"))
+    expect operator().get("/blocks").body.count("2001:db8:") == 1
+  })
+}
+
+test "a route can't get outside the block by being proposed or approved during a correction" {
+  set_time_limit(5m)
+  with_server(() => {
+    (joint, since) = (add_mistyped_block(), checkpoint())
+    id = propose_route(joint, "192.0.3.0/24").int_at("id")
+    expect desk.approve(since, id, ann).status() == 200
+    _ = code_for(since, id, bo)
+
+    is_approval = each(true, false)
+    (correction, rival) = simulate(
+      only: [],
+      () => tasks.all(
+        () => correct(joint.path, "192.0.2.0/24"),
+        () => if is_approval {
+          desk.approve(since, id, bo)
+        } else {
+          propose_route(joint, "192.0.3.0/25")
+        },
+      ),
+    )
+
+    now = operator().get(joint.path)
+    kept = (now.text_at("prefix"), now.text_at("routes.0.prefix"))
+    expect operator().get("/proposals").int_at("items.size") == 0
+    if is_approval and rival.status() == 200 {
+      expect is_conflict(correction, "outside_block", "192.0.3.0/24")
+      expect kept == ("192.0.2.0/23", "192.0.3.0/24")
+    } else {
+      expect correction.status() == 200 and kept == ("192.0.2.0/24", "192.0.2.0/24")
+      expect rival.status() == 201
+        or refusal(rival) == if is_approval { "409 lapsed" } else { "400 outside_block" }
+    }
+  })
+}
+
+test "a block keeps its addresses when the two around it get a correction at once" {
+  set_time_limit(5m)
+  with_overlapping_blocks(contacts => {
+    statuses = simulate(only: [], () => tasks.map_index(2, at => {
+      correct("/blocks/{at + 1}", "172.{at}.0.0/16").status()
+    }))
+
+    expect statuses == [200, 200]
+    for prefix in ["198.51.100.0/26", "172.0.0.0/24", "172.1.0.0/24"] {
+      expect refusal(desk.register(prefix, contacts)) == "409 overlaps"
+    }
+
+    expect desk.register("198.51.100.128/25", contacts).status() == 201
+  })
+}

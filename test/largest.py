@@ -1,7 +1,7 @@
 #!/usr/bin/env python3
 """Runs two copies of the built server on one database, and takes the largest block through each
 route. All of its contacts approve at once, half at each copy, some by JSON and some by the page.
-Then the copies race to register blocks that overlap."""
+Then the copies race to give blocks prefixes that overlap, by registering and by correcting them."""
 import itertools
 import json
 import os
@@ -151,6 +151,9 @@ def main():
     wait_for("a code for another proposal", lambda: (others[0], emails[2]) in codes)
     assert "The proposal is rejected" in press("reject", others[0], emails[2])
 
+    # Each pending proposal's routes have to be checked, and all of them fit.
+    assert call("PUT", f"{path}/prefix", {"prefix": "2001:db8:ffff::/48"}) == {**block, "prefix": "2001:db8:ffff::/48"}
+
     moved = "moved@example.net"
     call("PUT", f"{path}/contacts/{block['contacts'][0]['id']}", {"email": moved}, expect=204)
     assert approve(emails[-1])["status"] == "pending"
@@ -179,7 +182,25 @@ def main():
     with ThreadPoolExecutor(len(pairs)) as pool:
         outcomes = [reply.get("code", "added") for reply in pool.map(register, pairs, itertools.cycle([0, 1]))]
     assert all(sorted(pair) == ["added", "overlaps"] for pair in zip(outcomes[::2], outcomes[1::2])), outcomes
-    assert len(call("GET", "/blocks")["items"]) == 1 + 50
+    small = call("GET", "/blocks")["items"][1:]
+    assert len(small) == 50
+
+    def correct(id, prefix, copy):
+        return call("PUT", f"/blocks/{id}/prefix", {"prefix": prefix}, copy=copy, or_else=409)
+
+    # Two corrections and a registration go for each of these ranges.
+    with ThreadPoolExecutor(75) as pool:
+        races = [
+            [
+                pool.submit(correct, small[2 * n]["id"], f"172.{n}.0.0/16", 0),
+                pool.submit(correct, small[2 * n + 1]["id"], f"172.{n}.1.0/24", 1),
+                pool.submit(register, f"172.{n}.0.0/20", n % 2),
+            ]
+            for n in range(25)
+        ]
+    outcomes = [sorted(rival.result().get("code", "won") for rival in race) for race in races]
+    assert outcomes == [["overlaps", "overlaps", "won"]] * 25, outcomes
+    assert sum(listed["prefix"].startswith("172.") for listed in call("GET", "/blocks")["items"]) == 25
 
 
 settings = {"ADMIN_TOKEN": ADMIN, "SMTP": "log", "MAIL_FROM": "desk@example.net", "PUBLIC_URL": os.environ["URL"]}

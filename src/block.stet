@@ -207,6 +207,7 @@ pub data RouteOutside { prefix: Net }
 // Only the block's own routes can stand in the way, or a holder could prevent a correction just by
 // leaving a proposal pending. One that no longer fits lapses instead.
 pub fn Block.correct_prefix(edit self, prefix: Net) {
+  if @contacts.is_empty() { panic("a block has contacts once it's registered") }
   if @delegation.records.value.first_route_outside(prefix) is some(outside) {
     fail RouteOutside { prefix: outside }
   }

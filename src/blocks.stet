@@ -100,6 +100,11 @@ fn check_holders(operator: Staff<Text>, edit tx: Tx, listed: [Listing]) {
 data NewPrefix is Json { prefix: Net }
 
 fn correct_prefix(operator: Staff<Text>, id: Int, new: NewPrefix) -> BlockView {
+  // What's corrected is this request's block, to its prefix.
+  claim before store.update(_, block_id, cause, _) {
+    block_id == id and cause == :correction(new.prefix)
+  }
+
   // If another block gets the addresses after a try has begun, a constraint refuses that try and
   // names no block. The next try sees which it was.
   loop {

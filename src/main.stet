@@ -47,7 +47,8 @@ claim never uses store.update except [
   store.answer,
 ]
 
-// Only these routes, whose claims tie it to the request, record a proposal or an answer.
+// Only these routes, whose claims tie it to the request, record a prefix, a proposal or an answer.
+claim never uses store.correct_prefix except [blocks.correct_prefix]
 claim never uses store.propose except [proposals.propose]
 claim never uses store.answer except [answers.approve, answers.reject]
 

@@ -185,7 +185,15 @@ pub fn Records.check_fit(self, prefix: Net) {
 
 // Returns that route's prefix.
 pub fn Records.first_route_outside(self, prefix: Net) -> Net? {
+  claim (result is none) == lie_inside(@routes, prefix)
+
   @routes.first_where(route => not is_inside(route.prefix, prefix))?.prefix
+}
+
+pub spec fn lie_inside(routes: [Route], whole: Net) -> Bool {
+  every route in routes {
+    whole.contains_exact(route.prefix.first) and whole.prefix_length <= route.prefix.prefix_length
+  }
 }
 
 // `Net.contains_net` would take an IPv4 network and its IPv4-mapped form for the same one.

@@ -268,10 +268,13 @@ pub fn keep<T: Owned>(
     }
   }
 
-  // A proposal lapses only when the version goes up, or a contact whom it asked is removed.
+  // A proposal lapses only when the version goes up, a correction leaves out one of its routes, or
+  // a contact whom it asked is removed.
   claim every id, now in group.proposals {
     if succeeds and is_pending(old group, id) and now.status == :lapsed {
       group.delegation.version > (old group).delegation.version
+        or (cause is :correction(prefix)
+          and not records.lie_inside(now.records.value.routes, prefix))
         or any contact_id in now.asked.value {
           (old group).contacts.has(contact_id) and not group.contacts.has(contact_id)
         }
@@ -319,7 +322,7 @@ pub fn keep<T: Owned>(
   }
 
   // It goes up only when the block is delegated anew or a proposal applies, so nobody else can
-  // lapse a proposal.
+  // lapse a proposal that way.
   claim if succeeds and group.delegation.version != (old group).delegation.version {
     cause is :new_delegation
       or (cause is :answer(by, _, _) and applies(old group, group, by.proposal_id))
@@ -328,6 +331,35 @@ pub fn keep<T: Owned>(
   // Only operators change the contacts.
   claim if succeeds and not identical(group.contacts, (old group).contacts) {
     cause is :new_delegation | :contact_edit
+  }
+
+  // Only an operator's correction changes the prefix, and to the one that they gave.
+  claim if succeeds {
+    group.delegation.prefix
+      == if cause is :correction(prefix) { prefix } else { (old group).delegation.prefix }
+  }
+
+  // It leaves the routes, servers, version and contacts exactly as they were.
+  claim if succeeds and cause is :correction(_) {
+    identical(group.delegation.records, (old group).delegation.records)
+      and group.delegation.version == (old group).delegation.version
+      and identical(group.contacts, (old group).contacts)
+  }
+
+  // It's refused just if one of the block's own routes would be outside, so no proposal prevents
+  // it.
+  claim if cause is :correction(prefix) {
+    succeeds == records.lie_inside((old group).delegation.records.value.routes, prefix)
+  }
+
+  // The harm: the block authorizes a route for addresses that it no longer has, or later could.
+  claim if succeeds and group.delegation.prefix != (old group).delegation.prefix {
+    records.lie_inside(group.delegation.records.value.routes, group.delegation.prefix)
+      and every _, proposal in group.proposals {
+        if proposal.status == :pending {
+          records.lie_inside(proposal.records.value.routes, group.delegation.prefix)
+        }
+      }
   }
 
   // A new table won't compile until it's listed here. Decide what its rules are then.

@@ -19,11 +19,15 @@ pub fn add_routes(edit router: http.Router<Text>) {
   router.read("GET /blocks", list_blocks)
   router.query("GET /blocks/:id", show_block)
   router.change("POST /blocks", register)
-  router.change("PUT /blocks/:id/delegation", delegate)
-  router.write("PUT /blocks/:id/prefix", correct_prefix)
-  router.write("POST /blocks/:id/contacts", add_contact)
-  router.write("PUT /blocks/:id/contacts/:contact_id", change_address)
-  router.change("DELETE /blocks/:id/contacts/:contact_id", remove_contact)
+
+  // Loading and saving the fullest block can pass the usual limit.
+  router.with(http.Options { cpu: 2s }, group => {
+    group.change("PUT /blocks/:id/delegation", delegate)
+    group.write("PUT /blocks/:id/prefix", correct_prefix)
+    group.write("POST /blocks/:id/contacts", add_contact)
+    group.write("PUT /blocks/:id/contacts/:contact_id", change_address)
+    group.change("DELETE /blocks/:id/contacts/:contact_id", remove_contact)
+  })
 }
 
 data Summary is Json, Row { id: Int, prefix: Net, version: Int }

@@ -15,7 +15,11 @@ import ./store
 pub fn add_routes(edit router: http.Router<Text>) {
   router.read("GET /proposals", list_pending)
   router.query("GET /proposals/:id", show_proposal)
-  router.write("POST /blocks/:id/proposals", propose)
+
+  // Loading and saving the fullest block can pass the usual limit.
+  router.with(http.Options { cpu: 2s }, group => {
+    group.write("POST /blocks/:id/proposals", propose)
+  })
 }
 
 data Filter is http.Query { block_id: Int? = none }

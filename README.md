@@ -1,6 +1,6 @@
 # Joint Block Change Desk
 
-An HTTP service for address blocks that several organizations hold together. A holder proposes a change to a block's routing authorization or reverse-lookup servers, and each of the block's contacts is mailed a code, and a link at which to review the change and answer it. The change applies when the last of them approves. It ends if any of them rejects it, and lapses if the block's delegation changes first. An address that an operator takes off a block is told so. NOTES.md has the rules.
+An HTTP service for address blocks that several organizations hold together. A holder proposes a change to a block's routing authorization or reverse-lookup servers, and each of the block's contacts is mailed a code, and a link at which to review the change and answer it. The change applies when the last of them approves. It ends if any of them rejects it, and lapses if the block's delegation changes first. An address that an operator takes off a block is told so. An operator can correct a block's prefix. NOTES.md has the rules.
 
 ## Running it
 `stet build` writes the program to tmp/main. It needs Postgres 14 or later, and makes its own tables. Several copies can share a database.
@@ -55,7 +55,7 @@ Each contact then opens the link in their mail, http://127.0.0.1:8080/proposals/
 
 A list has up to 100 `items`, and a `next` to pass as `?after=`. A JSON refusal has an `error`, and often a `code` such as `bad_code` or `lapsed`. If a write gets a 5xx or no reply, send it again. That's safe, and otherwise its codes may never be mailed.
 
-A new block can't overlap a registered one. Blocks that overlap already, from before that was refused, keep working. Each has its own holders and records, so the holders of one can still authorize a route for the addresses that it shares, without the other's contacts being asked or told.
+A new or corrected block can't overlap another. Blocks that overlap already, from before that was refused, keep working. Each has its own holders and records, so the holders of one can still authorize a route for the addresses that it shares, without the other's contacts being asked or told.
 
 ## What's proved
 These hold for every change that the program makes to a block, from its registration on (src/rules.stet):
@@ -67,9 +67,11 @@ These hold for every change that the program makes to a block, from its registra
 - An approval or a rejection is recorded only for the proposal in the request, and the contact who has the request's address now. The code library has to have accepted the request's code for that proposal, that contact and that version of their address. The route for approving can't reject, nor the other way around.
 - An approval is listed once. A new address has a new version, and takes back that contact's approvals of pending proposals. Nothing else takes one back.
 - A proposal applies only to the delegation version that it recorded, and no proposal for an earlier version stays pending. The version goes up when one applies or an operator delegates the block anew, and at no other time. The holders can't change without that.
-- A proposal lapses only when the version goes up, or a contact whom it asked is removed.
+- A proposal lapses only when the version goes up, a correction leaves out one of its routes, or a contact whom it asked is removed.
+- Its prefix changes only by an operator's correction, and then to the one in the request. That leaves its routes, servers, version and contacts exactly as they were.
+- When its prefix changes, none of its routes is outside the new one, nor is any route of a proposal that's still pending. That a later proposal's routes are inside is only tested.
 
-The rules also let valid requests through. Once the block is loaded, a holder who has room can propose anything that would really change it, an approval with a valid code counts if that contact was asked, the last approval applies the proposal, and a rejection ends it.
+The rules also let valid requests through. Once the block is loaded, a holder who has room can propose anything that would really change it, an approval with a valid code counts if that contact was asked, the last approval applies the proposal, a rejection ends it, and a correction goes through if the block's own routes fit.
 
 Saving (src/store.stet, src/notices.stet):
 - A block is saved only after one change that keeps those rules. Each proposal that has ended is then taken out of the block, and passed to the insert that records it as ended.
@@ -96,16 +98,17 @@ The difference and the pages (src/records.stet, src/review.stet, src/reviews.ste
 
 ## What's checked as it runs
 - Each save checks that a block with contacts has two holders and no address twice, and that its pending proposals are for this version and ask someone from each holder. If another program has broken that, a change that doesn't mend it gets 500. Delegating the block anew mends it.
-- The database refuses a new block that overlaps another, an address that's twice in a block, a proposal that ends twice, and a stored token for the first operator.
+- The database refuses a new or corrected block that overlaps another, an address that's twice in a block, a proposal that ends twice, and a stored token for the first operator.
 
 ## What's only tested
-- Locking and saving a block. The tests race answers against each other and against operators, cut requests short with a sample of crashes and lost replies, and run two real copies on one database (test/largest.py, or slow/fullest.sh at every limit).
+- Locking and saving a block. The tests race answers against each other and against operators, and corrections against proposals, registrations and each other. They also cut requests short with a sample of crashes and lost replies, and run two real copies on one database (test/largest.py, or slow/fullest.sh at every limit).
 - Finding the contact and the block for an answer, so that a valid one isn't refused.
 - That codes and notices are sent and have the right words, that a notice's job holds what it was queued for, that the notice of an applied change goes to the right address, that a removal gets just one, that a code expires, and that none is queued for a proposal that has ended.
 - That each route asks for the right contacts' codes, and that the count of five is right when requests fail or come together.
 - What each page says and its status, its counts and buttons, that it has no other contact's address, that the form gives nothing away, that names stay text, its headers, and that a code stays out of the log. The tests read the pages' HTML, and none draws it, so the layout isn't tested.
 - That an account has one token that works.
-- That a block which overlaps none is accepted, that a refusal names the right block, and that blocks which overlap already keep working.
+- That a block which overlaps none is accepted, that a refusal names the right block, and that blocks which overlap already keep working, and keep their addresses when one of them is corrected.
+- The order of a correction's refusals and the route that one names, that it mails nobody, that the addresses it drops are free, and that replies, pages and mail then give the new prefix.
 - Who may call each route and see each block. Outsiders get the same replies whatever a block's holders propose and whoever its contacts are, though how long a reply takes can confirm a guess at a contact's address. They can also tell from the ids how many blocks, contacts and proposals there are.
 - The checks on input, such as that a route is inside its block, and that an address has one spelling. Nothing can tell if two addresses reach the same mailbox.
 - The limits in NOTES.md. Those on proposals an hour, codes an hour and answers a minute are tested on one copy of the server, from one client address.

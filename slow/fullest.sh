@@ -1,5 +1,5 @@
 #!/bin/sh
-# Runs test/largest.py with as many pending proposals as a block can have. It takes about a minute,
+# Runs test/largest.py with as many pending proposals as a block can have. It takes a minute or two,
 # and a few GB of temporary files for the printed mail.
 # Set DATABASE_URL to an empty database, and PROGRAM to the built server.
 set -e

@@ -71,7 +71,7 @@ These hold for every change that the program makes to a block, from its registra
 - Its prefix changes only by an operator's correction, and then to the one in the request. That leaves its routes, servers, version and contacts exactly as they were.
 - When its prefix changes, none of its routes is outside the new one, nor is any route of a proposal that's still pending. That a later proposal's routes are inside is only tested.
 
-The rules also let valid requests through. Once the block is loaded, a holder who has room can propose anything that would really change it, an approval with a valid code counts if that contact was asked, the last approval applies the proposal, a rejection ends it, and a correction goes through if the block's own routes fit.
+The rules also let valid requests through. Once the block is loaded, a holder who has room can propose anything that would really change it, an approval with a valid code counts if that contact was asked, the last approval applies the proposal, a rejection ends it, and they refuse a correction only for one of the block's own routes. Whether another block is in its way is left to SQL.
 
 Saving (src/store.stet, src/notices.stet):
 - A block is saved only after one change that keeps those rules. Each proposal that has ended is then taken out of the block, and passed to the insert that records it as ended.

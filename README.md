@@ -68,22 +68,25 @@ These hold for every change that the program makes to a block, from its registra
 - An approval is listed once. A new address has a new version, and takes back that contact's approvals of pending proposals. Nothing else takes one back.
 - A proposal applies only to the delegation version that it recorded, and no proposal for an earlier version stays pending. The version goes up when one applies or an operator delegates the block anew, and at no other time. The holders can't change without that.
 - A proposal lapses only when the version goes up, a correction leaves out one of its routes, or a contact whom it asked is removed.
-- Its prefix changes only by an operator's correction, and then to the one in the request. That leaves its routes, servers, version and contacts exactly as they were.
+- Its prefix changes only by an operator's correction, and then to the one in the request. That leaves its routes, servers, version and contacts exactly as they were. So an approval isn't tied to a prefix: one that was given before a correction still counts after it.
 - When its prefix changes, none of its routes is outside the new one, nor is any route of a proposal that's still pending. That a later proposal's routes are inside is only tested.
 
-The rules also let valid requests through. Once the block is loaded, a holder who has room can propose anything that would really change it, an approval with a valid code counts if that contact was asked, the last approval applies the proposal, a rejection ends it, and they refuse a correction only for one of the block's own routes. Whether another block is in its way is left to SQL.
+These rules also let valid requests through. The checks that come before them, on the input and on overlaps with other blocks, are only tested.
+- A holder with fewer than 10 proposals pending can propose any real change.
+- An approval with a valid code counts if that contact was asked, and the last one applies the proposal. A rejection ends it.
+- The rules refuse a correction only if it would leave out one of the block's own routes.
 
 Saving (src/store.stet, src/notices.stet):
-- A block is saved only after one change that keeps those rules. Each proposal that has ended is then taken out of the block, and passed to the insert that records it as ended.
-- When one has applied, a notice is queued for each of the block's contacts before the save returns. None is queued for any other proposal.
-- Each address that the block listed before the change, and doesn't list as it's saved, has a notice of its removal queued before the save returns. None is queued for any other address.
+- A block is saved only after one change that keeps those rules. Each proposal that has ended is then moved out of the block, to be recorded as ended.
+- When a proposal applies, the same save queues a notice for each of the block's contacts. None is queued for any other proposal.
+- When an address is taken off a block, the same save queues a notice of its removal. None is queued for any other address.
 
 Mail (src/email.stet, src/codes.stet, src/notices.stet, src/mailer.stet):
 - Each address is kept in lower case, in a form that the mail library takes.
-- A call that asks for codes succeeds only if each of its recipients had one queued, or the count said that they had no room. A code is counted only once it has been queued.
-- A code is mailed only to the address that was just read for its contact, and only if that's the version of their address that it was made for. The letter has no other recipient, and is made from that code and its proposal's number.
-- A notice of removal is mailed only to the address in its job, and the job doesn't succeed until the relay has taken it.
-- The name that the code library knows a code by is different for each proposal, contact and version of an address.
+- When the desk asks for some contacts' codes, that succeeds only if each has one queued, or has reached the hourly limit. Only a queued code counts toward that limit.
+- A code is mailed only to its contact's address, as read just before sending, and only if that hasn't changed since the code was asked for. The letter has no other recipient, and is made from that code and its proposal's number.
+- A notice of removal is mailed only to the address that's stored with it, and isn't counted as sent until the relay has taken it.
+- Codes are filed under a different name for each proposal, contact and version of an address, so one can't stand in for another.
 
 The difference and the pages (src/records.stet, src/review.stet, src/reviews.stet):
 - The difference that's worked out for two sets of records has each route and server that would be removed or added, once, and nothing else. It's empty just when `no_change` would say so. Its order, and putting it into the mail and the page, are only tested.
@@ -93,12 +96,13 @@ The difference and the pages (src/records.stet, src/review.stet, src/reviews.ste
 ### Where the proofs stop
 - They don't see what SQL does. They trust that a block is locked, loaded and saved as it was left, that a query gives a contact's id, address and version from one row, that an id isn't used again, and that a transaction is all or nothing. So "at most once" is proved up to the statements that are sent.
 - They trust the libraries to say who's signed in and who's an operator, to accept only a code that was made for that name, and to run queued jobs.
-- They show that mail can't go astray, and not that it arrives. Nor do they cover what a reply says.
+- They show that a code can't be mailed to the wrong address. That a notice goes to the right one, and that any mail is sent at all, are only tested. So is what a mail, a reply or a page says.
+- They start at each route's handler. That each URL and each button on a page leads to the right one, so that "Approve" approves, is only tested.
 - They don't cover a request that panics, or another program's writes to the tables.
 
 ## What's checked as it runs
 - Each save checks that a block with contacts has two holders and no address twice, and that its pending proposals are for this version and ask someone from each holder. If another program has broken that, a change that doesn't mend it gets 500. Delegating the block anew mends it.
-- The database refuses a new or corrected block that overlaps another, an address that's twice in a block, a proposal that ends twice, and a stored token for the first operator.
+- The database refuses a new or corrected block that overlaps another, an address that's twice in a block, a proposal that ends twice, and a stored token for the first operator. The exception is correcting a block that already lay inside another, where the program's own query is the only full check for an overlap.
 
 ## What's only tested
 - Locking and saving a block. The tests race answers against each other and against operators, and corrections against proposals, registrations and each other. They also cut requests short with a sample of crashes and lost replies, and run two real copies on one database (test/largest.py, or slow/fullest.sh at every limit).

@@ -6,8 +6,8 @@ import server/scenarios {
   Checkpoint, Reply, anonymous, becomes_true, checkpoint, last_as_reply, set_peer, wait,
 }
 import ./desk {
-  Joint, Listed, add_holder, add_joint_block, ann, bo, code_for, codes_mailed, cy, listed, operator,
-  refusal, status_of, test_keys, with_server,
+  Joint, Listed, add_holder, add_joint_block, ann, bo, code_for, codes_mailed, correct, cy, listed,
+  operator, refusal, status_of, test_keys, with_server,
 }
 
 with scenarios
@@ -326,10 +326,6 @@ fn other_contacts() -> List<Listed> {
   [listed(add_holder("east"), "eve@east.example"), listed(add_holder("west"), "wes@west.example")]
 }
 
-fn correct(path: Str, prefix: Str) -> Reply {
-  operator().put("{path}/prefix", json.object().put("prefix", prefix).finish())
-}
-
 fn propose_route(joint: Joint, prefix: Str) -> Reply {
   route = json.object().put("asn", 64501).put("prefix", prefix).finish()
   joint.north.client.post("{joint.path}/proposals", "\{\"routes\":[{route}]}")
@@ -472,6 +468,44 @@ test "a correction lapses a proposal with a route outside it, and the others kee
     expect desk.approve(since, inside, bo).text_at("status") == "applied"
     expect becomes_true(2m, () => not desk.notices_mailed(later, ann).is_empty())
     expect desk.notices_mailed(later, ann)[0].contains("so it gave 192.0.0.0/22")
+  })
+}
+
+test "an approval doesn't count for another prefix, even a narrower one or the first one again" {
+  with_server(() => {
+    (joint, since) = (add_joint_block(), checkpoint())
+    id = joint.propose("new.example.net")
+    for email in [ann, cy] { expect desk.approve(since, id, email).status() == 200 }
+    expect review_of(since, id, bo).contains("Proposal {id} to change 192.0.2.0/24")
+
+    corrected = correct(joint.path, each("2001:db8::/32", "192.0.2.0/25", "192.0.0.0/16"))
+    form = "email={bo}&code={code_for(since, id, bo)}&button=approve"
+    page = anonymous().post("/proposals/{id}/review", form, :form)
+    expect page.status() == 409 and page.contains("This proposal has lapsed")
+    expect corrected.status() == 200 and corrected.int_at("version") == 2
+    expect joint.name_server() == "old.example.net"
+
+    expect correct(joint.path, "192.0.2.0/24").int_at("version") == 3
+    expect refusal(desk.approve(since, id, bo)) == "409 lapsed"
+  })
+}
+
+test "a correction that's refused or gives the same prefix lapses nothing, and mails nobody" {
+  with_server(() => {
+    (joint, since) = (add_joint_block(), checkpoint())
+    expect desk.register("198.51.100.0/24", other_contacts()).status() == 201
+    id = joint.propose("new.example.net")
+    expect desk.approve(since, id, ann).status() == 200
+    for email in [bo, cy] { _ = code_for(since, id, email) }
+
+    later = checkpoint()
+    expect correct(joint.path, "192.0.2.0/24").status() == 200
+    expect refusal(correct(joint.path, "198.51.100.0/24")) == "409 prefix_taken"
+    wait(30s)
+    expect later.outgoing_calls("MAIL").is_empty()
+    expect operator().get(joint.path).int_at("version") == 1
+    expect desk.approve(since, id, bo).text_at("status") == "pending"
+    expect desk.approve(since, id, cy).text_at("status") == "applied"
   })
 }
 

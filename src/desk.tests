@@ -91,6 +91,10 @@ pub fn Joint.delegate(self, replaces_version: Int, contacts: List<Listed>) -> Re
   operator().put("{@path}/delegation", body.finish())
 }
 
+pub fn correct(path: Str, prefix: Str) -> Reply {
+  operator().put("{path}/prefix", json.object().put("prefix", prefix).finish())
+}
+
 // The status and the error's code, as in "409 lapsed".
 pub fn refusal(reply: Reply) -> Text { "{reply.status()} {reply.text_at("code")}" }
 

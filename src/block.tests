@@ -52,9 +52,7 @@ data Model {
 fn Model.settle(edit self) {
   for id, edit proposal in @proposals {
     if proposal.status != :pending { continue }
-    if proposal.version != @version
-        or proposal.asked.any(who => not @addresses.has(who))
-        or not @prefix.covers(proposal.route) {
+    if proposal.version != @version or proposal.asked.any(who => not @addresses.has(who)) {
       proposal.status = :lapsed
     } else if proposal.asked.all(who => proposal.confirmed.has(@addresses.get(who) else "")) {
       proposal.status = :applied
@@ -82,6 +80,7 @@ fn Model.take_step(edit self, step: Step, fresh_address: Str) {
     :remove_third => _ = @addresses.swap_remove(2)
     :delegate => @version += 1
     :correct(span) => if @in_force.map(id => span.covers(@proposals[id].route)) else true {
+      if span != @prefix { @version += 1 }
       @prefix = span
     }
   }

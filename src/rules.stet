@@ -268,13 +268,10 @@ pub fn keep<T: Owned>(
     }
   }
 
-  // A proposal lapses only when the version goes up, a correction leaves out one of its routes, or
-  // a contact whom it asked is removed.
+  // A proposal lapses only when the version goes up, or a contact whom it asked is removed.
   claim every id, now in group.proposals {
     if succeeds and is_pending(old group, id) and now.status == :lapsed {
       group.delegation.version > (old group).delegation.version
-        or (cause is :correction(prefix)
-          and not records.lie_inside(now.records.value.routes, prefix))
         or any contact_id in now.asked.value {
           (old group).contacts.has(contact_id) and not group.contacts.has(contact_id)
         }
@@ -321,10 +318,11 @@ pub fn keep<T: Owned>(
     group.delegation.version > (old group).delegation.version
   }
 
-  // It goes up only when the block is delegated anew or a proposal applies, so nobody else can
-  // lapse a proposal that way.
+  // It goes up only when the block is delegated anew, its prefix changes or a proposal applies, so
+  // nobody else can lapse a proposal that way.
   claim if succeeds and group.delegation.version != (old group).delegation.version {
     cause is :new_delegation
+      or group.delegation.prefix != (old group).delegation.prefix
       or (cause is :answer(by, _, _) and applies(old group, group, by.proposal_id))
   }
 
@@ -339,11 +337,26 @@ pub fn keep<T: Owned>(
       == if cause is :correction(prefix) { prefix } else { (old group).delegation.prefix }
   }
 
-  // It leaves the routes, servers, version and contacts exactly as they were.
+  // It leaves the routes, servers and contacts exactly as they were.
   claim if succeeds and cause is :correction(_) {
     identical(group.delegation.records, (old group).delegation.records)
-      and group.delegation.version == (old group).delegation.version
       and identical(group.contacts, (old group).contacts)
+  }
+
+  // A new prefix is the next version, and the same one again changes nothing.
+  claim if succeeds and cause is :correction(prefix) {
+    if prefix == (old group).delegation.prefix {
+      identical(group, old group)
+    } else {
+      group.delegation.version == (old group).delegation.version + 1
+    }
+  }
+
+  // The harm: an approval counts for addresses that its contact wasn't asked about.
+  claim every id, now in group.proposals {
+    if succeeds and group.delegation.prefix != (old group).delegation.prefix {
+      now.status != :pending and if is_pending(old group, id) { now.status == :lapsed }
+    }
   }
 
   // It's refused just if one of the block's own routes would be outside, so no proposal prevents

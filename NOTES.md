@@ -1,7 +1,7 @@
 # Notes
 
 ## Open questions
-- **What should correcting a prefix do to pending proposals?** The ticket doesn't say. Here one lapses if any of its routes would lie outside the new prefix, since it could otherwise authorize a route for someone else's addresses. The others go on, with the approvals that were given under the old prefix. Counting the prefix as part of the delegation would lapse them all. Refusing the correction would let one holder prevent it for good.
+- **Should an upgrade lapse the proposals that are pending?** Earlier releases kept no record of a correction, so a proposal that they left pending across one can't be told from any other, and can still apply, against rule 17. Lapsing them all would end sound ones too, so here they go on. If you corrected a block while it had a proposal pending, delegate it anew.
 
 ## What must always hold
 1. No holder changes our block alone. Its routing authorization and reverse-lookup servers change only when every contact who was listed at the time of the proposal has approved it, and then to just what was proposed.
@@ -20,10 +20,11 @@
 14. Only an operator changes a block's prefix.
 15. Correcting our block's prefix never adds, drops or rewrites one of its routes or servers.
 16. No block authorizes a route outside its prefix, even by a proposal from before the prefix was corrected.
+17. My approval counts only for the prefix that the block had when the change was proposed.
 
 ## Other rules
 - The desk keeps the approved records, and doesn't publish them to RPKI or the DNS.
-- A block's delegation is its holders, its routing authorization and its reverse-lookup servers. Its version goes up when an operator delegates the block anew, and also when a proposal applies, which lapses the block's other proposals.
+- A block's delegation is its prefix, its holders, its routing authorization and its reverse-lookup servers. Its version goes up when an operator delegates the block anew or changes its prefix, and also when a proposal applies, which lapses the block's other proposals.
 - Only operators keep the list of contacts.
 - Removing a contact lapses each proposal that asked them, even if they had approved it.
 - A proposal doesn't wait for a contact who's added later, but they're mailed a code, and can reject it.
@@ -53,7 +54,7 @@
 ### Correcting a prefix
 - An operator can give a block any other prefix, of either family. The one that it has, however it's spelled, gets 200 and changes nothing, even if the block overlaps another from before that was refused.
 - A correction gets 409 and changes nothing if another block has the prefix (`prefix_taken`), or else if it contains another block or lies inside one (`overlaps`), or else if one of the block's routes would lie outside it (`outside_block`). The error names such a block, or the first such route's prefix. The block's own old prefix is never in the way.
-- It leaves the version as it is, and sends no mail. It lapses just the pending proposals that have a route outside the new prefix, and correcting it back doesn't revive them.
+- One that changes the prefix, even by narrowing it, raises the version by one and lapses every pending proposal. Correcting it back doesn't revive them. It sends no mail.
 - Replies, pages and mail give the prefix that the block has when they're written, even for an earlier proposal or a notice that was already queued.
 - Addresses that no block has any longer can be registered again. Those of a block that lay inside the corrected one can't.
 

@@ -40,7 +40,7 @@ Each contact then opens the link in their mail, http://127.0.0.1:8080/proposals/
 | `POST /accounts/:id/token` | Operators | None. The account's last token stops working. Account 1 gets 409, so change `ADMIN_TOKEN` instead |
 | `POST /blocks` | Operators | `prefix`, `contacts`, and any first `routes` and `name_servers` |
 | `PUT /blocks/:id/delegation` | Operators | `replaces_version`, and the `contacts` of all the new holders |
-| `PUT /blocks/:id/prefix` | Operators | The right `prefix`. It can't overlap another block, or leave out one of this one's routes. A pending proposal with a route outside it lapses |
+| `PUT /blocks/:id/prefix` | Operators | The right `prefix`. It can't overlap another block, or leave out one of this one's routes. A new one raises the version, and lapses every pending proposal |
 | `POST /blocks/:id/contacts` | Operators | `holder_id`, `email` |
 | `PUT` or `DELETE /blocks/:id/contacts/:contact_id` | Operators | For a `PUT`, the new `email` |
 | `GET /blocks`, `GET /blocks/:id` | Operators, and the block's holders | |
@@ -66,10 +66,10 @@ These hold for every change that the program makes to a block, from its registra
 - A new proposal asks every contact who's listed, and applies only once each of them has approved. So each holder has a contact who approved, and that's at least two different addresses.
 - An approval or a rejection is recorded only for the proposal in the request, and the contact who has the request's address now. The code library has to have accepted the request's code for that proposal, that contact and that version of their address. The route for approving can't reject, nor the other way around.
 - An approval is listed once. A new address has a new version, and takes back that contact's approvals of pending proposals. Nothing else takes one back.
-- A proposal applies only to the delegation version that it recorded, and no proposal for an earlier version stays pending. The version goes up when one applies or an operator delegates the block anew, and at no other time. The holders can't change without that.
-- A proposal lapses only when the version goes up, a correction leaves out one of its routes, or a contact whom it asked is removed.
-- Its prefix changes only by an operator's correction, and then to the one in the request. That leaves its routes, servers, version and contacts exactly as they were. So an approval isn't tied to a prefix: one that was given before a correction still counts after it.
-- When its prefix changes, none of its routes is outside the new one, nor is any route of a proposal that's still pending. That a later proposal's routes are inside is only tested.
+- A proposal applies only to the delegation version that it recorded, and no proposal for an earlier version stays pending. The version goes up when one applies, an operator delegates the block anew or its prefix changes, and at no other time. The holders can't change without that.
+- A proposal lapses only when the version goes up, or a contact whom it asked is removed.
+- Its prefix changes only by an operator's correction, and then to the one in the request. That leaves its routes, servers and contacts exactly as they were. The same prefix again changes nothing.
+- When its prefix changes, the version goes up by one and every pending proposal lapses, so no approval carries over. None of the block's routes is outside the new prefix. That a later proposal's routes are inside is only tested.
 
 These rules also let valid requests through. The checks that come before them, on the input and on overlaps with other blocks, are only tested.
 - A holder with fewer than 10 proposals pending can propose any real change.

@@ -14,7 +14,7 @@ const max_contacts = 100
 // This is for each holder, so that one can't use up the others' room.
 const max_pending_per_holder = 10
 
-// The block's own row. Correcting `prefix` doesn't make a new version.
+// The block's own row.
 pub data Delegation { prefix: Net, version: Int, records: json.AsText<Records> }
 pub Delegation is Row
 
@@ -205,20 +205,16 @@ fn address_taken() -> error.Error {
 pub data RouteOutside { prefix: Net }
 
 // Only the block's own routes can stand in the way, or a holder could prevent a correction just by
-// leaving a proposal pending. One that no longer fits lapses instead.
+// leaving a proposal pending. Giving the prefix that the block already has changes nothing.
 pub fn Block.correct_prefix(edit self, prefix: Net) {
   if @contacts.is_empty() { panic("a block has contacts once it's registered") }
   if @delegation.records.value.first_route_outside(prefix) is some(outside) {
     fail RouteOutside { prefix: outside }
   }
 
+  if prefix == @delegation.prefix { return }
   @delegation.prefix = prefix
-  for _, edit proposal in @proposals {
-    if proposal.status == :pending
-        and proposal.records.value.first_route_outside(prefix) is not none {
-      proposal.status = :lapsed
-    }
-  }
+  @begin_next_version()
 }
 
 // ## Proposals

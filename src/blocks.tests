@@ -340,7 +340,7 @@ fn review_of(since: Checkpoint, id: Int, email: Str) -> Reply {
     .post("/proposals/{id}/review", "email={email}&code={code_for(since, id, email)}", :form)
 }
 
-test "a correction changes just the prefix, mails nobody, and frees the addresses that it drops" {
+test "a correction changes just the prefix and version, mails nobody, and frees the addresses that it drops" {
   with_server(() => {
     (joint, theirs, since) = (add_mistyped_block(), other_contacts(), checkpoint())
     expect refusal(desk.register("192.0.3.0/24", theirs)) == "409 overlaps"
@@ -348,7 +348,8 @@ test "a correction changes just the prefix, mails nobody, and frees the addresse
     was = operator().get(joint.path).body
     corrected = correct(joint.path, "192.0.2.0/24")
     expect corrected.status() == 200 and corrected.text_at("prefix") == "192.0.2.0/24"
-    expect corrected.body == was.replace("192.0.2.0/23", "192.0.2.0/24")
+    expect corrected.body
+      == was.replace("192.0.2.0/23", "192.0.2.0/24").replace(`"version":1`, `"version":2`)
     expect corrected.body == operator().get(joint.path).body
     expect joint.north.client.get("/blocks").text_at("items.0.prefix") == "192.0.2.0/24"
     wait(30s)
@@ -439,7 +440,7 @@ test "a correction takes an operator, a block that exists and a well-formed pref
   })
 }
 
-test "a correction lapses a proposal with a route outside it, and the others keep their approvals" {
+test "a correction lapses every pending proposal, whether or not its routes still fit" {
   with_server(() => {
     (joint, since) = (add_mistyped_block(), checkpoint())
     outside = propose_route(joint, "192.0.3.0/24").int_at("id")
@@ -456,7 +457,7 @@ test "a correction lapses a proposal with a route outside it, and the others kee
 
     later = checkpoint()
     expect correct(joint.path, "192.0.2.0/24").status() == 200
-    expect refusal(desk.approve(since, outside, bo)) == "409 lapsed"
+    for id in [outside, inside] { expect refusal(desk.approve(since, id, bo)) == "409 lapsed" }
     expect review_of(since, outside, bo)
       .contains("The block's delegation, prefix or contacts changed")
     expect review_of(since, inside, bo).contains("Proposal {inside} to change 192.0.2.0/24")
@@ -464,8 +465,10 @@ test "a correction lapses a proposal with a route outside it, and the others kee
     expect later.outgoing_calls("MAIL").is_empty()
 
     expect correct(joint.path, "192.0.0.0/22").status() == 200
-    expect status_of(outside) == "lapsed"
-    expect desk.approve(since, inside, bo).text_at("status") == "applied"
+    expect status_of(outside) == "lapsed" and status_of(inside) == "lapsed"
+    again = propose_route(joint, "192.0.2.0/25").int_at("id")
+    expect desk.approve(later, again, bo).text_at("status") == "pending"
+    expect desk.approve(later, again, ann).text_at("status") == "applied"
     expect becomes_true(2m, () => not desk.notices_mailed(later, ann).is_empty())
     expect desk.notices_mailed(later, ann)[0].contains("so it gave 192.0.0.0/22")
   })

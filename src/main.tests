@@ -76,7 +76,7 @@ test "answers that arrive together are all counted, and the change applies once"
   })
 }
 
-type Rival = rejection | delegation | new_address | other_proposal
+type Rival = rejection | delegation | new_address | other_proposal | correction
 
 test "when the last approval races with something that would stop it, only one of them wins" {
   set_time_limit(5m)
@@ -99,6 +99,7 @@ test "when the last approval races with something that would stop it, only one o
           :delegation => joint.delegate(1, contacts)
           :new_address => joint.move_contact(3, "di@south.example")
           :other_proposal => desk.approve(since, other, cy)
+          :correction => desk.correct(joint.path, "2001:db8::/32")
         },
       ),
     )
@@ -106,6 +107,7 @@ test "when the last approval races with something that would stop it, only one o
     has_applied = approval.status() == 200
     expect (status_of(id), against.status()) == match (rival, has_applied) {
       (:new_address, true) => ("applied", 204)
+      (:correction, true) => ("applied", 200)
       (_, true) => ("applied", 409)
       (:new_address, false) => ("pending", 204)
       (:rejection, false) => ("rejected", 200)

@@ -365,14 +365,9 @@ pub fn keep<T: Owned>(
     succeeds == records.lie_inside((old group).delegation.records.value.routes, prefix)
   }
 
-  // The harm: the block authorizes a route for addresses that it no longer has, or later could.
+  // The harm: the block authorizes a route for addresses that it no longer has.
   claim if succeeds and group.delegation.prefix != (old group).delegation.prefix {
     records.lie_inside(group.delegation.records.value.routes, group.delegation.prefix)
-      and every _, proposal in group.proposals {
-        if proposal.status == :pending {
-          records.lie_inside(proposal.records.value.routes, group.delegation.prefix)
-        }
-      }
   }
 
   // A new table won't compile until it's listed here. Decide what its rules are then.

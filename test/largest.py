@@ -151,9 +151,6 @@ def main():
     wait_for("a code for another proposal", lambda: (others[0], emails[2]) in codes)
     assert "The proposal is rejected" in press("reject", others[0], emails[2])
 
-    # Each pending proposal's routes have to be checked, and all of them fit.
-    assert call("PUT", f"{path}/prefix", {"prefix": "2001:db8:ffff::/48"}) == {**block, "prefix": "2001:db8:ffff::/48"}
-
     moved = "moved@example.net"
     call("PUT", f"{path}/contacts/{block['contacts'][0]['id']}", {"email": moved}, expect=204)
     assert approve(emails[-1])["status"] == "pending"
@@ -167,11 +164,16 @@ def main():
     wait_for("the notices", lambda: noticed == {moved, *emails[1:]})
     assert mailed.count((first, emails[1])) == 5
 
+    # The block is filled again, for a correction to lapse all of it.
+    others = [propose(number) for number in range(1, HOLDERS * PENDING_EACH + 1)]
+    assert call("PUT", f"{path}/prefix", {"prefix": "2001:db8:ffff::/48"}) == {**now, "prefix": "2001:db8:ffff::/48", "version": 3}
+    assert call("GET", "/proposals")["items"] == [] and call("GET", f"/proposals/{others[-1]}")["status"] == "lapsed"
+
     call("DELETE", f"{path}/contacts/{block['contacts'][-1]['id']}", expect=204)
     call("POST", f"{path}/contacts", contacts[-1], expect=201)
-    assert call("PUT", f"{path}/delegation", {"replaces_version": 2, "contacts": contacts})["version"] == 3
+    assert call("PUT", f"{path}/delegation", {"replaces_version": 3, "contacts": contacts})["version"] == 4
     successors = [{**contact, "email": f"new.{contact['email']}"} for contact in contacts]
-    call("PUT", f"{path}/delegation", {"replaces_version": 3, "contacts": successors})
+    call("PUT", f"{path}/delegation", {"replaces_version": 4, "contacts": successors})
     dropped = [emails[0], emails[-1], moved, *emails]
     wait_for("the notices of removal", lambda: sorted(removals) == sorted(dropped))
 

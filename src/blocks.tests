@@ -307,6 +307,53 @@ test "an address that couldn't be mailed in lower case is refused" {
   })
 }
 
+// ## Delegating a block whose contacts have been edited
+
+// The block's version and its count of edits.
+fn revision(seen: Reply) -> (Int, Int) { (seen.int_at("version"), seen.int_at("contact_edits")) }
+
+test "a delegation from an earlier reading doesn't undo a change of address" {
+  with_server(() => {
+    (joint, moved) = (add_joint_block(), "bo@new.example")
+    first = operator().get(joint.path)
+    contacts = [listed(joint.north, ann), listed(joint.south, bo), listed(joint.south, cy)]
+    for _ in 0..2 { expect joint.move_contact(2, moved).status() == 204 }
+
+    refused = joint.delegate(1, contacts, each(none, some(0), some(2)))
+    expect refused.status() == 409 and refused.text_at("code") == "stale_contacts"
+    now = operator().get(joint.path)
+    expect now.text_at("contacts.1.email") == moved
+    expect revision(first) == (1, 0) and revision(now) == (1, 1)
+
+    // That's judged after the version, and before the list.
+    expect refusal(joint.delegate(2, contacts, 0)) == "409 stale_version"
+    expect refusal(joint.delegate(1, [], 0)) == "409 stale_contacts"
+
+    accepted = joint.delegate(1, contacts, 1)
+    expect accepted.status() == 200 and revision(accepted) == (2, 0)
+    expect refusal(joint.delegate(1, contacts, 1)) == "409 stale_version"
+  })
+}
+
+test "edits that aren't refused are counted, until the version goes up" {
+  with_server(() => {
+    (joint, since) = (add_joint_block(), checkpoint())
+    expect joint.add_contact(joint.north, di).status() == 201
+    expect joint.remove_contact(3).status() == 204
+    expect refusal(joint.remove_contact(2)) == "409 last_contact"
+    expect revision(operator().get(joint.path)) == (1, 2)
+
+    id = joint.propose("new.example.net")
+    for email in [ann, bo, di] { expect desk.approve(since, id, email).status() == 200 }
+    expect revision(joint.north.client.get(joint.path)) == (2, 0)
+    expect joint.delegate(2, [listed(joint.north, ann), listed(joint.south, bo)]).status() == 200
+
+    expect joint.move_contact(1, di).status() == 204
+    expect revision(correct(joint.path, "192.0.2.0/24")) == (3, 1)
+    expect revision(correct(joint.path, "192.0.2.0/25")) == (4, 0)
+  })
+}
+
 // ## Correcting a prefix
 
 // North and South hold 192.0.2.0/23, which has a route for its first half.

@@ -86,9 +86,28 @@ pub fn Joint.move_contact(self, contact_id: Int, email: Str) -> Reply {
   operator().put("{@path}/contacts/{contact_id}", json.object().put("email", email).finish())
 }
 
-pub fn Joint.delegate(self, replaces_version: Int, contacts: List<Listed>) -> Reply {
-  body = json.object().put("replaces_version", replaces_version).put("contacts", contacts)
-  operator().put("{@path}/delegation", body.finish())
+pub fn Joint.add_contact(self, holder: Holder, email: Str) -> Reply {
+  operator().post("{@path}/contacts", json.encode(listed(holder, email)))
+}
+
+pub fn Joint.remove_contact(self, contact_id: Int) -> Reply {
+  operator().delete("{@path}/contacts/{contact_id}")
+}
+
+data NewDelegation is Json {
+  replaces_version: Int,
+  replaces_contact_edits: Int?,
+  contacts: List<Listed>,
+}
+
+pub fn Joint.delegate(
+  self,
+  replaces_version: Int,
+  contacts: List<Listed>,
+  replaces_contact_edits: Int? = none,
+) -> Reply {
+  body = NewDelegation { replaces_version, replaces_contact_edits, contacts }
+  operator().put("{@path}/delegation", json.encode(body))
 }
 
 pub fn correct(path: Str, prefix: Str) -> Reply {

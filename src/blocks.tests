@@ -9,6 +9,7 @@ import ./desk {
   Joint, Listed, add_holder, add_joint_block, ann, bo, code_for, codes_mailed, correct, cy, listed,
   operator, refusal, status_of, test_keys, with_server,
 }
+import ./edits { ContactEdit, addresses_of, delegate_from, send_edit }
 
 with scenarios
 with Keys, KeyChecks = test_keys()
@@ -351,6 +352,55 @@ test "edits that aren't refused are counted, until the version goes up" {
     expect joint.move_contact(1, di).status() == 204
     expect revision(correct(joint.path, "192.0.2.0/24")) == (3, 1)
     expect revision(correct(joint.path, "192.0.2.0/25")) == (4, 0)
+  })
+}
+
+test "a delegation is accepted just if its sender saw every edit" (changes: List<ContactEdit>) {
+  set_time_limit(5m)
+  with_server(() => {
+    joint = add_joint_block()
+    contacts = [listed(joint.north, ann), listed(joint.south, bo)]
+
+    // A reading stays out of date, even if a later edit puts things back.
+    var current = operator().get(joint.path), out_of_date = List<Reply>()
+    for change in changes {
+      send_edit(joint, change)
+      now = operator().get(joint.path)
+      if ["version", "contacts"].any(field => now.json_at(field) != current.json_at(field)) {
+        out_of_date.push(replace(edit current, now))
+      }
+
+      for seen in out_of_date.last_items(3) {
+        expect delegate_from(joint, seen, contacts).status() == 409
+      }
+
+      expect operator().get(joint.path).body == current.body
+    }
+
+    expect delegate_from(joint, current, contacts).status() == 200
+  })
+}
+
+test "a delegation that races an edit of the contacts never undoes it" {
+  set_time_limit(5m)
+  with_server(() => {
+    joint = add_joint_block()
+    contacts = [listed(joint.north, ann), listed(joint.south, bo), listed(joint.south, cy)]
+    (change, edited) = each<(ContactEdit, List<Text>)>(
+      (:add(true, 3), [ann, bo, cy, di]),
+      (:move(1, 3), [ann, di, cy]),
+      (:remove(2), [ann, bo]),
+    )
+
+    (delegation, _) = simulate(
+      only: [],
+      () => tasks.all(() => joint.delegate(1, contacts), () => send_edit(joint, change)),
+    )
+
+    expect addresses_of(joint) == edited
+    expect delegation.status() == 200 or refusal(delegation) == "409 stale_contacts"
+    expect revision(operator().get(joint.path))
+      == if delegation.status() == 200 { (2, 1) } else { (1, 1) }
   })
 }
 

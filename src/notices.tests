@@ -1,11 +1,12 @@
 import keys { KeyChecks }
 import server/scenarios {
-  Reply, becomes_true, checkpoint, consistently, kill, last_as_reply, set_peer, start, wait,
+  becomes_true, checkpoint, consistently, kill, last_as_reply, set_peer, start, wait,
 }
 import ./desk {
   Joint, add_holder, add_joint_block, ann, bo, code_for, cy, listed, notices_mailed, operator,
   removals_mailed, test_keys, with_server,
 }
+import ./edits { ContactEdit, addresses_of, mailboxes, send_edit }
 
 with scenarios
 with Keys, KeyChecks = test_keys()
@@ -102,44 +103,9 @@ test "a contact who's removed or left out of a new delegation is told, even afte
   })
 }
 
-// A small world, so that addresses often leave and come back. A contact is picked by their place in
-// the block's list, and the last place is often empty.
-const mailboxes: List<Text> = [ann, bo, cy, "di@north.example"]
-
-type Pick = Int where 0 <= it <= 3
-
-type ContactEdit =
-  | add(is_north: Bool, mailbox: Pick)
-  | move(place: Pick, mailbox: Pick)
-  | remove(place: Pick)
-  | delegate(for_north: Pick, for_south: Pick)
-
-fn send_edit(joint: Joint, change: ContactEdit) {
-  seen = operator().get(joint.path)
-  match change {
-    :add(is_north, mailbox) => {
-      listing = listed(if is_north { joint.north } else { joint.south }, mailboxes[mailbox])
-      _ = operator().post("{joint.path}/contacts", json.encode(listing))
-    }
-    :move(place, mailbox) => _ = joint.move_contact(id_at(seen, place), mailboxes[mailbox])
-    :remove(place) => _ = operator().delete("{joint.path}/contacts/{id_at(seen, place)}")
-    :delegate(for_north, for_south) => _ = joint.delegate(seen.int_at("version"), [
-      listed(joint.north, mailboxes[for_north]),
-      listed(joint.south, mailboxes[for_south]),
-    ])
-  }
-}
-
-fn id_at(seen: Reply, place: Int) -> Int {
-  if place < seen.int_at("contacts.size") { seen.int_at("contacts.{place}.id") } else { 999 }
-}
-
-fn addresses_of(joint: Joint) -> List<Text> {
-  seen = operator().get(joint.path)
-  List.filled_by(seen.int_at("contacts.size"), at => seen.text_at("contacts.{at}.email"))
-}
-
-test "an address gets one notice for each time that it leaves the list" (edits: List<ContactEdit>) {
+test "an address gets one notice for each time that it leaves the list" (
+  changes: List<ContactEdit>,
+) {
   set_time_limit(5m)
   with_server(() => {
     (joint, since) = (add_joint_block(), checkpoint())
@@ -147,7 +113,7 @@ test "an address gets one notice for each time that it leaves the list" (edits: 
     // So that no notice goes out until the last edit, when its address may be listed again.
     set_peer("smtp", :down, optional: true)
     var dropped = List<Text>()
-    for change in edits {
+    for change in changes {
       earlier = addresses_of(joint)
       send_edit(joint, change)
       later = addresses_of(joint)

@@ -1,0 +1,45 @@
+// Each way that an operator can change a block's contacts, for scenes that draw them.
+import json
+import server/scenarios { Reply }
+import ./desk { Joint, Listed, ann, bo, cy, listed, operator }
+
+// A small world, so that addresses often leave and come back. A contact is picked by their place in
+// the block's list, and the last place is often empty.
+pub const mailboxes: List<Text> = [ann, bo, cy, "di@north.example"]
+
+pub type Pick = Int where 0 <= it <= 3
+
+pub type ContactEdit =
+  | add(is_north: Bool, mailbox: Pick)
+  | move(place: Pick, mailbox: Pick)
+  | remove(place: Pick)
+  | delegate(for_north: Pick, for_south: Pick)
+
+pub fn send_edit(joint: Joint, change: ContactEdit) {
+  seen = operator().get(joint.path)
+  _ = match change {
+    :add(is_north, mailbox) =>
+      joint.add_contact(if is_north { joint.north } else { joint.south }, mailboxes[mailbox])
+    :move(place, mailbox) => joint.move_contact(id_at(seen, place), mailboxes[mailbox])
+    :remove(place) => joint.remove_contact(id_at(seen, place))
+    :delegate(for_north, for_south) => delegate_from(joint, seen, [
+      listed(joint.north, mailboxes[for_north]),
+      listed(joint.south, mailboxes[for_south]),
+    ])
+  }
+}
+
+// Delegates the block as an operator would whose last reading of it was `seen`.
+pub fn delegate_from(joint: Joint, seen: Reply, contacts: List<Listed>) -> Reply {
+  count = json.parse(seen.body).at("contact_edits").opt_int()
+  joint.delegate(seen.int_at("version"), contacts, count)
+}
+
+fn id_at(seen: Reply, place: Int) -> Int {
+  if place < seen.int_at("contacts.size") { seen.int_at("contacts.{place}.id") } else { 999 }
+}
+
+pub fn addresses_of(joint: Joint) -> List<Text> {
+  seen = operator().get(joint.path)
+  List.filled_by(seen.int_at("contacts.size"), at => seen.text_at("contacts.{at}.email"))
+}

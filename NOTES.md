@@ -21,11 +21,14 @@
 15. Correcting our block's prefix never adds, drops or rewrites one of its routes or servers.
 16. No block authorizes a route outside its prefix, even by a proposal from before the prefix was corrected.
 17. My approval counts only for the prefix that the block had when the change was proposed.
+18. A delegation never undoes an edit of our contacts that its sender hadn't seen.
 
 ## Other rules
 - The desk keeps the approved records, and doesn't publish them to RPKI or the DNS.
 - A block's delegation is its prefix, its holders, its routing authorization and its reverse-lookup servers. Its version goes up when an operator delegates the block anew or changes its prefix, and also when a proposal applies, which lapses the block's other proposals.
-- Only operators keep the list of contacts.
+- Only operators keep the list of contacts. Editing it leaves the version alone.
+- A reply that gives a block's contacts also gives `contact_edits`: how many times a contact has been added, removed or moved since the version last rose. An edit that's refused or changes nothing doesn't count, nor does one from a release that kept no count.
+- A delegation gets 409 and changes nothing unless `replaces_version` is the block's version (`stale_version`), and then unless `replaces_contact_edits` is its count (`stale_contacts`). That's 0 if it's left out. The error doesn't give the count, so the sender has to read the block again.
 - Removing a contact lapses each proposal that asked them, even if they had approved it.
 - A proposal doesn't wait for a contact who's added later, but they're mailed a code, and can reject it.
 - A block has 2 to 20 holders, and each has at least one contact. It has at most 100 contacts, 200 routes and 20 name servers.

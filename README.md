@@ -39,7 +39,7 @@ Each contact then opens the link in their mail, http://127.0.0.1:8080/proposals/
 | `GET /accounts`, `POST /accounts` | Operators | `name`, and `role`, which is `holder` or `operator` |
 | `POST /accounts/:id/token` | Operators | None. The account's last token stops working. Account 1 gets 409, so change `ADMIN_TOKEN` instead |
 | `POST /blocks` | Operators | `prefix`, `contacts`, and any first `routes` and `name_servers` |
-| `PUT /blocks/:id/delegation` | Operators | `replaces_version`, and the `contacts` of all the new holders |
+| `PUT /blocks/:id/delegation` | Operators | The `contacts` of all the new holders, and the block's `version` and `contact_edits` as you read them, in `replaces_version` and `replaces_contact_edits`. The last is 0 if it's left out |
 | `PUT /blocks/:id/prefix` | Operators | The right `prefix`. It can't overlap another block, or leave out one of this one's routes. A new one raises the version, and lapses every pending proposal |
 | `POST /blocks/:id/contacts` | Operators | `holder_id`, `email` |
 | `PUT` or `DELETE /blocks/:id/contacts/:contact_id` | Operators | For a `PUT`, the new `email` |
@@ -67,6 +67,7 @@ These hold for every change that the program makes to a block, from its registra
 - An approval or a rejection is recorded only for the proposal in the request, and the contact who has the request's address now. The code library has to have accepted the request's code for that proposal, that contact and that version of their address. The route for approving can't reject, nor the other way around.
 - An approval is listed once. A new address has a new version, and takes back that contact's approvals of pending proposals. Nothing else takes one back.
 - A proposal applies only to the delegation version that it recorded, and no proposal for an earlier version stays pending. The version goes up when one applies, an operator delegates the block anew or its prefix changes, and at no other time. The holders can't change without that.
+- Each change to its contacts either raises the version or adds one to `contact_edits`, which is 0 at each new version and changes in no other way. A new delegation is saved only if its request gave the block's version and count.
 - A proposal lapses only when the version goes up, or a contact whom it asked is removed.
 - Its prefix changes only by an operator's correction, and then to the one in the request. That leaves its routes, servers and contacts exactly as they were. The same prefix again changes nothing.
 - When its prefix changes, the version goes up by one and every pending proposal lapses, so no approval carries over. None of the block's routes is outside the new prefix. That a later proposal's routes are inside is only tested.
@@ -105,11 +106,12 @@ The difference and the pages (src/records.stet, src/review.stet, src/reviews.ste
 - The database refuses a new or corrected block that overlaps another, an address that's twice in a block, a proposal that ends twice, and a stored token for the first operator. The exception is correcting a block that already lay inside another, where the program's own query is the only full check for an overlap.
 
 ## What's only tested
-- Locking and saving a block. The tests race answers against each other and against operators, and corrections against proposals, registrations and each other. They also cut requests short with a sample of crashes and lost replies, and run two real copies on one database (test/largest.py, or slow/fullest.sh at every limit).
+- Locking and saving a block. The tests race answers against each other and against operators, delegations against edits of the contacts, and corrections against proposals, registrations and each other. They also cut requests short with a sample of crashes and lost replies, and run two real copies on one database (test/largest.py, or slow/fullest.sh at every limit).
 - Finding the contact and the block for an answer, so that a valid one isn't refused.
 - That codes and notices are sent and have the right words, that a notice's job holds what it was queued for, that the notice of an applied change goes to the right address, that a removal gets just one, that a code expires, and that none is queued for a proposal that has ended.
 - That each route asks for the right contacts' codes, and that the count of five is right when requests fail or come together.
 - What each page says and its status, its counts and buttons, that it has no other contact's address, that the form gives nothing away, that names stay text, its headers, and that a code stays out of the log. The tests read the pages' HTML, and none draws it, so the layout isn't tested.
+- That a reply gives the block's own count of edits, that a delegation with the right version and count is accepted, and the order of its refusals.
 - That an account has one token that works.
 - That a block which overlaps none is accepted, that a refusal names the right block, and that blocks which overlap already keep working, and keep their addresses when one of them is corrected.
 - The order of a correction's refusals and the route that one names, that it mails nobody, that the addresses it drops are free, and that replies, pages and mail then give the new prefix.

@@ -15,7 +15,13 @@ const max_contacts = 100
 const max_pending_per_holder = 10
 
 // The block's own row.
-pub data Delegation { prefix: Net, version: Int, records: json.AsText<Records> }
+pub data Delegation {
+  prefix: Net,
+  version: Int,
+  contact_edits: Int = 0,  // the times that a contact was added, removed or moved at this version
+  records: json.AsText<Records>,
+}
+
 pub Delegation is Row
 
 // `address_version` goes up with each new address, even one that the contact has had before.
@@ -65,9 +71,13 @@ pub fn Block.lists(self, email: Email) -> Bool {
 
 pub fn Block.addresses(self) -> List<Email> { @contacts.map((_, contact) => copy contact.email) }
 
-// Gives the block to the holders that `listed` names. A contact who stays keeps their id.
-// `seen_version` keeps a repeated request from lapsing the proposals that were made in between.
-pub fn Block.delegate(edit self, seen_version: Int, listed: [Listing]) {
+// How a block stood when an operator read it.
+pub data Reading { version: Int, contact_edits: Int }
+
+// Gives the block to the holders that `listed` names. A contact who stays keeps their id. `seen`
+// keeps a request from undoing an edit that its sender didn't know of, and a repeated one from
+// lapsing the proposals that were made in between.
+pub fn Block.delegate(edit self, seen: Reading, listed: [Listing]) {
   claim every id, contact in @contacts {
     if (old @contacts).has(id) { (old @contacts).get(id) == contact }
   }
@@ -83,8 +93,13 @@ pub fn Block.delegate(edit self, seen_version: Int, listed: [Listing]) {
 
   claim if succeeds and are_distinct(old @contacts) { are_distinct(@contacts) }
 
-  if seen_version != @delegation.version {
+  if seen.version != @delegation.version {
     fail error.conflict("the delegation is at version {@delegation.version}", code: "stale_version")
+  }
+
+  // The count isn't given, so that the sender reads the contacts again.
+  if seen.contact_edits != @delegation.contact_edits {
+    fail error.conflict("that isn't the block's count of contact edits", code: "stale_contacts")
   }
 
   check_listings(listed)
@@ -118,6 +133,7 @@ spec fn are_distinct(contacts: Map<Int, Contact>) -> Bool {
 
 fn Block.begin_next_version(edit self) {
   @delegation.version += 1
+  @delegation.contact_edits = 0
   for _, edit proposal in @proposals {
     if proposal.status == :pending { proposal.status = :lapsed }
   }
@@ -164,6 +180,7 @@ pub fn Block.add_contact(edit self, new_id: Int, new: Listing) -> Int {
   }
 
   maps.insert(edit @contacts, new_id, Contact { holder_id: new.holder_id, email: new.email })
+  @delegation.contact_edits += 1
   new_id
 }
 
@@ -174,6 +191,7 @@ pub fn Block.remove_contact(edit self, id: Int) {
   }
 
   _ = @contacts.swap_remove(id)
+  @delegation.contact_edits += 1
   for _, edit proposal in @proposals {
     if proposal.status == :pending and proposal.asked.value.has(id) { proposal.status = :lapsed }
   }
@@ -191,6 +209,7 @@ pub fn Block.change_address(edit self, id: Int, email: Email) {
     address_version: contact.address_version + 1,
   }
 
+  @delegation.contact_edits += 1
   for _, edit proposal in @proposals {
     if proposal.status == :pending { proposal.approved.value.retain(other => other != id) }
   }

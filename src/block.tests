@@ -46,6 +46,7 @@ data Model {
   proposals: List<Asking> = [],
   prefix: Span = :both,
   version: Int = 1,
+  edited_at: List<Int> = [],  // the version at each edit of the contacts
   in_force: Int? = none,
 }
 
@@ -64,6 +65,7 @@ fn Model.settle(edit self) {
 }
 
 fn Model.take_step(edit self, step: Step, fresh_address: Str) {
+  earlier = copy @addresses
   match step {
     :propose => if @proposals.count(proposal => proposal.status == :pending) < 10 {
       @proposals.push(Asking { version: @version, route: @prefix, asked: @addresses.keys() })
@@ -85,6 +87,7 @@ fn Model.take_step(edit self, step: Step, fresh_address: Str) {
     }
   }
 
+  if @addresses != earlier { @edited_at.push(@version) }
   @settle()
 }
 
@@ -106,7 +109,10 @@ fn Block.take_step(edit self, step: Step, fresh_address: Str) {
     :move(who) => @change_address(who, Email(fresh_address))
     :add_third => _ = @add_contact(2, Listing { holder_id: 1, email: Email(fresh_address) })
     :remove_third => @remove_contact(2)
-    :delegate => @delegate(@delegation.version, @contacts.map((_, contact) => contact.listing()))
+    :delegate => {
+      seen = Reading { version: @delegation.version, contact_edits: @delegation.contact_edits }
+      @delegate(seen, @contacts.map((_, contact) => contact.listing()))
+    }
     :correct(span) => @correct_prefix(span.net()) catch RouteOutside(_) {}
   }
 }
@@ -139,6 +145,8 @@ test "a block agrees with the model" (steps: List<Step>) {
 
     expect real.delegation.prefix == model.prefix.net()
     expect real.delegation.version == model.version
+    expect real.delegation.contact_edits
+      == model.edited_at.count(version => version == model.version)
     expect real.proposals.map((_, proposal) => proposal.status)
       == model.proposals.map(proposal => proposal.status)
     for id, proposal in model.proposals {
@@ -155,22 +163,24 @@ test "a block agrees with the model" (steps: List<Step>) {
   }
 }
 
+const first_reading = Reading { version: 1, contact_edits: 0 }
+
 fn listings(contacts: Int, holders: Int) -> List<Listing> {
   List.filled_by(contacts, n => Listing { holder_id: n % holders, email: Email("{n}@b.example") })
 }
 
 test "a block has up to 20 holders and 100 contacts" {
   var full = new_block()
-  expect full.delegate(1, listings(21, 21)) fails e and e.code == "holder_count"
-  expect full.delegate(1, listings(101, 20)) fails e and e.code == "contact_count"
-  full.delegate(1, listings(100, 20))
+  expect full.delegate(first_reading, listings(21, 21)) fails e and e.code == "holder_count"
+  expect full.delegate(first_reading, listings(101, 20)) fails e and e.code == "contact_count"
+  full.delegate(first_reading, listings(100, 20))
   expect full.add_contact(7, Listing { holder_id: 0, email: Email("a@c.example") }) fails e
     and e.code == "contact_count"
 }
 
 test "an address that passes to another holder is a new contact" {
   var group = new_block()
-  group.delegate(1, [
+  group.delegate(first_reading, [
     Listing { holder_id: 0, email: Email("0@a.example") },
     Listing { holder_id: 5, email: Email("1@a.example") },
   ])

@@ -9,7 +9,7 @@ import server/http { Created, MaybeStaff, Staff }
 import server/owned
 import server/verbs { Verbs }
 import ./access { Blocks, Role }
-import ./block { Listing }
+import ./block { Listing, Reading }
 import ./codes
 import ./email { Email }
 import ./records { NameServers, Records, Routes }
@@ -36,13 +36,21 @@ fn list_blocks(user: MaybeStaff<Text>, paging: owned.Wanted<100>) -> Page<Summar
   db.page<Summary>(access.visible_blocks(user), "id", paging.page())
 }
 
-data BlockRow is Row { id: Int, prefix: Net, version: Int, records: json.AsText<Records> }
+data BlockRow is Row {
+  id: Int,
+  prefix: Net,
+  version: Int,
+  contact_edits: Int,
+  records: json.AsText<Records>,
+}
+
 data ContactView is Json, Row { id: Int, holder_id: Int, email: Email }
 
 data BlockView is Json {
   id: Int,
   prefix: Net,
   version: Int,
+  contact_edits: Int,
   routes: Routes,
   name_servers: NameServers,
   contacts: List<ContactView>,
@@ -58,6 +66,7 @@ fn view(edit tx: Tx, blocks: sql.Rows<Blocks>, id: Int) -> BlockView {
     id,
     prefix: found.prefix,
     version: found.version,
+    contact_edits: found.contact_edits,
     routes: found.records.value.routes,
     name_servers: found.records.value.name_servers,
     contacts: tx.all<ContactView>(
@@ -82,11 +91,24 @@ fn register(operator: Staff<Text>, edit tx: Tx, new: NewBlock) -> Created<BlockV
   Created(view(edit tx, access.all_blocks(), id))
 }
 
-data NewDelegation is Json { replaces_version: Int, contacts: List<Listing> }
+data NewDelegation is Json {
+  replaces_version: Int,
+  replaces_contact_edits: Int = 0,
+  contacts: List<Listing>,
+}
 
 fn delegate(operator: Staff<Text>, edit tx: Tx, id: Int, new: NewDelegation) -> BlockView {
+  // It's judged by the version and the count in this request.
+  claim before store.update(_, block_id, cause, _) {
+    block_id == id
+      and cause is :new_delegation(given)
+      and given.version == new.replaces_version
+      and given.contact_edits == new.replaces_contact_edits
+  }
+
   check_holders(operator, edit tx, new.contacts)
-  store.delegate(operator, edit tx, id, new.replaces_version, new.contacts)
+  seen = Reading { version: new.replaces_version, contact_edits: new.replaces_contact_edits }
+  store.delegate(operator, edit tx, id, seen, new.contacts)
   view(edit tx, access.all_blocks(), id)
 }
 

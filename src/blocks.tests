@@ -152,7 +152,7 @@ test "blocks that overlapped before that was refused keep working, and no new on
     token = operator().post("/accounts/2/token", "").text_at("token")
     (north, since) = (desk.with_token("north", token), checkpoint())
     for block_id in 1..=3 {
-      expect operator().get("/blocks/{block_id}").int_at("version") == 1
+      expect revision(operator().get("/blocks/{block_id}")) == (1, 0)
       id = north.post("/blocks/{block_id}/proposals", `{"name_servers":[]}`).int_at("id")
       expect desk.approve(since, id, ann).text_at("status") == "pending"
       expect desk.approve(since, id, bo).text_at("status") == "applied"

@@ -105,5 +105,6 @@ pub Migrations is db.Schema {
           exclude using gist ((prefix::cidr) inet_ops with &&) where (not is_nested)
         """,
     ),
+    db.step("add_contact_edits", "alter table block add contact_edits bigint not null default 0"),
   ]
 }

@@ -1,5 +1,4 @@
 // Each way that an operator can change a block's contacts, for scenes that draw them.
-import json
 import server/scenarios { Reply }
 import ./desk { Joint, Listed, ann, bo, cy, listed, operator }
 
@@ -31,8 +30,7 @@ pub fn send_edit(joint: Joint, change: ContactEdit) {
 
 // Delegates the block as an operator would whose last reading of it was `seen`.
 pub fn delegate_from(joint: Joint, seen: Reply, contacts: List<Listed>) -> Reply {
-  count = json.parse(seen.body).at("contact_edits").opt_int()
-  joint.delegate(seen.int_at("version"), contacts, count)
+  joint.delegate(seen.int_at("version"), contacts, seen.int_at("contact_edits"))
 }
 
 fn id_at(seen: Reply, place: Int) -> Int {

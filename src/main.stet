@@ -47,7 +47,9 @@ claim never uses store.update except [
   store.answer,
 ]
 
-// Only these routes, whose claims tie it to the request, record a prefix, a proposal or an answer.
+// Only these routes, whose claims tie it to the request, change a delegation or record a prefix, a
+// proposal or an answer. A new block gets its first delegation as it's added.
+claim never uses store.delegate except [blocks.delegate, store.add_block]
 claim never uses store.correct_prefix except [blocks.correct_prefix]
 claim never uses store.propose except [proposals.propose]
 claim never uses store.answer except [answers.approve, answers.reject]

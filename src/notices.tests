@@ -97,7 +97,7 @@ test "a contact who's removed or left out of a new delegation is told, even afte
     expect removals_mailed(since, cy).size == 1 and since.outgoing_calls("MAIL").size == 1
 
     contacts = [listed(add_holder("east"), ann), listed(add_holder("west"), "di@west.example")]
-    expect joint.delegate(1, contacts).status() == 200
+    expect joint.delegate(1, contacts, replaces_contact_edits: 1).status() == 200
     wait(2m)
     expect removals_mailed(since, bo).size == 1 and since.outgoing_calls("MAIL").size == 2
   })

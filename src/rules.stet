@@ -2,14 +2,14 @@
 // for each route, including those that are added later. They call none of block.stet's functions.
 import addr { Net }
 import error
-import ./block { Block, Proposal, Recipient }
+import ./block { Block, Proposal, Reading, Recipient }
 import ./email { Email }
 import ./records { Change }
 
 // What a request asked for, which limits what its change may do. store.stet takes the first three
 // only from an operator.
 pub type Cause =
-  | new_delegation
+  | new_delegation(seen: Reading)
   | contact_edit
   | correction(prefix: Net)
   | proposal(holder_id: Int, wanted: Change)
@@ -314,21 +314,40 @@ pub fn keep<T: Owned>(
   }
 
   // A new delegation has a new version, even if it names the same holders.
-  claim if succeeds and cause is :new_delegation {
+  claim if succeeds and cause is :new_delegation(_) {
     group.delegation.version > (old group).delegation.version
   }
 
   // It goes up only when the block is delegated anew, its prefix changes or a proposal applies, so
   // nobody else can lapse a proposal that way.
   claim if succeeds and group.delegation.version != (old group).delegation.version {
-    cause is :new_delegation
+    cause is :new_delegation(_)
       or group.delegation.prefix != (old group).delegation.prefix
       or (cause is :answer(by, _, _) and applies(old group, group, by.proposal_id))
   }
 
   // Only operators change the contacts.
   claim if succeeds and not identical(group.contacts, (old group).contacts) {
-    cause is :new_delegation | :contact_edit
+    cause is :new_delegation(_) | :contact_edit
+  }
+
+  // Each version counts the changes to its contacts from 0, so a block never has the same version
+  // and count again once they've changed.
+  claim if succeeds {
+    group.delegation.contact_edits
+      == if group.delegation.version != (old group).delegation.version {
+        0
+      } else if identical(group.contacts, (old group).contacts) {
+        (old group).delegation.contact_edits
+      } else {
+        (old group).delegation.contact_edits + 1
+      }
+  }
+
+  // The harm: a delegation undoes a change to the contacts that its sender hadn't seen.
+  claim if succeeds and cause is :new_delegation(seen) {
+    seen.version == (old group).delegation.version
+      and seen.contact_edits == (old group).delegation.contact_edits
   }
 
   // Only an operator's correction changes the prefix, and to the one that they gave.

@@ -8,7 +8,7 @@ import server/db_group
 import server/http { SignedIn, Staff }
 import server/row
 import ./access
-import ./block { Block, Delegation, Listing, Proposal }
+import ./block { Block, Delegation, Listing, Proposal, Reading }
 import ./codes { Confirmed }
 import ./notices
 import ./records { Change, Records }
@@ -31,7 +31,7 @@ pub fn add_block(
     on conflict do nothing returning id
     """)
     else fail addresses_taken(prefix, row.required(find_overlap(edit tx, prefix)))
-  delegate(operator, edit tx, id, 0, listed)
+  delegate(operator, edit tx, id, Reading { version: 0, contact_edits: 0 }, listed)
   id
 }
 
@@ -60,10 +60,10 @@ pub fn next_contact_id(edit tx: Tx) -> Int { db_group.next_id(edit tx, "contact 
 // Each takes what shows that the caller may ask for it, and fails with 404 if there's no such
 // block. One that returns a Block returns it as it's now stored.
 
-pub fn delegate(_: Staff<Text>, edit tx: Tx, id: Int, seen_version: Int, listed: [Listing]) {
-  _ = update(edit tx, id, :new_delegation, (group, cause) => {
-    if cause is not :new_delegation { panic("the cause is passed on") }
-    group.delegate(seen_version, listed)
+pub fn delegate(_: Staff<Text>, edit tx: Tx, id: Int, seen: Reading, listed: [Listing]) {
+  _ = update(edit tx, id, :new_delegation(seen), (group, cause) => {
+    :new_delegation(given) = cause else panic("the cause is passed on")
+    group.delegate(given, listed)
   })
 }
 

@@ -171,7 +171,8 @@ def main():
 
     call("DELETE", f"{path}/contacts/{block['contacts'][-1]['id']}", expect=204)
     call("POST", f"{path}/contacts", contacts[-1], expect=201)
-    assert call("PUT", f"{path}/delegation", {"replaces_version": 3, "contacts": contacts})["version"] == 4
+    assert call("PUT", f"{path}/delegation", {"replaces_version": 3, "contacts": contacts}, copy=1, expect=409)["code"] == "stale_contacts"
+    assert call("PUT", f"{path}/delegation", {"replaces_version": 3, "replaces_contact_edits": 2, "contacts": contacts})["version"] == 4
     successors = [{**contact, "email": f"new.{contact['email']}"} for contact in contacts]
     call("PUT", f"{path}/delegation", {"replaces_version": 4, "contacts": successors})
     dropped = [emails[0], emails[-1], moved, *emails]

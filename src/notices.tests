@@ -1,6 +1,6 @@
 import keys { KeyChecks }
 import server/scenarios {
-  becomes_true, checkpoint, consistently, kill, last_as_reply, set_peer, start, wait,
+  Checkpoint, becomes_true, checkpoint, consistently, kill, last_as_reply, set_peer, start, wait,
 }
 import ./desk {
   Joint, add_holder, add_joint_block, ann, bo, code_for, cy, listed, notices_mailed, operator,
@@ -36,7 +36,7 @@ test "each contact is told once of a change that applied, even after an outage a
   })
 }
 
-test "a notice goes to a contact who wasn't asked, follows one who moves, and skips one who's gone" {
+test "a notice goes to a contact who wasn't asked, follows one who moves, and reaches one who's gone" {
   with_server(() => {
     (joint, since) = (add_joint_block(), checkpoint())
     (di, moved) = ("di@north.example", "bo@elsewhere.example")
@@ -54,7 +54,37 @@ test "a notice goes to a contact who wasn't asked, follows one who moves, and sk
     set_peer("smtp", :ok)
     wait(2m)
     expect [ann, di, moved, bo, cy].map(email => notices_mailed(since, email).size)
-      == [1, 1, 1, 0, 0]
+      == [1, 1, 1, 0, 1]
+  })
+}
+
+// Has a change apply while the relay is down, which leaves its notices queued.
+fn apply_in_outage(joint: Joint, since: Checkpoint) {
+  (id, contacts) = (joint.propose("new.example.net"), addresses_of(joint))
+  for email in contacts { _ = code_for(since, id, email) }
+  set_peer("smtp", :down, optional: true)
+  for email in contacts { expect desk.approve(since, id, email).status() == 200 }
+  expect desk.status_of(id) == "applied"
+}
+
+fn subjects_mailed(since: Checkpoint, email: Str) -> List<Text> {
+  since.outgoing_calls("MAIL {email}").map(letter => letter.header("subject")).sorted()
+}
+
+test "a contact who's left out of a new delegation, or passes to another holder, is still told" {
+  with_server(() => {
+    (joint, east) = (add_joint_block(), add_holder("east"))
+    apply_in_outage(joint, checkpoint())
+    since = checkpoint()
+    expect joint.delegate(2, [listed(joint.north, ann), listed(east, bo)]).status() == 200
+    wait(5s)
+    set_peer("smtp", :ok)
+    wait(2m)
+
+    applied = "Proposal 1 to change 192.0.2.0/24 has applied"
+    for email in [ann, bo] { expect subjects_mailed(since, email) == [applied] }
+    expect subjects_mailed(since, cy)
+      == [applied, "This address is no longer a contact for 192.0.2.0/24"]
   })
 }
 

@@ -37,7 +37,12 @@ fn id_at(seen: Reply, place: Int) -> Int {
   if place < seen.int_at("contacts.size") { seen.int_at("contacts.{place}.id") } else { 999 }
 }
 
-pub fn addresses_of(joint: Joint) -> List<Text> {
+// Each contact's address, by their id.
+pub fn contacts_of(joint: Joint) -> Map<Int, Text> {
   seen = operator().get(joint.path)
-  List.filled_by(seen.int_at("contacts.size"), at => seen.text_at("contacts.{at}.email"))
+  Map.of_pairs(List.filled_by(seen.int_at("contacts.size"), at => {
+    (id_at(seen, at), seen.text_at("contacts.{at}.email"))
+  }))
 }
+
+pub fn addresses_of(joint: Joint) -> List<Text> { contacts_of(joint).values() }

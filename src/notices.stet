@@ -48,6 +48,9 @@ pub fn send_queued(by: Mailer) {
 data Applied is Row { email: Email, prefix: Net, records: json.AsText<Records> }
 
 fn send(by: Mailer, job: jobs.Job<Notice>) {
+  // Whatever has become of the contact, it isn't done until the relay has taken a letter.
+  claim if succeeds { Mailer.send returned _ }
+
   notice = job.value
 
   // There's nobody to tell if the contact has been removed since.

@@ -6,7 +6,7 @@ import ./desk {
   Joint, add_holder, add_joint_block, ann, bo, code_for, cy, listed, notices_mailed, operator,
   removals_mailed, test_keys, with_server,
 }
-import ./edits { ContactEdit, addresses_of, mailboxes, send_edit }
+import ./edits { ContactEdit, addresses_of, contacts_of, mailboxes, send_edit }
 
 with scenarios
 with Keys, KeyChecks = test_keys()
@@ -85,6 +85,27 @@ test "a contact who's left out of a new delegation, or passes to another holder,
     for email in [ann, bo] { expect subjects_mailed(since, email) == [applied] }
     expect subjects_mailed(since, cy)
       == [applied, "This address is no longer a contact for 192.0.2.0/24"]
+  })
+}
+
+test "each contact is told of a change, whatever then happens to them" (
+  changes: List<ContactEdit>,
+) {
+  set_time_limit(5m)
+  with_server(() => {
+    (joint, since) = (add_joint_block(), checkpoint())
+    apply_in_outage(joint, since)
+    then = contacts_of(joint)
+    for change in changes { send_edit(joint, change) }
+
+    now = contacts_of(joint)
+    owed = then.map((id, email) => copy (now.get(id) else email))
+    wait(1s)
+    set_peer("smtp", :ok, optional: true)
+    expect becomes_true(10m, () => owed.all(email => not notices_mailed(since, email).is_empty()))
+    wait(3s)
+    expect mailboxes.map(email => notices_mailed(since, email).size)
+      == mailboxes.map(email => owed.count(other => other == email))
   })
 }
 

@@ -22,6 +22,7 @@
 16. No block authorizes a route outside its prefix, even by a proposal from before the prefix was corrected.
 17. My approval counts only for the prefix that the block had when the change was proposed.
 18. A delegation never undoes an edit of our contacts that its sender hadn't seen.
+19. If I'm listed when a change applies, I'm told, whatever then happens to the contacts.
 
 ## Other rules
 - The desk keeps the approved records, and doesn't publish them to RPKI or the DNS.
@@ -52,6 +53,8 @@
 - Mail that the relay refuses for good, or hasn't taken in 72 hours, is given up, and only the log says so.
 - An answer with a valid code to a proposal that has ended gets 200 if it ended the way that the answer asks, and otherwise 409.
 - Contacts are mailed when a proposal applies, and not when it's rejected or lapses.
+- That notice follows a contact whose address is changed. One who has since been removed, or passed to another holder, is told at the address that they had when it applied.
+- A notice that an earlier release queued takes the address that its contact has at the upgrade. If they'd been removed by then, no address is left, so it's given up.
 - Contacts' addresses are kept out of replies to outsiders, but aren't secret from someone who times them. How long a request for a code takes can confirm a guess.
 
 ### Correcting a prefix

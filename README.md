@@ -79,14 +79,15 @@ These rules also let valid requests through. The checks that come before them, o
 
 Saving (src/store.stet, src/notices.stet):
 - A block is saved only after one change that keeps those rules. Each proposal that has ended is then moved out of the block, to be recorded as ended.
-- When a proposal applies, the same save queues a notice for each of the block's contacts. None is queued for any other proposal.
+- When a proposal applies, the same save queues a notice for each of the block's contacts, with the address that they then have. None is queued for any other proposal.
 - When an address is taken off a block, the same save queues a notice of its removal. None is queued for any other address.
 
 Mail (src/email.stet, src/codes.stet, src/notices.stet, src/mailer.stet):
 - Each address is kept in lower case, in a form that the mail library takes.
 - When the desk asks for some contacts' codes, that succeeds only if each has one queued, or has reached the hourly limit. Only a queued code counts toward that limit.
 - A code is mailed only to its contact's address, as read just before sending, and only if that hasn't changed since the code was asked for. The letter has no other recipient, and is made from that code and its proposal's number.
-- A notice of removal is mailed only to the address that's stored with it, and isn't counted as sent until the relay has taken it.
+- A notice of removal is mailed only to the address that's stored with it.
+- No notice is counted as sent until the relay has taken it, whatever has become of its contact.
 - Codes are filed under a different name for each proposal, contact and version of an address, so one can't stand in for another.
 
 The difference and the pages (src/records.stet, src/review.stet, src/reviews.stet):
@@ -108,7 +109,7 @@ The difference and the pages (src/records.stet, src/review.stet, src/reviews.ste
 ## What's only tested
 - Locking and saving a block. The tests race answers against each other and against operators, delegations against edits of the contacts, and corrections against proposals, registrations and each other. They also cut requests short with a sample of crashes and lost replies, and run two real copies on one database (test/largest.py, or slow/fullest.sh at every limit).
 - Finding the contact and the block for an answer, so that a valid one isn't refused.
-- That codes and notices are sent and have the right words, that a notice's job holds what it was queued for, that the notice of an applied change goes to the right address, that a removal gets just one, that a code expires, and that none is queued for a proposal that has ended.
+- That codes and notices are sent and have the right words, that a notice's job holds what it was queued for, that the notice of an applied change goes to the right address, even one that an earlier release queued, that a removal gets just one, that a code expires, and that none is queued for a proposal that has ended.
 - That each route asks for the right contacts' codes, and that the count of five is right when requests fail or come together.
 - What each page says and its status, its counts and buttons, that it has no other contact's address, that the form gives nothing away, that names stay text, its headers, and that a code stays out of the log. The tests read the pages' HTML, and none draws it, so the layout isn't tested.
 - That a reply gives the block's own count of edits, that a delegation with the right version and count is accepted, and the order of its refusals.

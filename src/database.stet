@@ -106,5 +106,20 @@ pub Migrations is db.Schema {
         """,
     ),
     db.step("add_contact_edits", "alter table block add contact_edits bigint not null default 0"),
+
+    // A notice now holds its contact's address, in case they're removed before it goes out. This
+    // gives one to those that are waiting, in the table of `jobs_sql.create_calls_table`.
+    db.step(
+      "address_queued_notices",
+      """
+        update st_call
+        set body = convert_to(
+          (convert_from(body, 'UTF8')::jsonb || jsonb_build_object('email', contact.email))::text,
+          'UTF8')
+        from contact
+        where queue = 'applied_notices/'
+          and contact.id = (convert_from(body, 'UTF8')::jsonb ->> 'contact_id')::bigint
+        """,
+    ),
   ]
 }

@@ -1,5 +1,6 @@
 // Tells each contact when a change has applied, and an address when it's taken off a block.
 import addr { Net }
+import error
 import json { Json }
 import sql { Row }
 import server/db { Tx }
@@ -15,7 +16,9 @@ import ./records { Records }
 
 // ## Applied changes
 
-data Notice { proposal_id: Int, contact_id: Int }
+// `email` is the contact's address when the change applied. It's none only in a notice from an
+// earlier release, which didn't keep it.
+data Notice { proposal_id: Int, contact_id: Int, email: Email? = none }
 Notice is Json { is_saved = true }
 
 data Notices {}
@@ -26,12 +29,14 @@ Notices is jobs_sql.Queue<Text> {
 }
 
 // Call this in the transaction that applies the proposal.
-pub fn queue(edit tx: Tx, block_id: Int, proposal_id: Int, contact_ids: [Int]) {
-  claim every contact_id in contact_ids {
-    add(notice: Notice { proposal_id, contact_id }) returned _
+pub fn queue(edit tx: Tx, block_id: Int, proposal_id: Int, saved: Block) {
+  claim every contact_id, contact in saved.contacts {
+    add(notice: Notice { proposal_id, contact_id, email: contact.email }) returned _
   }
 
-  for contact_id in contact_ids { add(edit tx, block_id, Notice { proposal_id, contact_id }) }
+  for contact_id, contact in saved.contacts {
+    add(edit tx, block_id, Notice { proposal_id, contact_id, email: contact.email })
+  }
 }
 
 // A claim can't read the value that the library's `add` is given, so it names this one.
@@ -45,26 +50,28 @@ pub fn send_queued(by: Mailer) {
   Notices {}.run_calls(:one_peer, (_: Text, job: jobs.Job<Notice>) => send(by, job))
 }
 
-data Applied is Row { email: Email, prefix: Net, records: json.AsText<Records> }
+// `email` is the contact's address now, unless they've been removed.
+data Applied is Row { email: Email?, prefix: Net, records: json.AsText<Records> }
 
 fn send(by: Mailer, job: jobs.Job<Notice>) {
   // Whatever has become of the contact, it isn't done until the relay has taken a letter.
   claim if succeeds { Mailer.send returned _ }
 
   notice = job.value
-
-  // There's nobody to tell if the contact has been removed since.
-  found = db.one<Applied>("""
+  found = row.required(db.one<Applied>("""
     select contact.email, block.prefix, ended_proposal.records
     from {access.all_ended()}
     join {access.all_blocks()} on block.id = ended_proposal.block_id
-    join {access.all_contacts()} on contact.block_id = block.id
-    where ended_proposal.id = {notice.proposal_id} and contact.id = {notice.contact_id}
-    """)
-    else return
+    left join {access.all_contacts()}
+      on contact.block_id = block.id and contact.id = {notice.contact_id}
+    where ended_proposal.id = {notice.proposal_id}
+    """))
 
+  to = found.email
+    else notice.email
+    else fail jobs.give_up(error.other("the contact was removed before notices kept an address"))
   letter = letters.applied_letter(notice.proposal_id, found.prefix, found.records.value)
-  by.send(found.email, letter, key: job.idempotency_key)
+  by.send(to, letter, key: job.idempotency_key)
 }
 
 // ## Removed addresses

@@ -109,6 +109,37 @@ test "each contact is told of a change, whatever then happens to them" (
   })
 }
 
+// What an earlier release left: a change that has applied, with four notices that are due in a
+// minute, and another queue's job. Contact 4 has been removed since.
+const queued_notices: Sql = """
+  insert into account (name, role) values ('north', 'holder'), ('south', 'holder');
+  insert into block (prefix, version, records)
+    values ('192.0.2.0/24', 2, '\{"routes":[],"name_servers":["new.example.net"]}');
+  insert into contact (block_id, holder_id, email)
+    values (1, 2, 'ann@north.example'), (1, 3, 'bo@south.example'), (1, 3, 'cy@south.example');
+  insert into ended_proposal
+    select 1, 1, 2, now(), 1, records, '[1,2,3,4]', '[1,2,3,4]', 'applied' from block;
+  insert into st_call (queue, key, owner, body, added, next)
+    select 'applied_notices/', gen_random_uuid(), '1',
+      convert_to('\{"proposal_id":1,"contact_id":' || id || '}', 'UTF8'),
+      1803891600000, 1803891660000
+    from generate_series(1, 4) id;
+  insert into st_call (queue, key, owner, body, added, next)
+    values ('another/', gen_random_uuid(), '1', 'not JSON', 1803891600000, 1803891660000)
+  """
+
+test "the notices that an earlier release queued go out, even to a contact who's then removed" {
+  desk.with_upgraded_server(11, [queued_notices], () => {
+    (since, moved) = (checkpoint(), "bo@elsewhere.example")
+    expect operator().put("/blocks/1/contacts/2", "\{\"email\":\"{moved}\"}").status() == 204
+    expect operator().delete("/blocks/1/contacts/3").status() == 204
+    expect notices_mailed(since, ann).is_empty()
+    wait(2m)
+    expect [ann, moved, bo, cy].map(email => notices_mailed(since, email).size) == [1, 1, 0, 1]
+    expect since.was_logged("the contact was removed before notices kept an address")
+  })
+}
+
 test "a contact's old address is told once that it's been taken off, and nothing else" {
   with_server(() => {
     (joint, ann2) = (add_joint_block(), "ann2@north.example")

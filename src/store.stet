@@ -259,7 +259,7 @@ fn save_ended(edit tx: Tx, block_id: Int, ended: [Ended], saved: Block) {
   claim every over in ended {
     if succeeds and over.proposal.status == :applied {
       any notices.queue(_, _, proposal_id, told) returned _ {
-        proposal_id == over.id and every contact_id, _ in saved.contacts { told.has(contact_id) }
+        proposal_id == over.id and told == saved
       }
     }
   }
@@ -272,7 +272,7 @@ fn save_ended(edit tx: Tx, block_id: Int, ended: [Ended], saved: Block) {
   _ = tx.insert_all(access.writable_ended(), ended)
   for over in ended {
     if over.proposal.status == :applied {
-      notices.queue(edit tx, block_id, over.id, saved.contacts.keys())
+      notices.queue(edit tx, block_id, over.id, saved)
     }
   }
 }

@@ -3,8 +3,8 @@ import server/scenarios {
   Checkpoint, becomes_true, checkpoint, consistently, kill, last_as_reply, set_peer, start, wait,
 }
 import ./desk {
-  Joint, add_holder, add_joint_block, ann, bo, code_for, cy, listed, notices_mailed, operator,
-  removals_mailed, test_keys, with_server,
+  Joint, add_holder, add_joint_block, ann, bo, code_for, correct, cy, listed, notices_mailed,
+  operator, removals_mailed, test_keys, with_server,
 }
 import ./edits { ContactEdit, addresses_of, contacts_of, mailboxes, send_edit }
 
@@ -224,5 +224,37 @@ test "whatever fails, an address is told just if it has been taken off" {
     } else {
       expect becomes_true(10m, () => not removals_mailed(since, ann).is_empty())
     }
+  })
+}
+
+// ## Corrections
+
+test "those who are listed at each correction are told of it, even after a crash and later edits" {
+  with_server(() => {
+    (joint, since, di) = (add_joint_block(), checkpoint(), "di@north.example")
+    set_peer("smtp", :down, optional: true)
+    expect correct(joint.path, "10.0.0.0/24").status() == 200
+    expect joint.remove_contact(3).status() == 204
+    expect joint.add_contact(joint.north, di).status() == 201
+    expect correct(joint.path, "10.0.1.0/24").status() == 200
+    wait(5s)
+    kill()
+    start([])
+    set_peer("smtp", :ok)
+    wait(2m)
+
+    first = "The block 192.0.2.0/24 is now 10.0.0.0/24"
+    second = "The block 10.0.0.0/24 is now 10.0.1.0/24"
+    for email in [ann, bo] { expect subjects_mailed(since, email) == [second, first] }
+    expect subjects_mailed(since, cy)
+      == [first, "This address is no longer a contact for 10.0.1.0/24"]
+    expect subjects_mailed(since, di) == [second] and since.outgoing_calls("MAIL").size == 7
+
+    letter = last_as_reply(since.outgoing_calls("MAIL {di}"))
+    expect letter.body.trim().lines() == [
+      "An operator has corrected the block's prefix from 10.0.0.0/24 to 10.0.1.0/24.",
+      "Any pending proposals for the block have lapsed.",
+    ]
+    expect [ann, bo, cy].all(email => not letter.contains(email))
   })
 }

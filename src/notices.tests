@@ -6,7 +6,7 @@ import ./desk {
   Joint, add_holder, add_joint_block, ann, bo, code_for, correct, cy, listed, notices_mailed,
   operator, removals_mailed, test_keys, with_server,
 }
-import ./edits { ContactEdit, addresses_of, contacts_of, mailboxes, send_edit }
+import ./edits { ContactEdit, Pick, addresses_of, contacts_of, mailboxes, send_edit }
 
 with scenarios
 with Keys, KeyChecks = test_keys()
@@ -256,5 +256,68 @@ test "those who are listed at each correction are told of it, even after a crash
       "Any pending proposals for the block have lapsed.",
     ]
     expect [ann, bo, cy].all(email => not letter.contains(email))
+  })
+}
+
+// The last one is another block's.
+const prefixes: List<Text> = ["192.0.2.0/24", "192.0.2.0/25", "2001:db8::/32", "198.51.100.0/24"]
+
+fn corrections_mailed(since: Checkpoint, email: Str) -> List<Text> {
+  subjects_mailed(since, email).filter(subject => subject.starts_with("The block "))
+}
+
+test "an address gets one notice for each new prefix while it's listed" (
+  steps: List<(Pick, ContactEdit)>,
+) {
+  set_time_limit(5m)
+  with_server(() => {
+    (joint, since) = (add_joint_block(), checkpoint())
+    _ = desk.register(prefixes[3], [listed(joint.north, ann), listed(joint.south, bo)])
+
+    // So that no notice goes out until the prefix and the contacts have changed again.
+    set_peer("smtp", :down, optional: true)
+    var owed = Map<Text, List<Text>>()
+    for (pick, change) in steps {
+      was = operator().get(joint.path).text_at("prefix")
+      _ = correct(joint.path, prefixes[pick])
+      now = operator().get(joint.path).text_at("prefix")
+      if now != was {
+        for email in addresses_of(joint) {
+          owed.get_or_insert(email, []).push("The block {was} is now {now}")
+        }
+      }
+
+      send_edit(joint, change)
+    }
+
+    set_peer("smtp", :ok, optional: true)
+    expect becomes_true(
+      10m,
+      () => owed.all((email, subjects) => corrections_mailed(since, email).size >= subjects.size),
+    )
+    wait(3s)
+    for email in mailboxes {
+      expect corrections_mailed(since, email) == (owed.get(email)?.sorted() else [])
+    }
+  })
+}
+
+test "whatever fails, the contacts are told just if the prefix has been corrected" {
+  set_time_limit(10m)
+  with_server(() => {
+    (joint, since) = (add_joint_block(), checkpoint())
+    simulate(() => {
+      _ = correct(joint.path, "10.0.0.0/24")
+      wait(1s)
+    })
+
+    if operator().get(joint.path).text_at("prefix") == "192.0.2.0/24" {
+      expect consistently(30s, () => since.outgoing_calls("MAIL").is_empty())
+    } else {
+      expect becomes_true(
+        10m,
+        () => [ann, bo, cy].all(email => not corrections_mailed(since, email).is_empty()),
+      )
+    }
   })
 }

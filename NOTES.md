@@ -22,7 +22,7 @@
 16. No block authorizes a route outside its prefix, even by a proposal from before the prefix was corrected.
 17. My approval counts only for the prefix that the block had when the change was proposed.
 18. A delegation never undoes an edit of our contacts that its sender hadn't seen.
-19. If I'm listed when a change applies, I'm told, whatever then happens to the contacts.
+19. If I'm listed when a change applies or the prefix is corrected, I'm told, whatever then happens to the contacts.
 
 ## Other rules
 - The desk keeps the approved records, and doesn't publish them to RPKI or the DNS.
@@ -52,7 +52,7 @@
 - Codes are queued just after a proposal or a contact is saved. A request that got no reply or a 5xx has to be sent again, or its codes may never be mailed. A contact can also ask for a new code.
 - Mail that the relay refuses for good, or hasn't taken in 72 hours, is given up, and only the log says so.
 - An answer with a valid code to a proposal that has ended gets 200 if it ended the way that the answer asks, and otherwise 409.
-- Contacts are mailed when a proposal applies, and not when it's rejected or lapses.
+- Contacts are mailed when a proposal applies, and not when it's rejected or lapses, apart from the notice of a correction.
 - That notice follows a contact whose address is changed. One who has since been removed, or passed to another holder, is told at the address that they had when it applied.
 - A notice that an earlier release queued takes the address that its contact has at the upgrade. If they'd been removed by then, no address is left, so it's given up.
 - Contacts' addresses are kept out of replies to outsiders, but aren't secret from someone who times them. How long a request for a code takes can confirm a guess.
@@ -60,8 +60,9 @@
 ### Correcting a prefix
 - An operator can give a block any other prefix, of either family. The one that it has, however it's spelled, gets 200 and changes nothing, even if the block overlaps another from before that was refused.
 - A correction gets 409 and changes nothing if another block has the prefix (`prefix_taken`), or else if it contains another block or lies inside one (`overlaps`), or else if one of the block's routes would lie outside it (`outside_block`). The error names such a block, or the first such route's prefix. The block's own old prefix is never in the way.
-- One that changes the prefix, even by narrowing it, raises the version by one and lapses every pending proposal. Correcting it back doesn't revive them. It sends no mail.
-- Replies, pages and mail give the prefix that the block has when they're written, even for an earlier proposal or a notice that was already queued.
+- One that changes the prefix, even by narrowing it, raises the version by one and lapses every pending proposal. Correcting it back doesn't revive them.
+- It also mails one notice to each address that's listed at that moment, and that doesn't follow a contact who then moves. The subject is "The block OLD is now NEW", with that correction's own two prefixes. It says that an operator made the correction and that any pending proposals have lapsed, and has no code and no other address.
+- Replies, pages and all other mail give the prefix that the block has when they're written, even for an earlier proposal or a notice that was already queued.
 - Addresses that no block has any longer can be registered again. Those of a block that lay inside the corrected one can't.
 
 ### The difference and the pages

@@ -1,6 +1,6 @@
 # Joint Block Change Desk
 
-An HTTP service for address blocks that several organizations hold together. A holder proposes a change to a block's routing authorization or reverse-lookup servers, and each of the block's contacts is mailed a code, and a link at which to review the change and answer it. The change applies when the last of them approves. It ends if any of them rejects it, and lapses if the block's delegation changes first. An address that an operator takes off a block is told so. An operator can correct a block's prefix. NOTES.md has the rules.
+An HTTP service for address blocks that several organizations hold together. A holder proposes a change to a block's routing authorization or reverse-lookup servers, and each of the block's contacts is mailed a code, and a link at which to review the change and answer it. The change applies when the last of them approves. It ends if any of them rejects it, and lapses if the block's delegation changes first. An address that an operator takes off a block is told so. An operator can correct a block's prefix, and its contacts are told. NOTES.md has the rules.
 
 ## Running it
 `stet build` writes the program to tmp/main. It needs Postgres 14 or later, and makes its own tables. Several copies can share a database.
@@ -40,7 +40,7 @@ Each contact then opens the link in their mail, http://127.0.0.1:8080/proposals/
 | `POST /accounts/:id/token` | Operators | None. The account's last token stops working. Account 1 gets 409, so change `ADMIN_TOKEN` instead |
 | `POST /blocks` | Operators | `prefix`, `contacts`, and any first `routes` and `name_servers` |
 | `PUT /blocks/:id/delegation` | Operators | The `contacts` of all the new holders, and the block's `version` and `contact_edits` as you read them, in `replaces_version` and `replaces_contact_edits`. The last is 0 if it's left out |
-| `PUT /blocks/:id/prefix` | Operators | The right `prefix`. It can't overlap another block, or leave out one of this one's routes. A new one raises the version, and lapses every pending proposal |
+| `PUT /blocks/:id/prefix` | Operators | The right `prefix`. It can't overlap another block, or leave out one of this one's routes. A new one raises the version, lapses every pending proposal, and is mailed to the contacts |
 | `POST /blocks/:id/contacts` | Operators | `holder_id`, `email` |
 | `PUT` or `DELETE /blocks/:id/contacts/:contact_id` | Operators | For a `PUT`, the new `email` |
 | `GET /blocks`, `GET /blocks/:id` | Operators, and the block's holders | |
@@ -81,12 +81,13 @@ Saving (src/store.stet, src/notices.stet):
 - A block is saved only after one change that keeps those rules. Each proposal that has ended is then moved out of the block, to be recorded as ended.
 - When a proposal applies, the same save queues a notice for each of the block's contacts, with the address that they then have. None is queued for any other proposal.
 - When an address is taken off a block, the same save queues a notice of its removal. None is queued for any other address.
+- When a block's prefix changes, the same save queues a notice for each address that's listed, with the old prefix and the new. None is queued for any other address, or if the prefix is the same.
 
 Mail (src/email.stet, src/codes.stet, src/notices.stet, src/mailer.stet):
 - Each address is kept in lower case, in a form that the mail library takes.
 - When the desk asks for some contacts' codes, that succeeds only if each has one queued, or has reached the hourly limit. Only a queued code counts toward that limit.
 - A code is mailed only to its contact's address, as read just before sending, and only if that hasn't changed since the code was asked for. The letter has no other recipient, and is made from that code and its proposal's number.
-- A notice of removal is mailed only to the address that's stored with it.
+- A notice of a removal or a correction is mailed only to the address that's stored with it.
 - No notice is counted as sent until the relay has taken it, whatever has become of its contact.
 - Codes are filed under a different name for each proposal, contact and version of an address, so one can't stand in for another.
 
@@ -98,7 +99,7 @@ The difference and the pages (src/records.stet, src/review.stet, src/reviews.ste
 ### Where the proofs stop
 - They don't see what SQL does. They trust that a block is locked, loaded and saved as it was left, that a query gives a contact's id, address and version from one row, that an id isn't used again, and that a transaction is all or nothing. So "at most once" is proved up to the statements that are sent.
 - They trust the libraries to say who's signed in and who's an operator, to accept only a code that was made for that name, and to run queued jobs.
-- They show that a code can't be mailed to the wrong address. That a notice goes to the right one, and that any mail is sent at all, are only tested. So is what a mail, a reply or a page says.
+- They show that a code can't be mailed to the wrong address. That the notice of an applied change goes to the right one, and that any mail is sent at all, are only tested. So is what a mail, a reply or a page says.
 - They start at each route's handler. That each URL and each button on a page leads to the right one, so that "Approve" approves, is only tested.
 - They don't cover a request that panics, or another program's writes to the tables.
 
@@ -109,13 +110,13 @@ The difference and the pages (src/records.stet, src/review.stet, src/reviews.ste
 ## What's only tested
 - Locking and saving a block. The tests race answers against each other and against operators, delegations against edits of the contacts, and corrections against proposals, registrations and each other. They also cut requests short with a sample of crashes and lost replies, and run two real copies on one database (test/largest.py, or slow/fullest.sh at every limit).
 - Finding the contact and the block for an answer, so that a valid one isn't refused.
-- That codes and notices are sent and have the right words, that a notice's job holds what it was queued for, that the notice of an applied change goes to the right address, even one that an earlier release queued, that a removal gets just one, that a code expires, and that none is queued for a proposal that has ended.
+- That codes and notices are sent and have the right words, that a notice's job holds what it was queued for, that the notice of an applied change goes to the right address, even one that an earlier release queued, that a removal or a correction gets just one for each address, that a code expires, and that none is queued for a proposal that has ended.
 - That each route asks for the right contacts' codes, and that the count of five is right when requests fail or come together.
 - What each page says and its status, its counts and buttons, that it has no other contact's address, that the form gives nothing away, that names stay text, its headers, and that a code stays out of the log. The tests read the pages' HTML, and none draws it, so the layout isn't tested.
 - That a reply gives the block's own count of edits, that a delegation with the right version and count is accepted, and the order of its refusals.
 - That an account has one token that works.
 - That a block which overlaps none is accepted, that a refusal names the right block, and that blocks which overlap already keep working, and keep their addresses when one of them is corrected.
-- The order of a correction's refusals and the route that one names, that it mails nobody, that the addresses it drops are free, and that replies, pages and mail then give the new prefix.
+- The order of a correction's refusals and the route that one names, that the addresses it drops are free, and that replies, pages and mail then give the new prefix.
 - Who may call each route and see each block. Outsiders get the same replies whatever a block's holders propose and whoever its contacts are, though how long a reply takes can confirm a guess at a contact's address. They can also tell from the ids how many blocks, contacts and proposals there are.
 - The checks on input, such as that a route is inside its block, and that an address has one spelling. Nothing can tell if two addresses reach the same mailbox.
 - The limits in NOTES.md. Those on proposals an hour, codes an hour and answers a minute are tested on one copy of the server, from one client address.

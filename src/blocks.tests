@@ -437,7 +437,7 @@ fn review_of(since: Checkpoint, id: Int, email: Str) -> Reply {
     .post("/proposals/{id}/review", "email={email}&code={code_for(since, id, email)}", :form)
 }
 
-test "a correction changes just the prefix and version, mails nobody, and frees the addresses that it drops" {
+test "a correction changes just the prefix and version, is mailed, and frees the addresses that it drops" {
   with_server(() => {
     (joint, theirs, since) = (add_mistyped_block(), other_contacts(), checkpoint())
     expect refusal(desk.register("192.0.3.0/24", theirs)) == "409 overlaps"
@@ -450,7 +450,8 @@ test "a correction changes just the prefix and version, mails nobody, and frees 
     expect corrected.body == operator().get(joint.path).body
     expect joint.north.client.get("/blocks").text_at("items.0.prefix") == "192.0.2.0/24"
     wait(30s)
-    expect since.outgoing_calls("MAIL").is_empty()
+    expect since.outgoing_calls("MAIL").map(letter => letter.header("subject"))
+      == List.filled(2, "The block 192.0.2.0/23 is now 192.0.2.0/24")
 
     expect desk.register("192.0.3.0/24", theirs).status() == 201
     expect refusal(desk.register("192.0.2.0/24", theirs)) == "409 prefix_taken"
@@ -461,6 +462,7 @@ test "after a correction, proposals are checked against the new prefix, and give
   with_server(() => {
     (joint, since) = (add_mistyped_block(), checkpoint())
     expect correct(joint.path, "192.0.2.0/24").status() == 200
+    wait(5s)  // for its notices, so that the code is the last mail
     expect refusal(propose_route(joint, "192.0.3.0/24")) == "400 outside_block"
 
     id = propose_route(joint, "192.0.2.0/25").int_at("id")
@@ -559,7 +561,7 @@ test "a correction lapses every pending proposal, whether or not its routes stil
       .contains("The block's delegation, prefix or contacts changed")
     expect review_of(since, inside, bo).contains("Proposal {inside} to change 192.0.2.0/24")
     wait(30s)
-    expect later.outgoing_calls("MAIL").is_empty()
+    expect later.outgoing_calls("MAIL").size == 2  // Each contact is told of the correction.
 
     expect correct(joint.path, "192.0.0.0/22").status() == 200
     expect status_of(outside) == "lapsed" and status_of(inside) == "lapsed"

@@ -79,6 +79,16 @@ pub fn removal_letter(prefix: Net) -> Letter {
   }
 }
 
+pub fn correction_letter(was: Net, now: Net) -> Letter {
+  Letter {
+    subject: "The block {was} is now {now}",
+    text: """
+      An operator has corrected the block's prefix from {was} to {now}.
+      Any pending proposals for the block have lapsed.
+      """,
+  }
+}
+
 fn describe(whole: Records) -> Text { indent(whole.lines_in_full()) }
 
 fn describe_changes(verb: Str, changed: Records) -> Text {

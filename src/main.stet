@@ -61,7 +61,13 @@ claim never uses pages.proposal except [reviews.submit]
 claim never uses email_codes.request except [codes.queue_if_room]
 claim never uses email_codes.send_codes except [codes.send_requested]
 claim never uses mail.try_send_smtp except [Mailer.send]
-claim never uses Mailer.send except [codes.forward, notices.send, notices.send_removal]
+
+claim never uses Mailer.send except [
+  codes.forward,
+  notices.send,
+  notices.send_removal,
+  notices.send_correction,
+]
 
 // Only the save that applies a proposal queues its notices.
 claim never uses notices.queue except [store.save_ended]
@@ -69,6 +75,10 @@ claim never uses notices.queue except [store.save_ended]
 // Only the save that takes an address off a block tells it so.
 claim never uses notices.queue_removals except [store.update]
 claim never uses notices.add_removal except [notices.queue_removals]
+
+// Only the save that changes a prefix tells the contacts so.
+claim never uses notices.queue_corrections except [store.update]
+claim never uses notices.add_correction except [notices.queue_corrections]
 
 fn add_routes(edit router: http.Router<Text>, post: Mailer) {
   from post
@@ -84,6 +94,7 @@ fn add_routes(edit router: http.Router<Text>, post: Mailer) {
   router.background(() => codes.send_requested(post))
   router.background(() => notices.send_queued(post))
   router.background(() => notices.send_queued_removals(post))
+  router.background(() => notices.send_queued_corrections(post))
   router.health("/healthz", () => true)
 }
 

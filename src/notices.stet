@@ -1,4 +1,5 @@
-// Tells each contact when a change has applied, and an address when it's taken off a block.
+// Tells each contact when a change has applied or the prefix has been corrected, and an address
+// when it's taken off a block.
 import addr { Net }
 import error
 import json { Json }
@@ -127,4 +128,67 @@ fn send_removal(by: Mailer, job: jobs.Job<Removal>) {
     db.one<Net>("select prefix from {access.all_blocks()} where id = {job.value.block_id}")
   )
   by.send(job.value.email, letters.removal_letter(prefix), key: job.idempotency_key)
+}
+
+// ## Corrected prefixes
+
+// This holds all that its letter needs, since the prefix and the contacts may change again.
+data Correction { email: Email, was: Net, now: Net }
+Correction is Json { is_saved = true }
+
+data Corrections {}
+
+Corrections is jobs_sql.Queue<Text> {
+  name = "correction_notices"
+  Value = Correction
+}
+
+// Call this in the transaction that saves the block. `was` is the prefix that it had.
+pub fn queue_corrections(edit tx: Tx, block_id: Int, was: Net, saved: Block) {
+  // If the prefix has changed, each address that's listed is told, and otherwise nobody is.
+  claim every _, contact in saved.contacts {
+    if succeeds and was != saved.delegation.prefix {
+      add_correction(correction: Correction {
+        email: contact.email,
+        was,
+        now: saved.delegation.prefix,
+      }) returned _
+    }
+  }
+
+  claim before add_correction(_, _, correction) {
+    correction.was == was
+      and correction.now == saved.delegation.prefix
+      and correction.was != correction.now
+      and any _, contact in saved.contacts { contact.email == correction.email }
+  }
+
+  now = saved.delegation.prefix
+  if now == was { return }
+  for _, contact in saved.contacts {
+    add_correction(edit tx, block_id, Correction { email: contact.email, was, now })
+  }
+}
+
+// Like `add`, this is for claims to name.
+fn add_correction(edit tx: Tx, block_id: Int, correction: Correction) {
+  claim jobs_sql.Queue.add returned _
+
+  Corrections {}.add(edit tx, "{block_id}", correction)
+}
+
+pub fn send_queued_corrections(by: Mailer) {
+  Corrections {}.run_calls(
+    :one_peer,
+    (_: Text, job: jobs.Job<Correction>) => send_correction(by, job),
+  )
+}
+
+fn send_correction(by: Mailer, job: jobs.Job<Correction>) {
+  // It goes to the address that was listed, whatever the block lists by now.
+  claim before Mailer.send(_, to, _, _) { to == job.value.email }
+  claim if succeeds { Mailer.send returned _ }
+
+  letter = letters.correction_letter(job.value.was, job.value.now)
+  by.send(job.value.email, letter, key: job.idempotency_key)
 }

@@ -171,8 +171,15 @@ fn update<T: Owned>(
       }
   }
 
+  // And so is the prefix that it had, so that its contacts are told of a new one.
+  claim if succeeds {
+    last Block.prefix returned had and any notices.queue_corrections(_, _, given, kept) returned _ {
+      given == had and kept == result.1
+    }
+  }
+
   key = db_group.key(["{id}"])
-  ((returned, ended, earlier), saved) = db_group.update(
+  ((returned, ended, earlier, earlier_prefix), saved) = db_group.update(
     edit tx,
     key,
     unloaded,
@@ -186,19 +193,21 @@ fn update<T: Owned>(
         last rules.keep(kept, _, _) returned _ and is_split(kept, id, group, result.1)
       }
 
-      // Those are the addresses from before the change.
+      // Those are the addresses and the prefix from before the change.
       claim if succeeds {
         result.2 == (old group).contacts.values().map(contact => contact.email)
+          and result.3 == (old group).delegation.prefix
       }
 
-      addresses = group.addresses()
+      (addresses, prefix) = (group.addresses(), group.prefix())
       returned = rules.keep(edit group, cause, change)
-      (returned, remove_ended(edit group, id), addresses)
+      (returned, remove_ended(edit group, id), addresses, prefix)
     },
   )
 
   save_ended(edit tx, id, ended, saved)
   notices.queue_removals(edit tx, id, earlier, saved)
+  notices.queue_corrections(edit tx, id, earlier_prefix, saved)
   (returned, saved)
 }
 
@@ -271,9 +280,7 @@ fn save_ended(edit tx: Tx, block_id: Int, ended: [Ended], saved: Block) {
 
   _ = tx.insert_all(access.writable_ended(), ended)
   for over in ended {
-    if over.proposal.status == :applied {
-      notices.queue(edit tx, block_id, over.id, saved)
-    }
+    if over.proposal.status == :applied { notices.queue(edit tx, block_id, over.id, saved) }
   }
 }
 

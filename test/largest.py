@@ -63,6 +63,7 @@ codes = {}  # by proposal and address
 mailed = []  # the proposal and address of each code
 noticed = set()  # the addresses that were told of an applied change
 removals = []  # the addresses that were told that they've been taken off
+corrections = []  # the addresses that were told of the largest block's new prefix
 
 
 def follow(log):
@@ -90,6 +91,8 @@ def read_mail(log):
                 noticed.add(email)
         elif header := re.search(r'not sent, to "(.+)": "This address is no longer', line):
             removals.append(header[1])
+        elif header := re.search(r'not sent, to "(.+)": "The block 2001:db8::/32 is now 2001:db8:ffff::/48"', line):
+            corrections.append(header[1])
         elif code := re.search(r'"Your code: (.+)"', line):
             codes[proposal, email] = code[1]
             mailed.append((proposal, email))
@@ -177,6 +180,7 @@ def main():
     call("PUT", f"{path}/delegation", {"replaces_version": 4, "contacts": successors})
     dropped = [emails[0], emails[-1], moved, *emails]
     wait_for("the notices of removal", lambda: sorted(removals) == sorted(dropped))
+    wait_for("the notices of the correction", lambda: sorted(corrections) == sorted(noticed))
 
     def register(prefix, copy):
         return call("POST", "/blocks", {"prefix": prefix, "contacts": contacts[:2]}, copy=copy, expect=201, or_else=409)

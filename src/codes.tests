@@ -1,7 +1,10 @@
 import keys { KeyChecks }
 import tasks
 import server/db { Db }
-import server/scenarios { becomes_true, checkpoint, kill, last_as_reply, set_peer, start, wait }
+import server/scenarios {
+  Behavior, Checkpoint, becomes_true, checkpoint, kill, last_as_reply, set_peer, set_peer_behavior,
+  start, wait,
+}
 import server/test_db
 import ./block { Status }
 import ./desk { add_joint_block, ann, bo, code_for, cy, test_keys, with_server }
@@ -236,4 +239,38 @@ test "however many others have had codes this hour, a new recipient has room for
   for n in 0..100 {
     expect rate.remaining(mailings, "{n}.2.1@codes.invalid").n == 5
   }
+}
+
+// ## Codes that the relay refuses
+
+// Has the relay give this reply for one address, and take all other mail.
+fn have_relay_answer(email: Str, status: Int) {
+  set_peer_behavior("smtp", Behavior { response: :status(status), path: email })
+}
+
+fn refusals_logged(since: Checkpoint) -> List<Text> {
+  since.log_lines().filter(line => line.contains("a code was refused"))
+}
+
+fn refusal_line(proposal_id: Int, contact_id: Int) -> Text {
+  "a code was refused for good by the relay: proposal {proposal_id}, contact {contact_id}"
+}
+
+test "the log says whose code the relay refused, so that their address can be replaced" {
+  with_server(() => {
+    (joint, since, moved) = (add_joint_block(), checkpoint(), "bo@new.example")
+    have_relay_answer(bo, 550)
+    made = joint.try_propose(joint.north, "new.example.net")
+    expect made.status() == 201
+
+    id = made.int_at("id")
+    for email in [ann, cy] { _ = code_for(since, id, email) }
+    wait(6m)  // That's long enough for another try.
+    expect refusals_logged(since) == [refusal_line(id, 2)]
+
+    expect joint.move_contact(2, moved).status() == 204
+    for email in [ann, cy, moved] { expect desk.approve(since, id, email).status() == 200 }
+    expect desk.status_of(id) == "applied"
+    expect refusals_logged(since).size == 1 and not since.was_logged(bo)
+  })
 }

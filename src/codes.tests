@@ -274,3 +274,32 @@ test "the log says whose code the relay refused, so that their address can be re
     expect refusals_logged(since).size == 1 and not since.was_logged(bo)
   })
 }
+
+test "whichever route asks, a code that's refused for good is logged, and no other is" {
+  set_time_limit(5m)
+  with_server(() => {
+    (joint, asking) = (add_joint_block(), each(Asking.all))
+    if asking != :proposal { _ = joint.propose("new.example.net") }
+    wait(3s)
+
+    (email, contact_id) = match asking {
+      :proposal => (cy, 3)
+      :new_contact => (di, 4)
+      :new_address => (di, 1)
+      :new_code => (ann, 1)
+    }
+
+    // A 554 may be about the relay's own limits, so that code is tried again.
+    (status, is_for_good) = each((550, true), (552, true), (553, true), (451, false), (554, false))
+    have_relay_answer(email, status)
+    since = checkpoint()
+    expect ask(joint, asking) is 201 | 204
+    wait(10s)
+    set_peer("smtp", :ok, optional: true)
+    wait(20m, jumps: 10)
+
+    expect desk.codes_mailed(since, 1, email).is_empty() == is_for_good
+    expect refusals_logged(since) == if is_for_good { [refusal_line(1, contact_id)] } else { [] }
+    expect not since.was_logged(email)
+  })
+}

@@ -51,6 +51,7 @@
 - Each copy of the server counts those limits on proposals, codes and answers for itself, from when it started. A proposal or an answer that's refused or fails for another reason still counts.
 - Codes are queued just after a proposal or a contact is saved. A request that got no reply or a 5xx has to be sent again, or its codes may never be mailed. A contact can also ask for a new code.
 - Mail that the relay refuses for good, or hasn't taken in 72 hours, is given up, and only the log says so.
+- When the relay refuses a code for good, one line of the log says so, with the ids of the proposal and the contact, and with neither the code nor the address.
 - An answer with a valid code to a proposal that has ended gets 200 if it ended the way that the answer asks, and otherwise 409.
 - Contacts are mailed when a proposal applies, and not when it's rejected or lapses, apart from the notice of a correction.
 - That notice follows a contact whose address is changed. One who has since been removed, or passed to another holder, is told at the address that they had when it applied.

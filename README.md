@@ -55,6 +55,8 @@ Each contact then opens the link in their mail, http://127.0.0.1:8080/proposals/
 
 A list has up to 100 `items`, and a `next` to pass as `?after=`. A JSON refusal has an `error`, and often a `code` such as `bad_code` or `lapsed`. If a write gets a 5xx or no reply, send it again. That's safe, and otherwise its codes may never be mailed.
 
+If the relay refuses a contact's code, the log has a line such as `a code was refused for good by the relay: proposal 1, contact 2`. The proposal gives its `block_id`. Give that contact a new address, and they're mailed a code there.
+
 A new or corrected block can't overlap another. Blocks that overlap already, from before that was refused, keep working. Each has its own holders and records, so the holders of one can still authorize a route for the addresses that it shares, without the other's contacts being asked or told.
 
 ## What's proved
@@ -111,6 +113,7 @@ The difference and the pages (src/records.stet, src/review.stet, src/reviews.ste
 - Locking and saving a block. The tests race answers against each other and against operators, delegations against edits of the contacts, and corrections against proposals, registrations and each other. They also cut requests short with a sample of crashes and lost replies, and run two real copies on one database (test/largest.py, or slow/fullest.sh at every limit).
 - Finding the contact and the block for an answer, so that a valid one isn't refused.
 - That codes and notices are sent and have the right words, that a notice's job holds what it was queued for, that the notice of an applied change goes to the right address, even one that an earlier release queued, that a removal or a correction gets just one for each address, that a code expires, and that none is queued for a proposal that has ended.
+- That a code which the relay refuses for good is logged, with its ids and without its address.
 - That each route asks for the right contacts' codes, and that the count of five is right when requests fail or come together.
 - What each page says and its status, its counts and buttons, that it has no other contact's address, that the form gives nothing away, that names stay text, its headers, and that a code stays out of the log. The tests read the pages' HTML, and none draws it, so the layout isn't tested.
 - That a reply gives the block's own count of edits, that a delegation with the right version and count is accepted, and the order of its refusals.

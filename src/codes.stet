@@ -165,7 +165,7 @@ data Waiting is Row {
 
 fn forward(by: Mailer, alias: smtp.Address, code: Str) {
   // A code goes only to the address that its contact has now, and only if it was made for that one.
-  claim before Mailer.send(_, to, _, _) {
+  claim before Mailer.send(_, to, _, _, _) {
     recipient_of(alias.as_str()) is some(recipient)
       and last db.one<Waiting> returned some(stored)
       and stored.contact == ContactRow {
@@ -176,7 +176,7 @@ fn forward(by: Mailer, alias: smtp.Address, code: Str) {
   }
 
   // It goes in a letter about the proposal that it answers.
-  claim before Mailer.send(_, _, letter, _) {
+  claim before Mailer.send(_, _, letter, _, _) {
     any letters.code_letter(question, _, _, enclosed, _) returned written {
       written == letter
         and enclosed == code
@@ -217,5 +217,6 @@ fn forward(by: Mailer, alias: smtp.Address, code: Str) {
   by.send(
     contact.email,
     letters.code_letter(question, by.desk_url, Text(contact.email), code, lifetime),
+    if_refused: "a code was refused for good by the relay: proposal {recipient.proposal_id}, contact {contact.id}",
   )
 }

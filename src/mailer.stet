@@ -19,7 +19,8 @@ pub fn from_settings() -> Mailer {
 }
 
 // Makes one try, for a job. A mailbox may hide a second mail that has the same `key`.
-pub fn Mailer.send(self, to: Email, letter: Letter, key: Str = "") {
+// `if_refused` is logged if the relay refuses the letter for good, which ends the job.
+pub fn Mailer.send(self, to: Email, letter: Letter, key: Str = "", if_refused: LogLine? = none) {
   // The letter goes to that address, and to nobody else.
   claim before mail.try_send_smtp(_, _, sent, _, _) {
     sent.to is [only]
@@ -33,10 +34,13 @@ pub fn Mailer.send(self, to: Email, letter: Letter, key: Str = "") {
   claim if succeeds { mail.try_send_smtp returned :done(_) }
 
   address = smtp.Address.parse(Text(to)) else panic("an Email is a valid address")
-  jobs.require_sent(mail.try_send_smtp(@relay, key, smtp.Mail {
+  verdict = mail.try_send_smtp(@relay, key, smtp.Mail {
     sender: smtp.Mailbox { name: "Joint Block Change Desk", address: @sender },
     to: [smtp.Mailbox { name: "", address }],
     subject: letter.subject,
     text: letter.text,
-  }))
+  })
+
+  if verdict is :give_up(_, _) and if_refused is some(line) { Log.line(line) }
+  jobs.require_sent(verdict)
 }

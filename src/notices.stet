@@ -121,7 +121,7 @@ pub fn send_queued_removals(by: Mailer) {
 
 fn send_removal(by: Mailer, job: jobs.Job<Removal>) {
   // It goes to the address that was taken off, whatever the block lists by now.
-  claim before Mailer.send(_, to, _, _) { to == job.value.email }
+  claim before Mailer.send(_, to, _, _, _) { to == job.value.email }
   claim if succeeds { Mailer.send returned _ }
 
   prefix = row.required(
@@ -186,7 +186,7 @@ pub fn send_queued_corrections(by: Mailer) {
 
 fn send_correction(by: Mailer, job: jobs.Job<Correction>) {
   // It goes to the address that was listed, whatever the block lists by now.
-  claim before Mailer.send(_, to, _, _) { to == job.value.email }
+  claim before Mailer.send(_, to, _, _, _) { to == job.value.email }
   claim if succeeds { Mailer.send returned _ }
 
   letter = letters.correction_letter(job.value.was, job.value.now)

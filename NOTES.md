@@ -2,6 +2,7 @@
 
 ## Open questions
 - **Should an upgrade lapse the proposals that are pending?** Earlier releases kept no record of a correction, so a proposal that they left pending across one can't be told from any other, and can still apply, against rule 17. Lapsing them all would end sound ones too, so here they go on. If you corrected a block while it had a proposal pending, delegate it anew.
+- **Is every 5xx from the relay a refusal for good?** Here it's one whose codes say that the address or the message is bad, such as a plain 550, `550 5.1.1` or 552. Others, such as `550 5.7.1`, `550 5.5.0` or 554, may be about the relay's own limits, so the code is tried again for 72 hours, and the log doesn't say whose it is. Counting them all would name those contacts too, but lose mail whenever the relay is over a limit.
 
 ## What must always hold
 1. No holder changes our block alone. Its routing authorization and reverse-lookup servers change only when every contact who was listed at the time of the proposal has approved it, and then to just what was proposed.

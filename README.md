@@ -3,7 +3,7 @@
 An HTTP service for address blocks that several organizations hold together. A holder proposes a change to a block's routing authorization or reverse-lookup servers, and each of the block's contacts is mailed a code, and a link at which to review the change and answer it. The change applies when the last of them approves. It ends if any of them rejects it, and lapses if the block's delegation changes first. An address that an operator takes off a block is told so. An operator can correct a block's prefix, and its contacts are told. NOTES.md has the rules.
 
 ## Running it
-`stet build` writes the program to tmp/main. It needs Postgres 14 or later, and makes its own tables. Several copies can share a database.
+`stet build` writes the program to tmp/main. It needs Postgres 14 or later, and makes its own tables. Several copies can share a database. Stop those of a release that has no `contact_edits` before you upgrade, since their edits and corrections don't keep today's rules.
 
     export DATABASE_URL=postgres://localhost/desk ADMIN_TOKEN=$(openssl rand -hex 16)
     SMTP=log MAIL_FROM=desk@example.net PUBLIC_URL=http://127.0.0.1:8080 tmp/main &

@@ -55,7 +55,7 @@
 - When the relay refuses a code for good, one line of the log says so, with the ids of the proposal and the contact, and with neither the code nor the address.
 - An answer with a valid code to a proposal that has ended gets 200 if it ended the way that the answer asks, and otherwise 409.
 - Contacts are mailed when a proposal applies, and not when it's rejected or lapses, apart from the notice of a correction.
-- That notice follows a contact whose address is changed. One who has since been removed, or passed to another holder, is told at the address that they had when it applied.
+- The notice of an applied change follows a contact whose address is changed. One who has since been removed, or passed to another holder, is told at the address that they had when it applied.
 - A notice that an earlier release queued takes the address that its contact has at the upgrade. If they'd been removed by then, no address is left, so it's given up.
 - Contacts' addresses are kept out of replies to outsiders, but aren't secret from someone who times them. How long a request for a code takes can confirm a guess.
 
@@ -63,7 +63,7 @@
 - An operator can give a block any other prefix, of either family. The one that it has, however it's spelled, gets 200 and changes nothing, even if the block overlaps another from before that was refused.
 - A correction gets 409 and changes nothing if another block has the prefix (`prefix_taken`), or else if it contains another block or lies inside one (`overlaps`), or else if one of the block's routes would lie outside it (`outside_block`). The error names such a block, or the first such route's prefix. The block's own old prefix is never in the way.
 - One that changes the prefix, even by narrowing it, raises the version by one and lapses every pending proposal. Correcting it back doesn't revive them.
-- It also mails one notice to each address that's listed at that moment, and that doesn't follow a contact who then moves. The subject is "The block OLD is now NEW", with that correction's own two prefixes. It says that an operator made the correction and that any pending proposals have lapsed, and has no code and no other address.
+- It also mails one notice to each address that's listed at that moment, even if its contact then moves or is removed. The subject is "The block OLD is now NEW", with that correction's own two prefixes. It says that an operator made the correction and that any pending proposals have lapsed, and has no code and no other address.
 - Replies, pages and all other mail give the prefix that the block has when they're written, even for an earlier proposal or a notice that was already queued.
 - Addresses that no block has any longer can be registered again. Those of a block that lay inside the corrected one can't.
 

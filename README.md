@@ -3,7 +3,7 @@
 An HTTP service for address blocks that several organizations hold together. A holder proposes a change to a block's routing authorization or reverse-lookup servers, and each of the block's contacts is mailed a code, and a link at which to review the change and answer it. The change applies when the last of them approves. It ends if any of them rejects it, and lapses if the block's delegation changes first. An address that an operator takes off a block is told so. An operator can correct a block's prefix, and its contacts are told. NOTES.md has the rules.
 
 ## Running it
-`stet build` writes the program to tmp/main. It needs Postgres 14 or later, and makes its own tables. Several copies can share a database. Stop those of a release that has no `contact_edits` before you upgrade, since their edits and corrections don't keep today's rules.
+`stet build` writes the program to tmp/main. It needs Postgres 14 or later, and makes its own tables. Several copies can share a database.
 
     export DATABASE_URL=postgres://localhost/desk ADMIN_TOKEN=$(openssl rand -hex 16)
     SMTP=log MAIL_FROM=desk@example.net PUBLIC_URL=http://127.0.0.1:8080 tmp/main &
@@ -57,7 +57,23 @@ A list has up to 100 `items`, and a `next` to pass as `?after=`. A JSON refusal 
 
 If the relay refuses a contact's code, the log has a line such as `a code was refused for good by the relay: proposal 1, contact 2`. The proposal gives its `block_id`. Give that contact a new address, and they're mailed a code there.
 
-A new or corrected block can't overlap another. Blocks that overlap already, from before that was refused, keep working. Each has its own holders and records, so the holders of one can still authorize a route for the addresses that it shares, without the other's contacts being asked or told.
+A holder sees a block and its proposals only while they hold it. Any other holder gets 404.
+
+### Upgrading
+A new release brings the tables up to date as it starts. Codes that have been mailed still work, and queued mail still goes out. If your release gives no `contact_edits` with a block, or your data dates from such a release, these apply too:
+- Stop its copies before you upgrade, since their edits and corrections don't keep today's rules. The edits that they made aren't counted.
+- An upgrade lapses no proposal. Those releases kept no record of a correction, so a proposal that they left pending across one can still apply, to a prefix that its contacts didn't approve. If you corrected a block while it had a proposal pending, delegate it anew.
+- A proposal that they left pending can also apply even if today's release would refuse it for changing nothing.
+- A queued notice of an applied change takes the address that its contact has at the upgrade. If they'd been removed by then, no address is left, so it's given up.
+- Blocks that overlap already, from before that was refused, keep working. The holders of one can still authorize a route for the addresses that it shares, without the other's contacts being asked or told.
+
+## Limits
+- The desk keeps the approved routes and servers, and doesn't publish them to RPKI or the DNS.
+- Operators are trusted. They set a block's first routes and servers, and can't change them or propose with their own accounts. But one alone can take a holder's token and replace every contact, or correct a block's prefix and register its old addresses for others. The contacts are then told only of their removal or of the correction.
+- A refusal that may be about the mail relay's own limits, such as `550 5.7.1`, `550 5.5.0` or 554, is tried again for 72 hours, and the log doesn't say whose code it is.
+- Replies to outsiders never give a contact's address, but how long a request for a code takes can confirm a guess at one. The ids also show how many blocks, contacts and proposals there are.
+- Each proposal may mail every contact, and all blocks' codes share one queue. So a holder who proposes again and again can flood another's contacts, and delay other blocks' codes.
+- Codes are queued just after a proposal or a contact is saved. If the server fails in between, the proposal waits for contacts who were never mailed, until the request is sent again or they ask for a code.
 
 ## What's proved
 These hold for every change that the program makes to a block, from its registration on (src/rules.stet):

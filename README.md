@@ -74,6 +74,9 @@ A new release brings the tables up to date as it starts. Codes that have been ma
 - Replies to outsiders never give a contact's address, but how long a request for a code takes can confirm a guess at one. The ids also show how many blocks, contacts and proposals there are.
 - Each proposal may mail every contact, and all blocks' codes share one queue. So a holder who proposes again and again can flood another's contacts, and delay other blocks' codes.
 - Codes are queued just after a proposal or a contact is saved. If the server fails in between, the proposal waits for contacts who were never mailed, until the request is sent again or they ask for a code.
+- A mail may arrive twice if the server fails while sending it.
+- The limit on answers is for each client address, so a stranger who shares one with a contact can use it up.
+- Holders' names can look alike or blank. "South", "south", "South " and a name with a Cyrillic о are all different, and a name can be one space. Mail and reviews identify a holder only by name, so operators should choose names with care.
 
 ## What's proved
 These hold for every change that the program makes to a block, from its registration on (src/rules.stet):

@@ -125,7 +125,7 @@ test "someone who's a contact of two blocks answers for each with its own code" 
     (joint, east, since) = (add_joint_block(), add_holder("east"), checkpoint())
     eve = "eve@east.example"
     added = desk.register("192.0.3.0/24", [desk.listed(east, eve), desk.listed(joint.north, ann)])
-    other = desk.Joint { north: joint.north, south: east, path: "/blocks/{added.int_at("id")}" }
+    other = desk.Joint { north: joint.north, south: east, path: desk.path_of(added) }
     (id, other_id) = (joint.propose("a.example.net"), other.propose("b.example.net"))
     expect refusal(desk.answer("approve", other_id, ann, code_for(since, id, ann)))
       == "403 bad_code"

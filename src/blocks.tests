@@ -6,8 +6,8 @@ import server/scenarios {
   Checkpoint, Reply, anonymous, becomes_true, checkpoint, last_as_reply, set_peer, wait,
 }
 import ./desk {
-  Joint, Listed, add_holder, add_joint_block, ann, bo, code_for, codes_mailed, correct, cy, listed,
-  operator, refusal, status_of, test_keys, with_server,
+  BlockPlan, Joint, Listed, add_holder, add_joint_block, ann, bo, code_for, codes_mailed, correct,
+  cy, listed, operator, refusal, route, status_of, test_keys, with_server,
 }
 import ./edits { ContactEdit, addresses_of, delegate_from, send_edit }
 
@@ -56,8 +56,8 @@ test "a block needs two holders, with addresses of their own" {
 
 test "a block's first routes have to be inside it" {
   with_server(() => {
-    body = `{"prefix":"10.0.0.0/16","contacts":[],"routes":[{"asn":1,"prefix":"10.0.0.0/8"}]}`
-    expect refusal(operator().post("/blocks", body)) == "400 outside_block"
+    expect refusal(desk.register("10.0.0.0/16", [], [route(1, "10.0.0.0/8")]))
+      == "400 outside_block"
   })
 }
 
@@ -406,17 +406,11 @@ test "a delegation that races an edit of the contacts never undoes it" {
 
 // ## Correcting a prefix
 
-// North and South hold 192.0.2.0/23, which has a route for its first half.
-fn add_mistyped_block() -> Joint {
-  (north, south) = (add_holder("north"), add_holder("south"))
-  added = operator().post(
-    "/blocks",
-    """
-      \{"prefix": "192.0.2.0/23", "contacts": {json.encode([listed(north, ann), listed(south, bo)])},
-        "routes": [\{"asn": 64500, "prefix": "192.0.2.0/24"}], "name_servers": ["a.example"]}
-      """,
-  )
-  Joint { north, south, path: "/blocks/{added.int_at("id")}" }
+// This was meant to be 192.0.2.0/24, which it has a route for.
+const mistyped = BlockPlan {
+  prefix: "192.0.2.0/23",
+  south_contacts: [bo],
+  routes: [route(64500, "192.0.2.0/24")],
 }
 
 fn other_contacts() -> List<Listed> {
@@ -424,8 +418,7 @@ fn other_contacts() -> List<Listed> {
 }
 
 fn propose_route(joint: Joint, prefix: Str) -> Reply {
-  route = json.object().put("asn", 64501).put("prefix", prefix).finish()
-  joint.north.client.post("{joint.path}/proposals", "\{\"routes\":[{route}]}")
+  joint.send_proposal(joint.north, [route(64501, prefix)])
 }
 
 fn is_conflict(reply: Reply, code: Str, named: Str) -> Bool {
@@ -439,7 +432,7 @@ fn review_of(since: Checkpoint, id: Int, email: Str) -> Reply {
 
 test "a correction changes just the prefix and version, is mailed, and frees the addresses that it drops" {
   with_server(() => {
-    (joint, theirs, since) = (add_mistyped_block(), other_contacts(), checkpoint())
+    (joint, theirs, since) = (add_joint_block(mistyped), other_contacts(), checkpoint())
     expect refusal(desk.register("192.0.3.0/24", theirs)) == "409 overlaps"
 
     was = operator().get(joint.path).body
@@ -460,7 +453,7 @@ test "a correction changes just the prefix and version, is mailed, and frees the
 
 test "after a correction, proposals are checked against the new prefix, and give it" {
   with_server(() => {
-    (joint, since) = (add_mistyped_block(), checkpoint())
+    (joint, since) = (add_joint_block(mistyped), checkpoint())
     expect correct(joint.path, "192.0.2.0/24").status() == 200
     wait(5s)  // for its notices, so that the code is the last mail
     expect refusal(propose_route(joint, "192.0.3.0/24")) == "400 outside_block"
@@ -477,7 +470,7 @@ test "after a correction, proposals are checked against the new prefix, and give
 
 test "a correction can't leave out one of the block's routes, and can take in more addresses" {
   with_server(() => {
-    joint = add_mistyped_block()
+    joint = add_joint_block(mistyped)
     was = operator().get(joint.path).body
     for prefix in ["192.0.3.0/24", "192.0.2.0/25", "2001:db8::/32", "::ffff:192.0.2.0/119"] {
       expect is_conflict(correct(joint.path, prefix), "outside_block", "192.0.2.0/24")
@@ -491,7 +484,7 @@ test "a correction can't leave out one of the block's routes, and can take in mo
 
 test "a correction can't take another block's addresses, which is said before a route that's outside" {
   with_server(() => {
-    joint = add_mistyped_block()
+    joint = add_joint_block(mistyped)
     (was, other) = (operator().get(joint.path), desk.register("192.0.0.0/24", other_contacts()))
     expect refusal(correct(joint.path, "192.0.0.0/24")) == "409 prefix_taken"
     for prefix in ["192.0.0.0/22", "192.0.0.0/25"] {
@@ -506,10 +499,8 @@ test "a correction can't take another block's addresses, which is said before a 
 
 test "a block with no routes can move to IPv6, and a correction can be repeated in any spelling" {
   with_server(() => {
-    (_, theirs) = (add_mistyped_block(), other_contacts())
-    body = json.object().put("prefix", "198.51.100.0/24").put("contacts", theirs)
-    added = operator().post("/blocks", body.put("name_servers", ["b.example"]).finish())
-    path = "/blocks/{added.int_at("id")}"
+    (_, theirs) = (add_joint_block(mistyped), other_contacts())
+    path = desk.path_of(desk.register("198.51.100.0/24", theirs, name_servers: ["b.example"]))
 
     first = correct(path, "2001:DB8:0:0::/48")
     expect first.status() == 200 and first.text_at("prefix") == "2001:db8::/48"
@@ -525,7 +516,7 @@ test "a block with no routes can move to IPv6, and a correction can be repeated 
 
 test "a correction takes an operator, a block that exists and a well-formed prefix" {
   with_server(() => {
-    joint = add_mistyped_block()
+    joint = add_joint_block(mistyped)
     (was, path) = (operator().get(joint.path).body, "{joint.path}/prefix")
     expect anonymous().put(path, `{"prefix":"192.0.2.0/24"}`).status() == 401
     expect joint.north.client.put(path, `{"prefix":"192.0.2.0/24"}`).status() == 403
@@ -541,7 +532,7 @@ test "a correction takes an operator, a block that exists and a well-formed pref
 
 test "a correction lapses every pending proposal, whether or not its routes still fit" {
   with_server(() => {
-    (joint, since) = (add_mistyped_block(), checkpoint())
+    (joint, since) = (add_joint_block(mistyped), checkpoint())
     outside = propose_route(joint, "192.0.3.0/24").int_at("id")
     inside = propose_route(joint, "192.0.2.0/25").int_at("id")
     for id in [outside, inside] {
@@ -703,7 +694,7 @@ test "a correction that races another, or a registration, for some addresses is 
 test "a route can't get outside the block by being proposed or approved during a correction" {
   set_time_limit(5m)
   with_server(() => {
-    (joint, since) = (add_mistyped_block(), checkpoint())
+    (joint, since) = (add_joint_block(mistyped), checkpoint())
     id = propose_route(joint, "192.0.3.0/24").int_at("id")
     expect desk.approve(since, id, ann).status() == 200
     _ = code_for(since, id, bo)

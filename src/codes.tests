@@ -7,7 +7,7 @@ import server/scenarios {
 }
 import server/test_db
 import ./block { Status }
-import ./desk { add_joint_block, ann, bo, code_for, cy, test_keys, with_server }
+import ./desk { add_joint_block, ann, bo, code_for, cy, route, test_keys, with_server }
 
 with scenarios
 with Keys, KeyChecks = test_keys()
@@ -15,8 +15,8 @@ with Keys, KeyChecks = test_keys()
 test "each contact is mailed the proposal, with a code that goes nowhere else" {
   with_server(() => {
     (joint, since) = (add_joint_block(), checkpoint())
-    body = `{"routes":[{"asn":64500,"prefix":"192.0.2.0/24","max_length":25}],"name_servers":[]}`
-    id = joint.north.client.post("{joint.path}/proposals", body).int_at("id")
+    id = joint.send_proposal(joint.north, [route(64500, "192.0.2.0/24", 25)], name_servers: [])
+      .int_at("id")
     for email in [ann, bo, cy] {
       expect since.places_reached(code_for(since, id, email)) == [:mail(email)]
     }
@@ -49,18 +49,15 @@ test "each contact is mailed the proposal, with a code that goes nowhere else" {
 test "the mail says so if nothing would be removed, or nothing added" {
   with_server(() => {
     (joint, since) = (add_joint_block(), checkpoint())
-    (servers, difference) = each(
+    (servers, difference) = each<(List<Text>, Text)>(
+      ([], "Would be removed:\n  reverse-lookup server old.example.net\n\nNothing would be added."),
       (
-        `[]`,
-        "Would be removed:\n  reverse-lookup server old.example.net\n\nNothing would be added.",
-      ),
-      (
-        `["new.example.net","old.example.net"]`,
+        ["new.example.net", "old.example.net"],
         "Nothing would be removed.\n\nWould be added:\n  reverse-lookup server new.example.net",
       ),
     )
 
-    made = joint.north.client.post("{joint.path}/proposals", "\{\"name_servers\":{servers}}")
+    made = joint.send_proposal(joint.north, name_servers: servers)
     _ = code_for(since, made.int_at("id"), bo)
     letter = last_as_reply(since.outgoing_calls("MAIL {bo}")).body.replace("\r\n", "\n")
     expect letter.contains("approve it.\n\n{difference}\n\nThe block now has:")

@@ -54,27 +54,67 @@ pub data Listed is Json { holder_id: Int, email: Text }
 
 pub fn listed(holder: Holder, email: Str) -> Listed { Listed { holder_id: holder.id, email } }
 
-pub fn register(prefix: Str, contacts: List<Listed>) -> Reply {
-  body = json.object().put("prefix", prefix).put("contacts", contacts)
-  operator().post("/blocks", body.put("name_servers", ["old.example.net"]).finish())
+// A route as a request gives it, which needn't be a valid one.
+pub data RouteJson is Json { asn: Int, prefix: Text, max_length: Int? = none }
+
+pub fn route(asn: Int, prefix: Str, max_length: Int? = none) -> RouteJson {
+  RouteJson { asn, prefix, max_length }
 }
+
+pub fn register(
+  prefix: Str,
+  contacts: List<Listed>,
+  routes: List<RouteJson> = [],
+  name_servers: List<Text> = ["old.example.net"],
+) -> Reply {
+  body = json.object().put("prefix", prefix).put("contacts", contacts).put("routes", routes)
+  operator().post("/blocks", body.put("name_servers", name_servers).finish())
+}
+
+// The path of the block that a reply gives.
+pub fn path_of(block: Reply) -> Text { "/blocks/{block.int_at("id")}" }
 
 pub const ann: Str = "ann@north.example"
 pub const bo: Str = "bo@south.example"
 pub const cy: Str = "cy@south.example"
 
-// A block that north and south hold. Its contacts are ann, bo and cy, with the ids 1, 2 and 3.
+// A block that two holders share.
 pub data Joint { north: Holder, south: Holder, path: Text }
 
-pub fn add_joint_block() -> Joint {
-  (north, south) = (add_holder("north"), add_holder("south"))
-  added = register("192.0.2.0/24", [listed(north, ann), listed(south, bo), listed(south, cy)])
-  Joint { north, south, path: "/blocks/{added.int_at("id")}" }
+// What `add_joint_block` sets up. In an empty database the contacts' ids start at 1, with north's.
+pub data BlockPlan {
+  prefix: Text = "192.0.2.0/24",
+  north_name: Text = "north",
+  north_contacts: List<Text> = [ann],
+  south_name: Text = "south",
+  south_contacts: List<Text> = [bo, cy],
+  routes: List<RouteJson> = [],
+  name_servers: List<Text> = ["old.example.net"],
+}
+
+pub fn add_joint_block(plan: BlockPlan = BlockPlan {}) -> Joint {
+  (north, south) = (add_holder(plan.north_name), add_holder(plan.south_name))
+  contacts = plan.north_contacts.map(email => listed(north, email))
+    + plan.south_contacts.map(email => listed(south, email))
+  added = register(plan.prefix, contacts, plan.routes, plan.name_servers)
+  Joint { north, south, path: path_of(added) }
+}
+
+data NewProposal is Json { routes: List<RouteJson>?, name_servers: List<Text>? }
+
+// A list that's none is left out of the request.
+pub fn Joint.send_proposal(
+  self,
+  holder: Holder,
+  routes: List<RouteJson>? = none,
+  name_servers: List<Text>? = none,
+) -> Reply {
+  holder.client.post("{@path}/proposals", json.encode(NewProposal { routes, name_servers }))
 }
 
 // Proposes that the block have just this name server.
 pub fn Joint.try_propose(self, holder: Holder, server: Str) -> Reply {
-  holder.client.post("{@path}/proposals", json.object().put("name_servers", [server]).finish())
+  @send_proposal(holder, name_servers: [server])
 }
 
 // Has north propose that, and returns the proposal's id.

@@ -4,8 +4,8 @@ import server/access_test { Customer }
 import server/scenarios { TestClient, anonymous, becomes_true, checkpoint, wait }
 import server/two_worlds
 import ./desk {
-  Joint, Listed, add_holder, add_joint_block, ann, bo, code_for, cy, listed, notices_mailed,
-  operator, status_of, test_keys, with_server,
+  BlockPlan, Joint, Listed, add_holder, add_joint_block, ann, bo, code_for, cy, listed,
+  notices_mailed, operator, route, status_of, test_keys, with_server,
 }
 
 with scenarios
@@ -157,16 +157,17 @@ test "whatever fails, a last approval that's sent again applies once, and everyo
 
 // Each customer is two holders, with a block that has a pending proposal and a rejected one.
 fn set_up_customer(name: Str) -> Customer {
-  (first, second, since) = (add_holder("{name} one"), add_holder("{name} two"), checkpoint())
-  email = "{name}@one.example"
-  added = desk.register("10.{first.id}.0.0/16", [
-    listed(first, email),
-    listed(second, "{name}@two.example"),
-  ])
-  joint = Joint { north: first, south: second, path: "/blocks/{added.int_at("id")}" }
-  route =
-    json.object().put("asn", 64500).put("prefix", "10.{first.id}.0.0/16").put("max_length", 24)
-  _ = joint.north.client.post("{joint.path}/proposals", "\{\"routes\":[{route.finish()}]}")
+  (email, since) = ("{name}@one.example", checkpoint())
+  prefix = "10.{operator().get("/blocks").int_at("items.size")}.0.0/16"
+  joint = add_joint_block(BlockPlan {
+    prefix,
+    north_name: "{name} one",
+    north_contacts: [email],
+    south_name: "{name} two",
+    south_contacts: ["{name}@two.example"],
+  })
+
+  _ = joint.send_proposal(joint.north, [route(64500, prefix, 24)])
   _ = joint.propose("ns1.{name}.example")
   _ = desk.reject(since, joint.propose("ns2.{name}.example"), email)
   Customer { people: [joint.north.client, joint.south.client] }

@@ -2,7 +2,8 @@ import json
 import keys { KeyChecks }
 import server/scenarios { anonymous, checkpoint, wait }
 import ./desk {
-  add_holder, add_joint_block, ann, bo, codes_mailed, cy, operator, refusal, test_keys, with_server,
+  BlockPlan, add_holder, add_joint_block, ann, bo, codes_mailed, cy, operator, refusal, route,
+  test_keys, with_server,
 }
 
 with scenarios
@@ -11,8 +12,7 @@ with Keys, KeyChecks = test_keys()
 test "a proposal records the version and the contacts, and changes nothing yet" {
   with_server(() => {
     joint = add_joint_block()
-    body = `{"routes":[{"asn":64500,"prefix":"192.0.2.0/24","max_length":25}]}`
-    made = joint.south.client.post("{joint.path}/proposals", body)
+    made = joint.send_proposal(joint.south, [route(64500, "192.0.2.0/24", 25)])
     expect made.status() == 201 and made.text_at("status") == "pending"
     expect made.int_at("version") == 1 and made.int_at("proposer_id") == joint.south.id
     expect made.json_at("asked") == "[1,2,3]" and made.json_at("approved") == "[]"
@@ -46,77 +46,63 @@ test "a proposal has to fit the block, and change something" {
   with_server(() => {
     joint = add_joint_block()
     (north, path) = (joint.north.client, "{joint.path}/proposals")
-    outside = `{"routes":[{"asn":1,"prefix":"192.0.0.0/16"}]}`
-    expect refusal(north.post(path, outside)) == "400 outside_block"
-    expect north.post(path, `{"routes":[{"asn":4294967296,"prefix":"192.0.2.0/24"}]}`).status()
-      == 400
+    outside = joint.send_proposal(joint.north, [route(1, "192.0.0.0/16")])
+    expect refusal(outside) == "400 outside_block"
+    expect joint.send_proposal(joint.north, [route(4294967296, "192.0.2.0/24")]).status() == 400
     expect north.post(path, `{"name_servers":null}`).status() == 400
     expect refusal(north.post(path, `{}`)) == "409 no_change"
     expect refusal(joint.try_propose(joint.north, "OLD.example.net")) == "409 no_change"
   })
 }
 
-// `extra` is more of the route's JSON.
-fn route(asn: Int, extra: Str = "") -> Text {
-  "\{\"asn\":{asn},\"prefix\":\"203.0.113.0/24\"{extra}}"
-}
+const prefix: Str = "203.0.113.0/24"
 
-fn routes(listed: [Text]) -> Text { "\{\"routes\":[{listed.join(",")}]}" }
-
-// North and south hold it, and it has two routes and two name servers.
-fn add_routed_block() -> desk.Joint {
-  (north, south) = (add_holder("north"), add_holder("south"))
-  contacts: List<desk.Listed> = [desk.listed(north, ann), desk.listed(south, bo)]
-  added = operator().post(
-    "/blocks",
-    """
-      \{"prefix":"203.0.113.0/24","contacts":{json.encode(contacts)},
-       "routes":[{route(64500)},{route(64501)}],"name_servers":["a.example","b.example"]}
-      """,
-  )
-  desk.Joint { north, south, path: "/blocks/{added.int_at("id")}" }
+const routed = BlockPlan {
+  prefix,
+  routes: [route(64500, prefix), route(64501, prefix)],
+  name_servers: ["a.example", "b.example"],
 }
 
 test "a new order, a repeated route or a max_length that adds nothing is no change" {
   with_server(() => {
-    (joint, since) = (add_routed_block(), checkpoint())
-    (north, path) = (joint.north.client, "{joint.path}/proposals")
-    for body in [
-      routes([route(64501), route(64500)]),
-      routes([route(64500), route(64501), route(64500)]),
-      routes([route(64500, `,"max_length":24`), route(64501, `,"max_length":24`)]),
-      Text(`{"name_servers":["b.example","a.example"]}`),
+    (joint, since) = (add_joint_block(routed), checkpoint())
+    (north, first, second) = (joint.north, route(64500, prefix), route(64501, prefix))
+    for reply in [
+      joint.send_proposal(north, [second, first]),
+      joint.send_proposal(north, [first, second, first]),
+      joint.send_proposal(north, [route(64500, prefix, 24), route(64501, prefix, 24)]),
+      joint.send_proposal(north, name_servers: ["b.example", "a.example"]),
     ] {
-      reply = north.post(path, body)
       expect reply.status() == 409 and reply.text_at("code") == "no_change"
     }
 
-    expect refusal(north.post(path, `{"name_servers":["a.example","b.example","a.example"]}`))
-      == "400 listed_twice"
+    twice = joint.send_proposal(north, name_servers: ["a.example", "b.example", "a.example"])
+    expect refusal(twice) == "400 listed_twice"
     wait(30s)
     expect since.outgoing_calls("MAIL").is_empty()
 
-    longer = routes([route(64500, `,"max_length":25`), route(64501, `,"max_length":25`)])
-    expect north.post(path, longer).status() == 201
+    longer = joint.send_proposal(north, [route(64500, prefix, 25), route(64501, prefix, 25)])
+    expect longer.status() == 201
   })
 }
 
 test "a holder's pending proposal in another order is the same one, and lists are kept as given" {
   with_server(() => {
-    joint = add_routed_block()
-    (north, path) = (joint.north.client, "{joint.path}/proposals")
-    first = north.post(path, `{"name_servers":["c.example","d.example"]}`)
-    reversed = `{"name_servers":["d.example","c.example"]}`
-    expect north.post(path, reversed).body == first.body
+    joint = add_joint_block(routed)
+    (north, south) = (joint.north, joint.south)
+    first = joint.send_proposal(north, name_servers: ["c.example", "d.example"])
+    reversed: List<Text> = ["d.example", "c.example"]
+    expect joint.send_proposal(north, name_servers: reversed).body == first.body
 
-    other = joint.south.client.post(path, reversed)
+    other = joint.send_proposal(south, name_servers: reversed)
     expect other.status() == 201 and other.int_at("id") != first.int_at("id")
     expect other.json_at("records.name_servers") == `["d.example","c.example"]`
 
-    wordy = [route(64502, `,"max_length":24`), route(64500), route(64500)]
-    made = north.post(path, routes(wordy))
-    expect made.json_at("records.routes") == "[{wordy.join(",")}]"
-    expect north.post(path, routes([route(64500), route(64502)])).body == made.body
+    wordy = [route(64502, prefix, 24), route(64500, prefix), route(64500, prefix)]
+    made = joint.send_proposal(north, wordy)
+    expect made.json_at("records.routes") == json.encode(wordy)
+    again = joint.send_proposal(north, [route(64500, prefix), route(64502, prefix)])
+    expect again.body == made.body
   })
 }
 

@@ -8,8 +8,8 @@ import server/scenarios {
   Checkpoint, Reply, anonymous, checkpoint, last_as_reply, move_clock, wait,
 }
 import ./desk {
-  Joint, add_holder, ann, ask_for_code, bo, code_for, codes_mailed, listed, operator, test_keys,
-  with_server,
+  BlockPlan, Joint, add_holder, add_joint_block, ann, ask_for_code, bo, code_for, codes_mailed,
+  listed, operator, route, test_keys, with_server,
 }
 
 with scenarios
@@ -97,25 +97,16 @@ const new_code: Str = "Mail me a new code"
 const cy: Str = "cy@north.example"
 const stranger: Str = "eve@east.example"
 
-fn route(asn: Int, max_length: Int? = none) -> Text {
-  json.object()
-    .put("asn", asn)
-    .put("prefix", "203.0.113.0/24")
-    .put("max_length", max_length)
-    .finish()
-}
+const prefix: Str = "203.0.113.0/24"
 
-fn add_block(north_name: Str = "North", asns: [Int] = [64500, 64501]) -> Joint {
-  (north, south) = (add_holder(north_name), add_holder("South"))
-  contacts = json.encode([listed(north, ann), listed(north, cy), listed(south, bo)])
-  added = operator().post(
-    "/blocks",
-    """
-      \{"prefix": "203.0.113.0/24", "contacts": {contacts},
-        "routes": [{asns.map(asn => route(asn)).join(",")}], "name_servers": ["a.example", "b.example"]}
-      """,
-  )
-  Joint { north, south, path: "/blocks/{added.int_at("id")}" }
+const reviewed = BlockPlan {
+  prefix,
+  north_name: "North",
+  north_contacts: [ann, cy],
+  south_name: "South",
+  south_contacts: [bo],
+  routes: [route(64500, prefix), route(64501, prefix)],
+  name_servers: ["a.example", "b.example"],
 }
 
 fn last_letter(since: Checkpoint, id: Int, email: Str) -> Text {
@@ -133,7 +124,7 @@ fn mailed_difference(since: Checkpoint, id: Int, email: Str) -> List<Text> {
 
 test "a code mail has a link with no code or address in it" {
   with_server(() => {
-    (joint, since) = (add_block(), checkpoint())
+    (joint, since) = (add_joint_block(reviewed), checkpoint())
     id = joint.propose("c.example")
     expect last_letter(since, id, bo).words().filter(word => word.contains("/review"))
       == ["https://desk.registry.example/proposals/{id}/review"]
@@ -142,7 +133,7 @@ test "a code mail has a link with no code or address in it" {
 
 test "the link opens the same form for any number, and a query changes nothing" {
   with_server(() => {
-    (joint, since) = (add_block(), checkpoint())
+    (joint, since) = (add_joint_block(reviewed), checkpoint())
     id = joint.propose("c.example")
     (real, unknown) = (anonymous().get(link(id)), anonymous().get(link(999999)))
     expect real.status() == 200 and unknown.status() == 200
@@ -163,7 +154,7 @@ test "the link opens the same form for any number, and a query changes nothing" 
 
 test "the form mails a contact up to five codes an hour, and says the same to anyone" {
   with_server(() => {
-    (joint, since) = (add_block(), checkpoint())
+    (joint, since) = (add_joint_block(reviewed), checkpoint())
     id = joint.propose("c.example")
     _ = code_for(since, id, ann)
     first = fill_in(id, " Ann@North.example ").press(id, new_code)
@@ -198,7 +189,7 @@ test "a malformed address gets 400 and the form again, which keeps it as text" {
 
 test "a page can't be cached or framed, and needs no script, cookie or other file" {
   with_server(() => {
-    (joint, since) = (add_block(), checkpoint())
+    (joint, since) = (add_joint_block(reviewed), checkpoint())
     id = joint.propose("c.example")
     (right, wrong) = (fill_in(id, ann, code_for(since, id, ann)), fill_in(id, ann, "wrong"))
     for reply in [
@@ -223,10 +214,9 @@ test "a page can't be cached or framed, and needs no script, cookie or other fil
 
 test "the review and the mail give just what would be removed and added" {
   with_server(() => {
-    (joint, since) = (add_block(), checkpoint())
-    routes = [route(64502), route(64500, 24), route(64502)].join(",")
-    body = "\{\"routes\": [{routes}], \"name_servers\": [\"b.example\", \"c.example\"]}"
-    id = joint.north.client.post("{joint.path}/proposals", body).int_at("id")
+    (joint, since) = (add_joint_block(reviewed), checkpoint())
+    routes = [route(64502, prefix), route(64500, prefix, 24), route(64502, prefix)]
+    id = joint.send_proposal(joint.north, routes, ["b.example", "c.example"]).int_at("id")
     page = look(since, id, bo)
     expect page.status == 200 and page.difference() == mailed_difference(since, id, bo)
     expect page.lines[1..].join("\n").starts_with("""
@@ -257,10 +247,11 @@ test "the review and the mail give just what would be removed and added" {
 
 test "a new max_length is one route removed and one added, and a new order is nothing" {
   with_server(() => {
-    (joint, since) = (add_block(), checkpoint())
-    (body, expected) = each(
+    (joint, since) = (add_joint_block(reviewed), checkpoint())
+    (routes, servers, expected) = each<(List<desk.RouteJson>?, List<Text>?, Text)>(
       (
-        "\{\"routes\": [{route(64500)}, {route(64501, 25)}]}",
+        [route(64500, prefix), route(64501, prefix, 25)],
+        none,
         """
           Would be removed
           AS64501 may announce 203.0.113.0/24
@@ -269,7 +260,8 @@ test "a new max_length is one route removed and one added, and a new order is no
           """,
       ),
       (
-        Text(`{"name_servers": ["b.example", "a.example", "c.example"]}`),
+        none,
+        ["b.example", "a.example", "c.example"],
         """
           Nothing would be removed.
           Would be added
@@ -278,7 +270,7 @@ test "a new max_length is one route removed and one added, and a new order is no
       ),
     )
 
-    id = joint.south.client.post("{joint.path}/proposals", body).int_at("id")
+    id = joint.send_proposal(joint.south, routes, servers).int_at("id")
     page = look(since, id, ann)
     expect page.says("Proposed by South") and page.difference().join("\n") == expected
     expect mailed_difference(since, id, ann) == page.difference()
@@ -287,10 +279,11 @@ test "a new max_length is one route removed and one added, and a new order is no
 
 test "a name is shown as text, and one route that's dropped from 200 stands alone" {
   with_server(() => {
-    (name, asns) = (`<b>North</b> & "Co"`, List.filled_by(200, n => 64501 + n))
-    (joint, since) = (add_block(name, asns), checkpoint())
-    routes = asns.filter(asn => asn != 64617).reversed().map(asn => route(asn)).join(",")
-    id = joint.north.client.post("{joint.path}/proposals", "\{\"routes\": [{routes}]}").int_at("id")
+    (name, routes) = (`<b>North</b> & "Co"`, List.filled_by(200, n => route(64501 + n, prefix)))
+    joint = add_joint_block(BlockPlan { ..reviewed, north_name: name, routes })
+    since = checkpoint()
+    kept = routes.filter(one => one.asn != 64617).reversed()
+    id = joint.send_proposal(joint.north, kept).int_at("id")
     page = look(since, id, bo)
     expect page.says("Proposed by {name} on") and page.counts() == ["{name} 0 of 2", "South 0 of 1"]
     expect page.difference()
@@ -301,7 +294,7 @@ test "a name is shown as text, and one route that's dropped from 200 stands alon
 
 test "a review counts each holder's approvals, gives no address away, and answers nothing" {
   with_server(() => {
-    (joint, since) = (add_block(), checkpoint())
+    (joint, since) = (add_joint_block(reviewed), checkpoint())
     id = joint.propose("c.example")
     expect desk.approve(since, id, cy).status() == 200
     reply = fill_in(id, ann, code_for(since, id, ann)).send(id, show)
@@ -315,7 +308,7 @@ test "a review counts each holder's approvals, gives no address away, and answer
 
 test "any mistake but a malformed address gets 403 and the same form" {
   with_server(() => {
-    (joint, since) = (add_block(), checkpoint())
+    (joint, since) = (add_joint_block(reviewed), checkpoint())
     (id, other) = (joint.propose("c.example"), joint.propose("d.example"))
     code = code_for(since, id, ann)
     first = fill_in(id, ann, "k7qm-2x9d-ht4b").send(id, show)
@@ -341,7 +334,7 @@ test "any mistake but a malformed address gets 403 and the same form" {
 
 test "the review of a proposal that has ended has just its prefix and how it ended" {
   with_server(() => {
-    (joint, since) = (add_block(), checkpoint())
+    (joint, since) = (add_joint_block(reviewed), checkpoint())
     id = joint.propose("c.example")
     _ = code_for(since, id, ann)
     ending = each("has applied", "was rejected", "has lapsed")
@@ -362,7 +355,7 @@ test "the review of a proposal that has ended has just its prefix and how it end
 
 test "contacts approve by page or by JSON, and the last one is told that the change has applied" {
   with_server(() => {
-    (joint, since) = (add_block(), checkpoint())
+    (joint, since) = (add_joint_block(reviewed), checkpoint())
     id = joint.propose("c.example")
     opened = look(since, id, ann)
     expect opened.counts() == ["North 0 of 2", "South 0 of 1"]
@@ -397,7 +390,7 @@ test "contacts approve by page or by JSON, and the last one is told that the cha
 
 test "an open review is no good once the contact's address has changed" {
   with_server(() => {
-    (joint, since) = (add_block(), checkpoint())
+    (joint, since) = (add_joint_block(reviewed), checkpoint())
     id = joint.propose("c.example")
     (opened, old_code) = (look(since, id, ann).press(id, "Approve"), code_for(since, id, ann))
     moved = "ann@new.example"
@@ -420,7 +413,7 @@ test "an open review is no good once the contact's address has changed" {
 
 test "an answer from an open review gets 409 once the block has been delegated anew" {
   with_server(() => {
-    (joint, since) = (add_block(), checkpoint())
+    (joint, since) = (add_joint_block(reviewed), checkpoint())
     id = joint.propose("c.example")
     for email in [ann, cy] { expect desk.approve(since, id, email).status() == 200 }
     (opened, before) = (look(since, id, bo), operator().get(joint.path))
@@ -437,7 +430,7 @@ test "an answer from an open review gets 409 once the block has been delegated a
 
 test "a contact who was listed later isn't counted, and can only reject" {
   with_server(() => {
-    (joint, since) = (add_block(), checkpoint())
+    (joint, since) = (add_joint_block(reviewed), checkpoint())
     (id, di) = (joint.propose("c.example"), "di@south.example")
     anns = look(since, id, ann)
     listing = json.encode(listed(joint.south, di))
@@ -464,7 +457,7 @@ test "a contact who was listed later isn't counted, and can only reject" {
 test "when an answer races with a new address, its page tells the truth" {
   set_time_limit(5m)
   with_server(() => {
-    (joint, since) = (add_block(), checkpoint())
+    (joint, since) = (add_joint_block(reviewed), checkpoint())
     id = joint.propose("c.example")
     opened = look(since, id, ann)
     (page, moved) = simulate(
@@ -486,7 +479,7 @@ test "when an answer races with a new address, its page tells the truth" {
 test "each form counts toward the same 600 answers a minute, and opening the link doesn't" {
   set_time_limit(2m)
   with_server(() => {
-    (joint, since) = (add_block(), checkpoint())
+    (joint, since) = (add_joint_block(reviewed), checkpoint())
     id = joint.propose("c.example")
     opened = look(since, id, ann)
     wait(2m)
@@ -515,7 +508,7 @@ test "each form counts toward the same 600 answers a minute, and opening the lin
 
 test "a form that can't be read gets 400 and the form, and its code isn't logged" {
   with_server(() => {
-    (joint, since) = (add_block(), checkpoint())
+    (joint, since) = (add_joint_block(reviewed), checkpoint())
     id = joint.propose("c.example")
     code = code_for(since, id, ann)
     for fields in [
@@ -536,7 +529,7 @@ test "a form that can't be read gets 400 and the form, and its code isn't logged
 
 test "an answer that the database fails to save gets a page that says to send it again" {
   with_server(() => {
-    (joint, since) = (add_block(), checkpoint())
+    (joint, since) = (add_joint_block(reviewed), checkpoint())
     id = joint.propose("c.example")
     opened = look(since, id, ann)
     with Db = test_db.of_scene() {

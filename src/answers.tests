@@ -1,8 +1,8 @@
 import keys { KeyChecks }
 import server/scenarios { anonymous, becomes_true, checkpoint, move_clock, wait }
 import ./desk {
-  add_holder, add_joint_block, ann, ask_for_code, bo, code_for, codes_mailed, cy, operator, refusal,
-  status_of, test_keys, with_server,
+  add_holder, add_joint_block, ann, ask_for_code, bo, code_for, codes_mailed, cy, eve, operator,
+  refusal, status_of, test_keys, with_server,
 }
 
 with scenarios
@@ -41,7 +41,7 @@ test "a code is only good for its own contact and proposal" {
       expect refusal(desk.answer(verb, other, ann, code)) == "403 bad_code"
       expect refusal(desk.answer(verb, 99, ann, code)) == "403 bad_code"
       expect refusal(desk.answer(verb, id, bo, code)) == "403 bad_code"
-      expect refusal(desk.answer(verb, id, "eve@east.example", code)) == "403 bad_code"
+      expect refusal(desk.answer(verb, id, eve, code)) == "403 bad_code"
       expect refusal(desk.answer(verb, id, ann, "")) == "403 bad_code"
       expect refusal(desk.answer(verb, id, ann, "k7qm-2x9d-ht4b")) == "403 bad_code"
     }
@@ -91,7 +91,7 @@ test "a code lasts for three days, and a contact can ask for another" {
     expect refusal(desk.approve(since, id, bo)) == "403 bad_code"
 
     later = checkpoint()
-    expect ask_for_code(id, "eve@east.example") == 204 and ask_for_code(id, bo) == 204
+    expect ask_for_code(id, eve) == 204 and ask_for_code(id, bo) == 204
     expect desk.approve(later, id, bo).status() == 200
     expect later.outgoing_calls("MAIL").size == 1
   })
@@ -123,7 +123,6 @@ test "a stranger can't fill a contact's inbox, or end their code" {
 test "someone who's a contact of two blocks answers for each with its own code" {
   with_server(() => {
     (joint, east, since) = (add_joint_block(), add_holder("east"), checkpoint())
-    eve = "eve@east.example"
     added = desk.register("192.0.3.0/24", [desk.listed(east, eve), desk.listed(joint.north, ann)])
     other = desk.Joint { north: joint.north, south: east, path: desk.path_of(added) }
     (id, other_id) = (joint.propose("a.example.net"), other.propose("b.example.net"))
@@ -153,7 +152,7 @@ test "one client address can send 600 answers or requests for a code a minute" {
     for _ in 0..200 {
       expect desk.answer("approve", id, ann, "wrong").status() == 403
       expect desk.answer("reject", id, ann, "wrong").status() == 403
-      expect ask_for_code(id, "eve@east.example") == 204
+      expect ask_for_code(id, eve) == 204
     }
 
     for verb in ["approve", "reject"] { expect desk.answer(verb, id, ann, code).status() == 429 }

@@ -6,8 +6,9 @@ import server/scenarios {
   Checkpoint, Reply, anonymous, becomes_true, checkpoint, last_as_reply, set_peer, wait,
 }
 import ./desk {
-  BlockPlan, Joint, Listed, add_holder, add_joint_block, ann, bo, code_for, codes_mailed, correct,
-  cy, listed, operator, refusal, route, status_of, test_keys, with_server,
+  BlockPlan, Joint, Listed, add_east_and_west, add_holder, add_joint_block, add_north_and_south,
+  ann, bo, code_for, codes_mailed, correct, cy, di, eve, listed, operator, refusal, route,
+  status_of, test_keys, with_server,
 }
 import ./edits { ContactEdit, addresses_of, delegate_from, send_edit }
 
@@ -61,19 +62,11 @@ test "a block's first routes have to be inside it" {
   })
 }
 
-fn two_contacts() -> List<Listed> {
-  [listed(add_holder("north"), ann), listed(add_holder("south"), bo)]
-}
-
 fn count_blocks() -> Int { operator().get("/blocks").int_at("items.size") }
 
 test "a block that contains a registered one or lies inside it is refused, whoever would hold it" {
   with_server(() => {
-    ours = two_contacts()
-    theirs: List<Listed> = [
-      listed(add_holder("east"), "eve@east.example"),
-      listed(add_holder("west"), "wes@west.example"),
-    ]
+    (ours, theirs) = (add_north_and_south(), add_east_and_west())
     expect desk.register("198.51.100.0/24", ours).status() == 201
     for contacts in [theirs, ours] {
       for prefix in ["198.51.100.0/23", "198.51.100.128/25", "0.0.0.0/0"] {
@@ -106,7 +99,7 @@ fn net(text: Str) -> Net { addr.parse_net(text) else panic("not a network") }
 test "in any order, a block is registered just if it shares no address with an earlier one" {
   set_time_limit(2m)
   with_server(() => {
-    (contacts, first) = (two_contacts(), each(0..prefixes.size))
+    (contacts, first) = (add_north_and_south(), each(0..prefixes.size))
     var registered = List<Net>()
     for prefix in prefixes[first..] + prefixes.reversed() {
       reply = desk.register(prefix, contacts)
@@ -129,7 +122,7 @@ test "in any order, a block is registered just if it shares no address with an e
 test "of two overlapping blocks that are registered at once, just one is saved" {
   set_time_limit(2m)
   with_server(() => {
-    (contacts, rivals) = (two_contacts(), ["2001:db8::/32", "2001:db8:1::/48"])
+    (contacts, rivals) = (add_north_and_south(), ["2001:db8::/32", "2001:db8:1::/48"])
     replies =
       simulate(only: [], () => tasks.map_index(2, at => desk.register(rivals[at], contacts)))
     expect replies.map(reply => reply.status()).sorted() == [201, 409]
@@ -174,8 +167,6 @@ test "blocks that overlapped before that was refused keep working, and no new on
   })
 }
 
-const di: Str = "di@north.example"
-
 test "a proposal lapses when the block is delegated anew, and a former holder loses the block" {
   with_server(() => {
     (joint, east, since) = (add_joint_block(), add_holder("east"), checkpoint())
@@ -183,7 +174,7 @@ test "a proposal lapses when the block is delegated anew, and a former holder lo
     for email in [ann, cy] { expect desk.approve(since, id, email).status() == 200 }
     _ = code_for(since, id, bo)
 
-    contacts: List<Listed> = [listed(joint.south, bo), listed(east, "eve@east.example")]
+    contacts: List<Listed> = [listed(joint.south, bo), listed(east, eve)]
     expect joint.delegate(1, contacts).int_at("version") == 2
     expect refusal(desk.approve(since, id, bo)) == "409 lapsed"
     expect joint.name_server() == "old.example.net"
@@ -194,7 +185,7 @@ test "a proposal lapses when the block is delegated anew, and a former holder lo
     expect refusal(joint.delegate(1, contacts)) == "409 stale_version"
     expect refusal(joint.delegate(2, [listed(joint.south, bo)])) == "400 holder_count"
     expect desk.approve(since, next, bo).text_at("status") == "pending"
-    expect desk.approve(since, next, "eve@east.example").text_at("status") == "applied"
+    expect desk.approve(since, next, eve).text_at("status") == "applied"
   })
 }
 
@@ -248,7 +239,7 @@ test "a contact who's added later isn't waited for, but can reject" {
     (joint, since) = (add_joint_block(), checkpoint())
     (id, other) = (joint.propose("a.example.net"), joint.propose("b.example.net"))
     for _ in 0..2 {
-      added = operator().post("{joint.path}/contacts", json.encode(listed(joint.north, di)))
+      added = joint.add_contact(joint.north, di)
       expect added.status() == 201 and operator().get(joint.path).int_at("contacts.size") == 4
     }
 
@@ -267,14 +258,14 @@ test "removing a contact lapses the proposals that asked them, and each holder k
     id = joint.propose("new.example.net")
     for email in [ann, bo] { expect desk.approve(since, id, email).status() == 200 }
 
-    later = operator().post("{joint.path}/contacts", json.encode(listed(joint.north, di)))
-    expect operator().delete("{joint.path}/contacts/{later.int_at("id")}").status() == 204
+    later = joint.add_contact(joint.north, di)
+    expect joint.remove_contact(later.int_at("id")).status() == 204
     expect status_of(id) == "pending"
 
-    expect operator().delete("{joint.path}/contacts/3").status() == 204
+    expect joint.remove_contact(3).status() == 204
     expect status_of(id) == "lapsed" and joint.name_server() == "old.example.net"
-    expect operator().delete("{joint.path}/contacts/3").status() == 404
-    expect refusal(operator().delete("{joint.path}/contacts/2")) == "409 last_contact"
+    expect joint.remove_contact(3).status() == 404
+    expect refusal(joint.remove_contact(2)) == "409 last_contact"
   })
 }
 
@@ -289,9 +280,8 @@ test "only operators change contacts, and never so that one mailbox answers for 
       == 403
 
     expect refusal(joint.move_contact(2, ann)) == "409 address_taken"
-    expect refusal(operator().post(path, json.encode(listed(joint.south, ann))))
-      == "409 address_taken"
-    expect refusal(operator().post(path, json.encode(listed(east, di)))) == "409 not_a_holder"
+    expect refusal(joint.add_contact(joint.south, ann)) == "409 address_taken"
+    expect refusal(joint.add_contact(east, di)) == "409 not_a_holder"
     expect joint.move_contact(9, di).status() == 404
     expect operator().delete("/blocks/9/contacts/2").status() == 404
   })
@@ -303,7 +293,7 @@ test "an address that couldn't be mailed in lower case is refused" {
     contacts: List<Listed> = [listed(joint.north, email), listed(joint.south, bo)]
     expect desk.register("10.0.0.0/8", contacts).status() == 400
     expect joint.delegate(1, contacts).status() == 400
-    expect operator().post("{joint.path}/contacts", json.encode(contacts[0])).status() == 400
+    expect joint.add_contact(joint.north, email).status() == 400
     expect joint.move_contact(1, email).status() == 400
   })
 }
@@ -413,10 +403,6 @@ const mistyped = BlockPlan {
   routes: [route(64500, "192.0.2.0/24")],
 }
 
-fn other_contacts() -> List<Listed> {
-  [listed(add_holder("east"), "eve@east.example"), listed(add_holder("west"), "wes@west.example")]
-}
-
 fn propose_route(joint: Joint, prefix: Str) -> Reply {
   joint.send_proposal(joint.north, [route(64501, prefix)])
 }
@@ -432,7 +418,7 @@ fn review_of(since: Checkpoint, id: Int, email: Str) -> Reply {
 
 test "a correction changes just the prefix and version, is mailed, and frees the addresses that it drops" {
   with_server(() => {
-    (joint, theirs, since) = (add_joint_block(mistyped), other_contacts(), checkpoint())
+    (joint, theirs, since) = (add_joint_block(mistyped), add_east_and_west(), checkpoint())
     expect refusal(desk.register("192.0.3.0/24", theirs)) == "409 overlaps"
 
     was = operator().get(joint.path).body
@@ -478,14 +464,18 @@ test "a correction can't leave out one of the block's routes, and can take in mo
     }
 
     expect correct(joint.path, "192.0.0.0/22").status() == 200
-    expect is_conflict(desk.register("192.0.1.0/24", other_contacts()), "overlaps", "192.0.0.0/22")
+    expect is_conflict(
+      desk.register("192.0.1.0/24", add_east_and_west()),
+      "overlaps",
+      "192.0.0.0/22",
+    )
   })
 }
 
 test "a correction can't take another block's addresses, which is said before a route that's outside" {
   with_server(() => {
     joint = add_joint_block(mistyped)
-    (was, other) = (operator().get(joint.path), desk.register("192.0.0.0/24", other_contacts()))
+    (was, other) = (operator().get(joint.path), desk.register("192.0.0.0/24", add_east_and_west()))
     expect refusal(correct(joint.path, "192.0.0.0/24")) == "409 prefix_taken"
     for prefix in ["192.0.0.0/22", "192.0.0.0/25"] {
       expect is_conflict(correct(joint.path, prefix), "overlaps", "192.0.0.0/24")
@@ -499,7 +489,7 @@ test "a correction can't take another block's addresses, which is said before a 
 
 test "a block with no routes can move to IPv6, and a correction can be repeated in any spelling" {
   with_server(() => {
-    (_, theirs) = (add_joint_block(mistyped), other_contacts())
+    (_, theirs) = (add_joint_block(mistyped), add_east_and_west())
     path = desk.path_of(desk.register("198.51.100.0/24", theirs, name_servers: ["b.example"]))
 
     first = correct(path, "2001:DB8:0:0::/48")
@@ -586,7 +576,7 @@ test "an approval doesn't count for another prefix, even a narrower one or the f
 test "a correction that's refused or gives the same prefix lapses nothing, and mails nobody" {
   with_server(() => {
     (joint, since) = (add_joint_block(), checkpoint())
-    expect desk.register("198.51.100.0/24", other_contacts()).status() == 201
+    expect desk.register("198.51.100.0/24", add_east_and_west()).status() == 201
     id = joint.propose("new.example.net")
     expect desk.approve(since, id, ann).status() == 200
     for email in [bo, cy] { _ = code_for(since, id, email) }
@@ -604,7 +594,7 @@ test "a correction that's refused or gives the same prefix lapses nothing, and m
 
 // This has the blocks of `overlapping_blocks`, and passes the contacts for another.
 fn with_overlapping_blocks(scene: fn(List<Listed>)) {
-  desk.with_upgraded_server(10, [overlapping_blocks], () => scene(other_contacts()))
+  desk.with_upgraded_server(10, [overlapping_blocks], () => scene(add_east_and_west()))
 }
 
 test "a block that overlaps another already can keep its prefix, and gets no new one that does" {
@@ -640,7 +630,7 @@ test "as blocks that overlapped are moved apart, in any order, each keeps its ad
 test "in any order, a block is corrected just if it would share no address with another" {
   set_time_limit(2m)
   with_server(() => {
-    contacts = two_contacts()
+    contacts = add_north_and_south()
     var held = ["10.0.0.0/9", "2001:db8::/65", "::ffff:10.0.0.0/104"].map(text => net(text))
     for prefix in held { expect desk.register("{prefix}", contacts).status() == 201 }
 
@@ -666,7 +656,7 @@ test "in any order, a block is corrected just if it would share no address with 
 test "a correction that races another, or a registration, for some addresses is told who won" {
   set_time_limit(5m)
   with_server(() => {
-    contacts = two_contacts()
+    contacts = add_north_and_south()
     for prefix in ["10.1.0.0/16", "10.2.0.0/16"] { _ = desk.register(prefix, contacts) }
 
     (ours, theirs) = ("2001:db8::/32", each("2001:db8::/32", "2001:db8:1::/48"))

@@ -7,7 +7,7 @@ import server/scenarios {
 }
 import server/test_db
 import ./block { Status }
-import ./desk { add_joint_block, ann, bo, code_for, cy, route, test_keys, with_server }
+import ./desk { add_joint_block, ann, bo, code_for, cy, di, ed, route, test_keys, with_server }
 
 with scenarios
 with Keys, KeyChecks = test_keys()
@@ -126,19 +126,15 @@ test "whichever route asks, and however a proposal stands, each code that's made
       :pending => {}
       :applied => for email in [ann, bo, cy] { _ = desk.approve(since, id, email) }
       :rejected => _ = desk.reject(since, id, bo)
-      :lapsed => _ = desk.operator().delete("{joint.path}/contacts/3")
+      :lapsed => _ = joint.remove_contact(3)
     }
 
     expect desk.status_of(id) == status.name
-    (added, moved) = ("di@north.example", "ed@south.example")
-    listing = json.encode(desk.listed(joint.north, added))
-    expect desk.operator().post("{joint.path}/contacts", listing).status() == 201
-    expect joint.move_contact(2, moved).status() == 204
+    expect joint.add_contact(joint.north, di).status() == 201
+    expect joint.move_contact(2, ed).status() == 204
     _ = joint.try_propose(joint.north, "new.example.net")
     for proposal_id in [id, 99] {
-      for email in [ann, bo, cy, added, moved] {
-        expect desk.ask_for_code(proposal_id, email) == 204
-      }
+      for email in [ann, bo, cy, di, ed] { expect desk.ask_for_code(proposal_id, email) == 204 }
     }
 
     wait(30s)
@@ -184,15 +180,10 @@ test "a proposal that gets 201 after five tries that queued nothing mails each c
 
 type Asking = proposal | new_contact | new_address | new_code
 
-const di: Str = "di@north.example"
-
 fn ask(joint: desk.Joint, asking: Asking) -> Int {
   match asking {
     :proposal => joint.try_propose(joint.north, "new.example.net").status()
-    :new_contact => {
-      listing = json.encode(desk.listed(joint.north, di))
-      desk.operator().post("{joint.path}/contacts", listing).status()
-    }
+    :new_contact => joint.add_contact(joint.north, di).status()
     :new_address => joint.move_contact(1, di).status()
     :new_code => desk.ask_for_code(1, ann)
   }

@@ -74,9 +74,23 @@ pub fn register(
 // The path of the block that a reply gives.
 pub fn path_of(block: Reply) -> Text { "/blocks/{block.int_at("id")}" }
 
+// Each person's domain says which holder they work for.
 pub const ann: Str = "ann@north.example"
 pub const bo: Str = "bo@south.example"
 pub const cy: Str = "cy@south.example"
+pub const di: Str = "di@north.example"
+pub const ed: Str = "ed@south.example"
+pub const eve: Str = "eve@east.example"
+pub const wes: Str = "wes@west.example"
+
+// Each of these adds two holders, and returns a contact for each.
+pub fn add_north_and_south() -> List<Listed> {
+  [listed(add_holder("north"), ann), listed(add_holder("south"), bo)]
+}
+
+pub fn add_east_and_west() -> List<Listed> {
+  [listed(add_holder("east"), eve), listed(add_holder("west"), wes)]
+}
 
 // A block that two holders share.
 pub data Joint { north: Holder, south: Holder, path: Text }

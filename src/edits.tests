@@ -1,10 +1,10 @@
 // Each way that an operator can change a block's contacts, for scenes that draw them.
 import server/scenarios { Reply }
-import ./desk { Joint, Listed, ann, bo, cy, listed, operator }
+import ./desk { Joint, Listed, ann, bo, cy, di, listed, operator }
 
 // A small world, so that addresses often leave and come back. A contact is picked by their place in
 // the block's list, and the last place is often empty.
-pub const mailboxes: List<Text> = [ann, bo, cy, "di@north.example"]
+pub const mailboxes: List<Text> = [ann, bo, cy, di]
 
 pub type Pick = Int where 0 <= it <= 3
 

@@ -1,11 +1,10 @@
-import json
 import tasks
 import server/access_test { Customer }
 import server/scenarios { TestClient, anonymous, becomes_true, checkpoint, wait }
 import server/two_worlds
 import ./desk {
-  BlockPlan, Joint, Listed, add_holder, add_joint_block, ann, bo, code_for, cy, listed,
-  notices_mailed, operator, route, status_of, test_keys, with_server,
+  BlockPlan, Joint, Listed, add_holder, add_joint_block, ann, bo, code_for, cy, di, ed, eve, listed,
+  notices_mailed, operator, route, status_of, test_keys, wes, with_server,
 }
 
 with scenarios
@@ -97,7 +96,7 @@ test "when the last approval races with something that would stop it, only one o
         () => match rival {
           :rejection => desk.reject(since, id, bo)
           :delegation => joint.delegate(1, contacts)
-          :new_address => joint.move_contact(3, "di@south.example")
+          :new_address => joint.move_contact(3, ed)
           :other_proposal => desk.approve(since, other, cy)
           :correction => desk.correct(joint.path, "2001:db8::/32")
         },
@@ -192,11 +191,10 @@ test "outsiders can't tell what a block's holders have proposed, even one who us
   set_time_limit(5m)
   two_worlds.run(with_server, worlds => {
     (joint, east) = (add_joint_block(), add_holder("east"))
-    eve = listed(east, "eve@east.example")
-    _ = desk.register("198.51.100.0/24", [listed(joint.south, bo), eve])
+    _ = desk.register("198.51.100.0/24", [listed(joint.south, bo), listed(east, eve)])
     _ = joint.propose("earlier.example.net")
     west = add_holder("west")
-    _ = joint.delegate(1, [listed(joint.north, ann), listed(west, "wes@west.example")])
+    _ = joint.delegate(1, [listed(joint.north, ann), listed(west, wes)])
     _ = worlds.secretly_either(
       owner: joint.north.client,
       outsiders: [joint.south.client, east.client, anonymous()],
@@ -219,12 +217,12 @@ test "outsiders can't tell who a block's contacts are, even by guessing right" {
   two_worlds.run(with_server, worlds => {
     (joint, east) = (add_joint_block(), add_holder("east"))
     id = joint.propose("new.example.net")
-    guess = "di@north.example"
+    guess = di
     _ = worlds.secretly_either(
       owner: joint.north.client,
       outsiders: [east.client, anonymous()],
       () => joint.move_contact(1, guess),
-      () => joint.move_contact(1, "ed@north.example"),
+      () => joint.move_contact(1, ed),
     )
 
     for verb in ["approve", "reject"] { _ = desk.answer(verb, id, guess, "k7qm-2x9d-ht4b") }
@@ -235,8 +233,6 @@ test "outsiders can't tell who a block's contacts are, even by guessing right" {
     }
 
     // This goes past the limit on a contact's codes.
-    for _ in 0..6 {
-      _ = anonymous().post("/proposals/{id}/codes", json.object().put("email", guess).finish())
-    }
+    for _ in 0..6 { _ = desk.ask_for_code(id, guess) }
   })
 }

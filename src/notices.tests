@@ -3,8 +3,8 @@ import server/scenarios {
   Checkpoint, becomes_true, checkpoint, consistently, kill, last_as_reply, set_peer, start, wait,
 }
 import ./desk {
-  Joint, add_holder, add_joint_block, ann, bo, code_for, correct, cy, listed, notices_mailed,
-  operator, removals_mailed, test_keys, with_server,
+  BlockPlan, Joint, add_holder, add_joint_block, ann, bo, code_for, correct, cy, di, listed,
+  notices_mailed, operator, removals_mailed, test_keys, wes, with_server,
 }
 import ./edits { ContactEdit, Pick, addresses_of, contacts_of, mailboxes, send_edit }
 
@@ -39,17 +39,16 @@ test "each contact is told once of a change that applied, even after an outage a
 test "a notice goes to a contact who wasn't asked, follows one who moves, and reaches one who's gone" {
   with_server(() => {
     (joint, since) = (add_joint_block(), checkpoint())
-    (di, moved) = ("di@north.example", "bo@elsewhere.example")
+    moved = "bo@elsewhere.example"
     id = joint.propose("new.example.net")
-    added = json.encode(desk.listed(joint.north, di))
-    expect desk.operator().post("{joint.path}/contacts", added).status() == 201
+    expect joint.add_contact(joint.north, di).status() == 201
     for email in [ann, bo] { expect desk.approve(since, id, email).status() == 200 }
     _ = code_for(since, id, cy)
 
     set_peer("smtp", :down)
     expect desk.approve(since, id, cy).text_at("status") == "applied"
     expect joint.move_contact(2, moved).status() == 204
-    expect desk.operator().delete("{joint.path}/contacts/3").status() == 204
+    expect joint.remove_contact(3).status() == 204
     wait(5s)
     set_peer("smtp", :ok)
     wait(2m)
@@ -165,20 +164,19 @@ test "a contact's old address is told once that it's been taken off, and nothing
 
 test "a contact who's removed or left out of a new delegation is told, even after a crash" {
   with_server(() => {
-    (north, south) = (add_holder("north"), add_holder("south"))
-    _ = desk.register("192.0.2.0/24", [listed(north, ann), listed(north, cy), listed(south, bo)])
-    (joint, since) = (Joint { north, south, path: "/blocks/1" }, checkpoint())
-    expect desk.refusal(operator().delete("/blocks/1/contacts/3")) == "409 last_contact"
+    joint = add_joint_block(BlockPlan { north_contacts: [ann, di], south_contacts: [bo] })
+    since = checkpoint()
+    expect desk.refusal(joint.remove_contact(3)) == "409 last_contact"
 
     set_peer("smtp", :down, optional: true)  // The kill may come before the first try.
-    expect operator().delete("/blocks/1/contacts/2").status() == 204
+    expect joint.remove_contact(2).status() == 204
     kill()
     set_peer("smtp", :ok)
     start([])
     wait(2m)
-    expect removals_mailed(since, cy).size == 1 and since.outgoing_calls("MAIL").size == 1
+    expect removals_mailed(since, di).size == 1 and since.outgoing_calls("MAIL").size == 1
 
-    contacts = [listed(add_holder("east"), ann), listed(add_holder("west"), "di@west.example")]
+    contacts = [listed(add_holder("east"), ann), listed(add_holder("west"), wes)]
     expect joint.delegate(1, contacts, replaces_contact_edits: 1).status() == 200
     wait(2m)
     expect removals_mailed(since, bo).size == 1 and since.outgoing_calls("MAIL").size == 2
@@ -215,7 +213,7 @@ test "whatever fails, an address is told just if it has been taken off" {
   with_server(() => {
     (joint, since) = (add_joint_block(), checkpoint())
     simulate(() => {
-      _ = joint.move_contact(1, "di@north.example")
+      _ = joint.move_contact(1, di)
       wait(1s)
     })
 
@@ -231,7 +229,7 @@ test "whatever fails, an address is told just if it has been taken off" {
 
 test "those who are listed at each correction are told of it, even after a crash and later edits" {
   with_server(() => {
-    (joint, since, di) = (add_joint_block(), checkpoint(), "di@north.example")
+    (joint, since) = (add_joint_block(), checkpoint())
     set_peer("smtp", :down, optional: true)
     expect correct(joint.path, "10.0.0.0/24").status() == 200
     expect joint.remove_contact(3).status() == 204

@@ -1,5 +1,4 @@
 import html
-import json
 import keys { KeyChecks }
 import tasks
 import server/db { Db }
@@ -8,8 +7,8 @@ import server/scenarios {
   Checkpoint, Reply, anonymous, checkpoint, last_as_reply, move_clock, wait,
 }
 import ./desk {
-  BlockPlan, Joint, add_holder, add_joint_block, ann, ask_for_code, bo, code_for, codes_mailed,
-  listed, operator, route, test_keys, with_server,
+  BlockPlan, Joint, add_holder, add_joint_block, ann, ask_for_code, bo, code_for, codes_mailed, di,
+  ed, eve, listed, operator, route, test_keys, with_server,
 }
 
 with scenarios
@@ -92,17 +91,14 @@ const show: Str = "Show the proposal"
 const new_code: Str = "Mail me a new code"
 
 // ## The block
-// ann and cy answer for North, and bo for South. Their ids are 1, 2 and 3.
-
-const cy: Str = "cy@north.example"
-const stranger: Str = "eve@east.example"
+// ann and di answer for North, and bo for South. Their ids are 1, 2 and 3. eve is a stranger.
 
 const prefix: Str = "203.0.113.0/24"
 
 const reviewed = BlockPlan {
   prefix,
   north_name: "North",
-  north_contacts: [ann, cy],
+  north_contacts: [ann, di],
   south_name: "South",
   south_contacts: [bo],
   routes: [route(64500, prefix), route(64501, prefix)],
@@ -163,7 +159,7 @@ test "the form mails a contact up to five codes an hour, and says the same to an
     expect codes_mailed(since, id, ann).size == 2
 
     for _ in 0..2 { expect ask_for_code(id, ann) == 204 }
-    for email in [stranger, ann, ann, ann] {
+    for email in [eve, ann, ann, ann] {
       page = fill_in(id, email).press(id, new_code)
       expect page.status == 200 and page.lines == first.lines
     }
@@ -296,12 +292,12 @@ test "a review counts each holder's approvals, gives no address away, and answer
   with_server(() => {
     (joint, since) = (add_joint_block(reviewed), checkpoint())
     id = joint.propose("c.example")
-    expect desk.approve(since, id, cy).status() == 200
+    expect desk.approve(since, id, di).status() == 200
     reply = fill_in(id, ann, code_for(since, id, ann)).send(id, show)
     expect read_page(reply).counts() == ["North 1 of 2", "South 0 of 1"]
     expect read_page(reply).says("Your approval isn't in yet")
-    expect not reply.contains(cy) and not reply.contains(bo)
-    expect look(since, id, cy).says("your approval is in")
+    expect not reply.contains(di) and not reply.contains(bo)
+    expect look(since, id, di).says("your approval is in")
     expect operator().get("/proposals/{id}").json_at("approved") == "[2]"
   })
 }
@@ -321,8 +317,8 @@ test "any mistake but a malformed address gets 403 and the same form" {
       expect reply.status() == 403 and reply.body == first.body
     }
 
-    outsider = fill_in(id, stranger, code).send(id, show)
-    expect outsider.status() == 403 and outsider.body.replace(stranger, ann) == first.body
+    outsider = fill_in(id, eve, code).send(id, show)
+    expect outsider.status() == 403 and outsider.body.replace(eve, ann) == first.body
     unknown = fill_in(999999, ann, code).send(999999, show)
     expect unknown.status() == 403 and unknown.body.replace("999999", "{id}") == first.body
 
@@ -339,7 +335,7 @@ test "the review of a proposal that has ended has just its prefix and how it end
     _ = code_for(since, id, ann)
     ending = each("has applied", "was rejected", "has lapsed")
     match ending {
-      "has applied" => for email in [ann, cy, bo] { _ = desk.approve(since, id, email) }
+      "has applied" => for email in [ann, di, bo] { _ = desk.approve(since, id, email) }
       "was rejected" => _ = desk.reject(since, id, bo)
       else => _ = operator().delete("{joint.path}/contacts/2")
     }
@@ -370,7 +366,7 @@ test "contacts approve by page or by JSON, and the last one is told that the cha
       expect page.says("your approval is in") and page.labels() == ["Reject"]
     }
 
-    expect desk.approve(since, id, cy).text_at("status") == "pending"
+    expect desk.approve(since, id, di).text_at("status") == "pending"
     last = look(since, id, bo).press(id, "Approve")
     expect last.status == 200 and last.says("the change has applied") and last.buttons.is_empty()
     expect joint.name_server() == "c.example"
@@ -380,9 +376,9 @@ test "contacts approve by page or by JSON, and the last one is told that the cha
     expect late.notice().starts_with("409 Your answer changed nothing") and late.says("has applied")
 
     wait(30s)
-    expect [ann, bo, cy].map(email => desk.notices_mailed(since, email).size) == [1, 1, 1]
+    expect [ann, bo, di].map(email => desk.notices_mailed(since, email).size) == [1, 1, 1]
     expect look(since, id, ann).says("has applied") and look(since, id, ann).buttons.is_empty()
-    for email in [ann, bo, cy] {
+    for email in [ann, bo, di] {
       expect since.places_reached(code_for(since, id, email)) == [:mail(email)]
     }
   })
@@ -415,9 +411,9 @@ test "an answer from an open review gets 409 once the block has been delegated a
   with_server(() => {
     (joint, since) = (add_joint_block(reviewed), checkpoint())
     id = joint.propose("c.example")
-    for email in [ann, cy] { expect desk.approve(since, id, email).status() == 200 }
+    for email in [ann, di] { expect desk.approve(since, id, email).status() == 200 }
     (opened, before) = (look(since, id, bo), operator().get(joint.path))
-    contacts = [listed(joint.north, ann), listed(joint.north, cy), listed(joint.south, bo)]
+    contacts = [listed(joint.north, ann), listed(joint.north, di), listed(joint.south, bo)]
     expect joint.delegate(1, contacts).status() == 200
 
     page = opened.press(id, each("Approve", "Reject"))
@@ -431,12 +427,11 @@ test "an answer from an open review gets 409 once the block has been delegated a
 test "a contact who was listed later isn't counted, and can only reject" {
   with_server(() => {
     (joint, since) = (add_joint_block(reviewed), checkpoint())
-    (id, di) = (joint.propose("c.example"), "di@south.example")
+    id = joint.propose("c.example")
     anns = look(since, id, ann)
-    listing = json.encode(listed(joint.south, di))
-    expect operator().post("{joint.path}/contacts", listing).status() == 201
+    expect joint.add_contact(joint.south, ed).status() == 201
 
-    opened = look(since, id, di)
+    opened = look(since, id, ed)
     expect opened.says("doesn't wait for your approval") and opened.labels() == ["Reject"]
     expect opened.counts() == ["North 0 of 2", "South 0 of 1"]
 
@@ -489,7 +484,7 @@ test "each form counts toward the same 600 answers a minute, and opening the lin
       expect desk.answer("approve", id, ann, "wrong").status() == 403
       expect anonymous().post(link(id), "email=nobody", :form).status() == 400
       for button in Button.all {
-        reply = anonymous().post(link(id), "email={stranger}&button={button.name}", :form)
+        reply = anonymous().post(link(id), "email={eve}&button={button.name}", :form)
         expect reply.status() == if button == :new_code { 200 } else { 403 }
       }
     }

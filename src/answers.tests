@@ -1,5 +1,5 @@
 import keys { KeyChecks }
-import server/scenarios { anonymous, becomes_true, checkpoint, move_clock, wait }
+import server/scenarios { becomes_true, checkpoint, move_clock, wait }
 import ./desk {
   add_holder, add_joint_block, ann, ask_for_code, bo, code_for, codes_mailed, cy, eve, operator,
   refusal, status_of, test_keys, with_server,

@@ -2,8 +2,7 @@ import keys { KeyChecks }
 import tasks
 import server/db { Db }
 import server/scenarios {
-  Behavior, Checkpoint, becomes_true, checkpoint, kill, last_as_reply, set_peer, set_peer_behavior,
-  start, wait,
+  Behavior, Checkpoint, checkpoint, kill, last_as_reply, set_peer, set_peer_behavior, start, wait,
 }
 import server/test_db
 import ./block { Status }

@@ -3,10 +3,8 @@
 import json { Json }
 import keys { FakeKeys }
 import sql
-import server/db { Schema }
 import server/scenarios {
-  Checkpoint, OutgoingCall, Reply, TestClient, anonymous, as_user, becomes_true, last_as_reply,
-  mail_relay_address,
+  Checkpoint, OutgoingCall, Reply, TestClient, anonymous, as_user, becomes_true, mail_relay_address,
 }
 import server/test_db
 import ./database

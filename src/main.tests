@@ -3,7 +3,7 @@ import server/access_test { Customer }
 import server/scenarios { TestClient, anonymous, becomes_true, checkpoint, wait }
 import server/two_worlds
 import ./desk {
-  BlockPlan, Joint, Listed, add_holder, add_joint_block, ann, bo, code_for, cy, di, ed, eve, listed,
+  BlockPlan, Listed, add_holder, add_joint_block, ann, bo, code_for, cy, di, ed, eve, listed,
   notices_mailed, operator, route, status_of, test_keys, wes, with_server,
 }
 

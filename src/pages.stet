@@ -4,7 +4,7 @@ import time
 import server/http
 import server/page
 import ./answers { Answer }
-import ./records { Records }
+import ./records
 import ./review { Approval, Pending, Review }
 
 const style: Html = embed "style.html"

@@ -7,8 +7,8 @@ import server/scenarios {
   Checkpoint, Reply, anonymous, checkpoint, last_as_reply, move_clock, wait,
 }
 import ./desk {
-  BlockPlan, Joint, add_holder, add_joint_block, ann, ask_for_code, bo, code_for, codes_mailed, di,
-  ed, eve, listed, operator, route, test_keys, with_server,
+  BlockPlan, add_joint_block, ann, ask_for_code, bo, code_for, codes_mailed, di, ed, eve, listed,
+  operator, route, test_keys, with_server,
 }
 
 with scenarios

@@ -141,12 +141,12 @@ const overlapping_blocks: Sql = """
   """
 
 test "blocks that overlapped before that was refused keep working, and no new one overlaps them" {
-  desk.with_upgraded_server(10, [overlapping_blocks], () => {
-    token = operator().post("/accounts/2/token", "").text_at("token")
-    (north, since) = (desk.with_token("north", token), checkpoint())
+  desk.with_upgraded_server(:before_overlap_checks, [overlapping_blocks], () => {
+    since = checkpoint()
     for block_id in 1..=3 {
-      expect revision(operator().get("/blocks/{block_id}")) == (1, 0)
-      id = north.post("/blocks/{block_id}/proposals", `{"name_servers":[]}`).int_at("id")
+      joint = desk.inserted_block(block_id)
+      expect revision(operator().get(joint.path)) == (1, 0)
+      id = joint.send_proposal(joint.north, name_servers: []).int_at("id")
       expect desk.approve(since, id, ann).text_at("status") == "pending"
       expect desk.approve(since, id, bo).text_at("status") == "applied"
     }
@@ -594,7 +594,11 @@ test "a correction that's refused or gives the same prefix lapses nothing, and m
 
 // This has the blocks of `overlapping_blocks`, and passes the contacts for another.
 fn with_overlapping_blocks(scene: fn(List<Listed>)) {
-  desk.with_upgraded_server(10, [overlapping_blocks], () => scene(add_east_and_west()))
+  desk.with_upgraded_server(
+    :before_overlap_checks,
+    [overlapping_blocks],
+    () => scene(add_east_and_west()),
+  )
 }
 
 test "a block that overlaps another already can keep its prefix, and gets no new one that does" {

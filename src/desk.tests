@@ -17,19 +17,24 @@ pub fn test_keys() -> FakeKeys {
   FakeKeys.with_keys([("DATABASE_URL", "".bytes), ("ADMIN_TOKEN", admin_token.bytes)])
 }
 
-pub fn with_server(scene: fn()) {
-  with_upgraded_server(database.Migrations.steps.size, [], scene)
+// Each release of the desk that a scene upgrades from, and how many of the migrations it had.
+pub table Release       | migrations: Int {
+  before_overlap_checks | 10
+  before_contact_edits  | 11
+  current               | database.Migrations.steps.size
 }
 
-// Starts on a database that has had only its first migrations, and has the rows of `inserts`.
-pub fn with_upgraded_server(migrations: Int, inserts: [Sql], scene: fn()) {
+pub fn with_server(scene: fn()) { with_upgraded_server(:current, [], scene) }
+
+// Starts on a database as `release` left it, with the rows of `inserts`.
+pub fn with_upgraded_server(release: Release, inserts: [Sql], scene: fn()) {
   settings = [
     "SMTP={mail_relay_address("smtp")}",
     "MAIL_FROM=desk@registry.example",
     "PUBLIC_URL=https://desk.registry.example",
   ]
 
-  steps = database.Migrations.steps[..migrations]
+  steps = database.Migrations.steps[..release.migrations]
   test_db.run(main.main, steps, settings: settings.map(line => line[..]), inserts: inserts, scene)
 }
 
@@ -43,7 +48,10 @@ pub data Holder { id: Int, name: Text, client: TestClient }
 
 pub fn add_holder(name: Str) -> Holder {
   body = json.object().put("name", name).put("role", "holder").finish()
-  id = operator().post("/accounts", body).int_at("id")
+  sign_in_holder(operator().post("/accounts", body).int_at("id"), name)
+}
+
+fn sign_in_holder(id: Int, name: Str) -> Holder {
   token = operator().post("/accounts/{id}/token", "").text_at("token")
   Holder { id, name, client: with_token(name, token) }
 }
@@ -110,6 +118,15 @@ pub fn add_joint_block(plan: BlockPlan = BlockPlan {}) -> Joint {
     + plan.south_contacts.map(email => listed(south, email))
   added = register(plan.prefix, contacts, plan.routes, plan.name_servers)
   Joint { north, south, path: path_of(added) }
+}
+
+// A block that a scene's `inserts` added, with north as account 2 and south as account 3.
+pub fn inserted_block(id: Int) -> Joint {
+  Joint {
+    north: sign_in_holder(2, "north"),
+    south: sign_in_holder(3, "south"),
+    path: "/blocks/{id}",
+  }
 }
 
 data NewProposal is Json { routes: List<RouteJson>?, name_servers: List<Text>? }

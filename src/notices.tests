@@ -128,10 +128,11 @@ const queued_notices: Sql = """
   """
 
 test "the notices that an earlier release queued go out, even to a contact who's then removed" {
-  desk.with_upgraded_server(11, [queued_notices], () => {
+  desk.with_upgraded_server(:before_contact_edits, [queued_notices], () => {
     (since, moved) = (checkpoint(), "bo@elsewhere.example")
-    expect operator().put("/blocks/1/contacts/2", "\{\"email\":\"{moved}\"}").status() == 204
-    expect operator().delete("/blocks/1/contacts/3").status() == 204
+    joint = desk.inserted_block(1)
+    expect joint.move_contact(2, moved).status() == 204
+    expect joint.remove_contact(3).status() == 204
     expect notices_mailed(since, ann).is_empty()
     wait(2m)
     expect [ann, moved, bo, cy].map(email => notices_mailed(since, email).size) == [1, 1, 0, 1]

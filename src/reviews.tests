@@ -337,7 +337,7 @@ test "the review of a proposal that has ended has just its prefix and how it end
     match ending {
       "has applied" => for email in [ann, di, bo] { _ = desk.approve(since, id, email) }
       "was rejected" => _ = desk.reject(since, id, bo)
-      else => _ = operator().delete("{joint.path}/contacts/2")
+      else => _ = joint.remove_contact(2)
     }
 
     page = look(since, id, ann)

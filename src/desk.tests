@@ -80,6 +80,13 @@ pub fn register(
 // The path of the block that a reply gives.
 pub fn path_of(block: Reply) -> Text { "/blocks/{block.int_at("id")}" }
 
+pub fn count_blocks() -> Int { operator().get("/blocks").int_at("items.size") }
+
+// The block's version and its count of edits.
+pub fn revision(seen: Reply) -> (Int, Int) {
+  (seen.int_at("version"), seen.int_at("contact_edits"))
+}
+
 // Each person's domain says which holder they work for.
 pub const ann: Str = "ann@north.example"
 pub const bo: Str = "bo@south.example"
@@ -185,6 +192,11 @@ pub fn correct(path: Str, prefix: Str) -> Reply {
 
 // The status and the error's code, as in "409 lapsed".
 pub fn refusal(reply: Reply) -> Text { "{reply.status()} {reply.text_at("code")}" }
+
+// Whether it's a 409 with this code, whose error ends with the prefix `named`.
+pub fn is_conflict(reply: Reply, code: Str, named: Str) -> Bool {
+  refusal(reply) == "409 {code}" and reply.text_at("error").ends_with(" {named}")
+}
 
 // The codes for this proposal that have been mailed to `email`, oldest first.
 pub fn codes_mailed(since: Checkpoint, id: Int, email: Str) -> List<Text> {

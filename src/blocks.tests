@@ -1,9 +1,9 @@
 // Registering a block, and who may see it. The other routes of blocks.stet have their scenes in
 // contacts.tests, delegations.tests, corrections.tests and overlaps.tests.
 import keys { KeyChecks }
-import server/scenarios { anonymous }
+import server/scenarios { anonymous, checkpoint, wait }
 import ./desk {
-  Listed, add_holder, add_joint_block, ann, bo, listed, operator, refusal, route, test_keys,
+  Listed, add_holder, add_joint_block, ann, bo, cy, listed, operator, refusal, route, test_keys,
   with_server,
 }
 
@@ -54,5 +54,45 @@ test "a block's first routes have to be inside it" {
   with_server(() => {
     expect refusal(desk.register("10.0.0.0/16", [], [route(1, "10.0.0.0/8")]))
       == "400 outside_block"
+  })
+}
+
+test "a bare address is a prefix of one address" {
+  with_server(() => {
+    (joint, since) = (add_joint_block(), checkpoint())
+    contacts = [listed(joint.north, ann), listed(joint.south, bo), listed(joint.south, cy)]
+    added = desk.register("198.51.100.7", contacts)
+    expect added.status() == 201 and added.text_at("prefix") == "198.51.100.7/32"
+    expect refusal(desk.register("198.51.100.7/32", contacts)) == "409 prefix_taken"
+    expect refusal(desk.register("192.0.2.9", contacts)) == "409 overlaps"
+
+    corrected = desk.correct(desk.path_of(added), "2001:db8::1")
+    expect corrected.status() == 200 and corrected.text_at("prefix") == "2001:db8::1/128"
+    expect corrected.int_at("version") == 2
+    wait(30s)
+    for email in [ann, bo, cy] {
+      expect desk.subjects_mailed(since, email)
+        == ["The block 198.51.100.7/32 is now 2001:db8::1/128"]
+    }
+  })
+}
+
+test "blocks are listed 100 at a time, in order of id" {
+  with_server(() => {
+    joint = add_joint_block()
+    contacts = [listed(joint.north, ann), listed(joint.south, bo)]
+    for n in 0..100 {
+      expect desk.register("10.{n}.0.0/16", contacts).status() == 201
+    }
+
+    for client in [operator(), joint.north.client] {
+      first = client.get("/blocks")
+      expect first.int_at("items.size") == 100
+      for at in 0..100 { expect first.int_at("items.{at}.id") == at + 1 }
+
+      rest = client.get("/blocks?after={first.text_at("next")}")
+      expect rest.int_at("items.size") == 1 and rest.int_at("items.0.id") == 101
+      expect not rest.body.contains(`"next"`)
+    }
   })
 }

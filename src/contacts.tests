@@ -27,6 +27,35 @@ test "a contact whose address changes has to confirm again at the new one" {
   })
 }
 
+test "listing a contact again as they are is no edit, and mails a code if they haven't approved" {
+  with_server(() => {
+    (joint, since) = (add_joint_block(), checkpoint())
+    id = joint.propose("new.example.net")
+    first_code = code_for(since, id, bo)
+    _ = code_for(since, id, cy)
+    expect desk.approve(since, id, ann).status() == 200
+
+    later = checkpoint()
+    expect joint.move_contact(1, ann).status() == 204
+    wait(30s)
+    expect later.outgoing_calls("MAIL").is_empty()
+
+    expect joint.move_contact(2, bo).status() == 204
+    wait(30s)
+    expect codes_mailed(later, id, bo).size == 1 and later.outgoing_calls("MAIL").size == 1
+
+    again = joint.add_contact(joint.south, cy)
+    expect again.status() == 201 and again.int_at("id") == 3
+    wait(30s)
+    expect codes_mailed(later, id, cy).size == 1 and later.outgoing_calls("MAIL").size == 2
+
+    expect operator().get(joint.path).int_at("contact_edits") == 0
+    expect operator().get("/proposals/{id}").json_at("approved") == "[1]"
+    expect desk.answer("approve", id, bo, first_code).status() == 200
+    expect operator().get("/proposals/{id}").json_at("approved") == "[1,2]"
+  })
+}
+
 test "an old code doesn't come back with its address, for the same contact or another" {
   with_server(() => {
     (joint, since) = (add_joint_block(), checkpoint())

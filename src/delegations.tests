@@ -1,4 +1,5 @@
 // Delegating a block anew.
+import json
 import keys { KeyChecks }
 import tasks
 import server/scenarios { Reply, checkpoint }
@@ -30,6 +31,27 @@ test "a proposal lapses when the block is delegated anew, and a former holder lo
     expect refusal(joint.delegate(2, [listed(joint.south, bo)])) == "400 holder_count"
     expect desk.approve(since, next, bo).text_at("status") == "pending"
     expect desk.approve(since, next, eve).text_at("status") == "applied"
+  })
+}
+
+test "a delegation is judged by its body, its holders, its version and then its count of edits" {
+  with_server(() => {
+    joint = add_joint_block()
+    (was, north) = (operator().get(joint.path).body, listed(joint.north, ann))
+    unknown = Listed { holder_id: 999999, email: bo }
+    expect refusal(joint.delegate(9, [north, unknown])) == "400 not_a_holder"
+    expect refusal(joint.delegate(9, [north])) == "409 stale_version"
+
+    contacts: List<Listed> = [north, listed(joint.south, bo), listed(joint.south, cy)]
+    expect refusal(joint.delegate(1, contacts, -1)) == "409 stale_contacts"
+    for count in [`1.5`, `"2"`, `null`] {
+      body = """
+        \{"replaces_version":1,"replaces_contact_edits":{count},"contacts":{json.encode(contacts)}}
+        """
+      expect operator().put("{joint.path}/delegation", body).status() == 400
+    }
+
+    expect operator().get(joint.path).body == was
   })
 }
 

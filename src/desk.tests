@@ -17,6 +17,14 @@ pub fn test_keys() -> FakeKeys {
   FakeKeys.with_keys([("DATABASE_URL", "".bytes), ("ADMIN_TOKEN", admin_token.bytes)])
 }
 
+pub fn mail_settings() -> List<Text> {
+  [
+    "SMTP={mail_relay_address("smtp")}",
+    "MAIL_FROM=desk@registry.example",
+    "PUBLIC_URL=https://desk.registry.example",
+  ]
+}
+
 // Each release of the desk that a scene upgrades from, and how many of the migrations it had.
 pub table Release       | migrations: Int {
   before_overlap_checks | 10
@@ -28,12 +36,7 @@ pub fn with_server(scene: fn()) { with_upgraded_server(:current, [], scene) }
 
 // Starts on a database as `release` left it, with the rows of `inserts`.
 pub fn with_upgraded_server(release: Release, inserts: [Sql], scene: fn()) {
-  settings = [
-    "SMTP={mail_relay_address("smtp")}",
-    "MAIL_FROM=desk@registry.example",
-    "PUBLIC_URL=https://desk.registry.example",
-  ]
-
+  settings = mail_settings()
   steps = database.Migrations.steps[..release.migrations]
   test_db.run(main.main, steps, settings: settings.map(line => line[..]), inserts: inserts, scene)
 }
@@ -210,6 +213,11 @@ pub fn codes_mailed(since: Checkpoint, id: Int, email: Str) -> List<Text> {
 pub fn code_for(since: Checkpoint, id: Int, email: Str) -> Text {
   expect becomes_true(2m, () => not codes_mailed(since, id, email).is_empty())
   codes_mailed(since, id, email).last() else panic("one has just arrived")
+}
+
+// These are sorted, since mail may arrive in any order.
+pub fn subjects_mailed(since: Checkpoint, email: Str) -> List<Text> {
+  since.outgoing_calls("MAIL {email}").map(letter => letter.header("subject")).sorted()
 }
 
 pub fn notices_mailed(since: Checkpoint, email: Str) -> List<OutgoingCall> {

@@ -1,6 +1,8 @@
+import json
 import tasks
 import server/access_test { Customer }
-import server/scenarios { TestClient, anonymous, becomes_true, checkpoint, wait }
+import server/scenarios { TestClient, anonymous, becomes_true, checkpoint, run_command, wait }
+import server/test_db
 import server/two_worlds
 import ./desk {
   BlockPlan, Listed, add_holder, add_joint_block, ann, bo, code_for, cy, di, ed, eve, listed,
@@ -9,6 +11,30 @@ import ./desk {
 
 with scenarios
 with Keys, KeyChecks = test_keys()
+
+test "a missing or guessable setting is named, and the program exits before it makes any table" {
+  (name, short_token) = each<(Text, Text?)>(
+    ("ADMIN_TOKEN", "a".repeat(15)),
+    ("ADMIN_TOKEN", none),
+    ("MAIL_FROM", none),
+    ("PUBLIC_URL", none),
+  )
+
+  _ = Keys.known.swap_remove(name)
+  if short_token is some(token) { Keys.put(name, token.bytes) }
+  others = desk.mail_settings().filter(line => not line.starts_with(name))
+  test_db.run(main, [], autostart: false, settings: others.map(line => line[..]), () => {
+    ended = run_command("")
+    expect ended.exit_code == 2 and ended.stderr.contains(name)
+    with Db = test_db.of_scene() {
+      expect db.one<Int>("select count(*) from pg_stat_user_tables") == 0
+    }
+  })
+}
+
+test "the health check needs no token" {
+  with_server(() => { expect anonymous().get("/healthz").status() == 200 })
+}
 
 test "only operators manage accounts, and a new token ends the last one" {
   with_server(() => {
@@ -57,6 +83,22 @@ test "an account's name is new, and fit for mail" {
     again = operator().post("/accounts", `{"name":"north","role":"holder"}`)
     expect again.status() == 409 and again.text_at("code") == "name_taken"
     expect operator().post("/accounts", `{"name":"a\nb","role":"holder"}`).status() == 400
+  })
+}
+
+test "an account's name has 1 to 100 characters, and may differ from another just by case" {
+  with_server(() => {
+    _ = add_holder("North")
+    (name, status) =
+      each<(Text, Int)>(("é".repeat(100), 201), ("é".repeat(101), 400), ("", 400), ("north", 201))
+    body = json.object().put("name", name).put("role", "holder").finish()
+    expect operator().post("/accounts", body).status() == status
+  })
+}
+
+test "an account that doesn't exist gets no token" {
+  with_server(() => {
+    expect operator().post("/accounts/999999/token", "").status() == 404
   })
 }
 

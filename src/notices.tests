@@ -4,7 +4,7 @@ import server/scenarios {
 }
 import ./desk {
   BlockPlan, Joint, add_holder, add_joint_block, ann, bo, code_for, correct, cy, di, listed,
-  notices_mailed, operator, removals_mailed, test_keys, wes, with_server,
+  notices_mailed, operator, removals_mailed, subjects_mailed, test_keys, wes, with_server,
 }
 import ./edits { ContactEdit, Pick, addresses_of, contacts_of, mailboxes, send_edit }
 
@@ -64,10 +64,6 @@ fn apply_in_outage(joint: Joint, since: Checkpoint) {
   set_peer("smtp", :down, optional: true)
   for email in contacts { expect desk.approve(since, id, email).status() == 200 }
   expect desk.status_of(id) == "applied"
-}
-
-fn subjects_mailed(since: Checkpoint, email: Str) -> List<Text> {
-  since.outgoing_calls("MAIL {email}").map(letter => letter.header("subject")).sorted()
 }
 
 test "a contact who's left out of a new delegation, or passes to another holder, is still told" {

@@ -7,8 +7,8 @@ import server/scenarios {
   Checkpoint, Reply, anonymous, checkpoint, last_as_reply, move_clock, wait,
 }
 import ./desk {
-  BlockPlan, add_joint_block, ann, ask_for_code, bo, code_for, codes_mailed, di, ed, eve, listed,
-  operator, route, test_keys, with_server,
+  BlockPlan, add_joint_block, ann, ask_for_code, bo, code_for, codes_mailed, cy, di, ed, eve,
+  listed, operator, route, test_keys, with_server,
 }
 
 with scenarios
@@ -148,6 +148,14 @@ test "the link opens the same form for any number, and a query changes nothing" 
   })
 }
 
+test "the link gets 404 only for a number that's too large for 64 bits" {
+  with_server(() => {
+    largest = read_page(anonymous().get(link(9223372036854775807)))
+    expect largest.status == 200 and largest.labels() == [show, new_code]
+    expect anonymous().get("/proposals/9223372036854775808/review").status() == 404
+  })
+}
+
 test "the form mails a contact up to five codes an hour, and says the same to anyone" {
   with_server(() => {
     (joint, since) = (add_joint_block(reviewed), checkpoint())
@@ -270,6 +278,27 @@ test "a new max_length is one route removed and one added, and a new order is no
     page = look(since, id, ann)
     expect page.says("Proposed by South") and page.difference().join("\n") == expected
     expect mailed_difference(since, id, ann) == page.difference()
+  })
+}
+
+test "a route may be for AS0, which is worded like any other" {
+  with_server(() => {
+    (joint, since) = (add_joint_block(), checkpoint())
+    expect joint.send_proposal(joint.north, [route(-1, "192.0.2.0/24")]).status() == 400
+    made = joint.send_proposal(joint.north, [route(0, "192.0.2.0/24")])
+    expect made.status() == 201
+
+    id = made.int_at("id")
+    shown = look(since, id, bo).difference()
+    expect shown == ["Nothing would be removed.", "Would be added", "AS0 may announce 192.0.2.0/24"]
+    expect mailed_difference(since, id, bo) == shown
+
+    for email in [ann, bo] {
+      expect desk.approve(since, id, email).text_at("status") == "pending"
+    }
+
+    expect desk.approve(since, id, cy).text_at("status") == "applied"
+    expect operator().get(joint.path).json_at("routes") == `[{"asn":0,"prefix":"192.0.2.0/24"}]`
   })
 }
 
@@ -498,6 +527,21 @@ test "each form counts toward the same 600 answers a minute, and opening the lin
 
     wait(65s)
     expect opened.press(id, "Approve").status == 200
+  })
+}
+
+test "a form from another site gets 403 and the form, and answers nothing" {
+  with_server(() => {
+    (joint, since) = (add_joint_block(), checkpoint())
+    id = joint.propose("new.example.net")
+    forger = anonymous()
+      .with_header("origin", "https://other.example")
+      .with_header("sec-fetch-site", "cross-site")
+    form = "email={ann}&code={code_for(since, id, ann)}&button=approve"
+    page = read_page(forger.post(link(id), form, :form))
+    expect page.notice() == "403 That was refused, and nothing was done."
+    expect page.labels() == [show, new_code]
+    expect operator().get("/proposals/{id}").json_at("approved") == "[]"
   })
 }
 

@@ -61,24 +61,19 @@ claim never uses pages.proposal except [reviews.submit]
 claim never uses email_codes.request except [codes.queue_if_room]
 claim never uses email_codes.send_codes except [codes.send_requested]
 claim never uses mail.try_send_smtp except [Mailer.send]
-
-claim never uses Mailer.send except [
-  codes.forward,
-  notices.send,
-  notices.send_removal,
-  notices.send_correction,
-]
+claim never uses Mailer.send except [codes.forward, notices.send]
 
 // Only the save that applies a proposal queues its notices.
-claim never uses notices.queue except [store.save_ended]
+claim never uses notices.queue_applied except [store.save_ended]
+claim before notices.queue<notices.AppliedChange>(_, _, _) inside notices.queue_applied { true }
 
 // Only the save that takes an address off a block tells it so.
 claim never uses notices.queue_removals except [store.update]
-claim never uses notices.add_removal except [notices.queue_removals]
+claim before notices.queue<notices.Removal>(_, _, _) inside notices.queue_removals { true }
 
 // Only the save that changes a prefix tells the contacts so.
 claim never uses notices.queue_corrections except [store.update]
-claim never uses notices.add_correction except [notices.queue_corrections]
+claim before notices.queue<notices.Correction>(_, _, _) inside notices.queue_corrections { true }
 
 fn add_routes(edit router: http.Router<Text>, post: Mailer) {
   from post
@@ -92,9 +87,7 @@ fn add_routes(edit router: http.Router<Text>, post: Mailer) {
   answers.add_routes(edit router)
   reviews.add_routes(edit router)
   router.background(() => codes.send_requested(post))
-  router.background(() => notices.send_queued(post))
-  router.background(() => notices.send_queued_removals(post))
-  router.background(() => notices.send_queued_corrections(post))
+  notices.add_senders(edit router, post)
   router.health("/healthz", () => true)
 }
 

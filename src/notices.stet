@@ -5,87 +5,138 @@ import error
 import json { Json }
 import sql { Row }
 import server/db { Tx }
+import server/http
 import server/jobs
 import server/jobs_sql
 import server/row
 import ./access
 import ./block { Block }
 import ./email { Email }
-import ./letters
+import ./letters { Letter }
 import ./mailer { Mailer }
 import ./records { Records }
+
+// ## What every kind of notice shares
+
+// A notice is queued in the transaction that it tells of, and mailed in the background.
+trait Notice {
+  // Waiting notices are stored under this name, so changing it would leave them behind.
+  const queue_name: Literal
+
+  // The only address that it may go to, if that was settled when it was queued.
+  spec fixed_address(self) -> Email?
+
+  // This runs at each try to send it.
+  compose(self) -> Mail fails error.Error
+}
+
+data Mail { to: Email, letter: Letter }
+
+// Each kind has a queue of its own, in which blocks take turns.
+data Queue<N: Notice + jobs.Saved> {}
+
+Queue<N: Notice + jobs.Saved> is jobs_sql.Queue<Text> {
+  name = N.queue_name
+  Value = N
+}
+
+// A claim can't read the value that the library's `add` is given, so it names this one.
+fn queue<N: Notice + jobs.Saved>(edit tx: Tx, block_id: Int, notice: N) {
+  claim jobs_sql.Queue.add returned _
+
+  Queue<N> {}.add(edit tx, "{block_id}", notice)
+}
+
+pub fn add_senders(edit router: http.Router<Text>, by: Mailer) {
+  from by
+
+  router.background(() => send_queued<AppliedChange>(by))
+  router.background(() => send_queued<Removal>(by))
+  router.background(() => send_queued<Correction>(by))
+}
+
+fn send_queued<N: Notice + jobs.Saved>(by: Mailer) {
+  Queue<N> {}.run_calls(:one_peer, (_: Text, job: jobs.Job<N>) => send(by, job))
+}
+
+fn send<N: Notice + jobs.Saved>(by: Mailer, job: jobs.Job<N>) {
+  // A notice that has a fixed address goes to no other.
+  claim before Mailer.send(_, to, _, _, _) {
+    if job.value.fixed_address() is some(fixed) { to == fixed }
+  }
+
+  // Whatever has become of the contact, it isn't done until the relay has taken a letter.
+  claim if succeeds { Mailer.send returned _ }
+
+  mail = job.value.compose()
+  by.send(mail.to, mail.letter, key: job.idempotency_key)
+}
 
 // ## Applied changes
 
 // `email` is the contact's address when the change applied. It's none only in a notice from an
 // earlier release, which didn't keep it.
-data Notice { proposal_id: Int, contact_id: Int, email: Email? = none }
-Notice is Json { is_saved = true }
+pub data AppliedChange { proposal_id: Int, contact_id: Int, email: Email? = none }
+pub AppliedChange is Json { is_saved = true }
 
-data Notices {}
+// `email` is the contact's address now, unless they've been removed.
+data AppliedRow is Row { email: Email?, prefix: Net, records: json.AsText<Records> }
 
-Notices is jobs_sql.Queue<Text> {
-  name = "applied_notices"
-  Value = Notice
+pub AppliedChange is Notice {
+  queue_name = "applied_notices"
+
+  // It follows a contact whose address has changed.
+  spec fn fixed_address(self) -> Email? { none }
+
+  fn compose(self) -> Mail {
+    found = row.required(db.one<AppliedRow>("""
+      select contact.email, block.prefix, ended_proposal.records
+      from {access.all_ended()}
+      join {access.all_blocks()} on block.id = ended_proposal.block_id
+      left join {access.all_contacts()}
+        on contact.block_id = block.id and contact.id = {@contact_id}
+      where ended_proposal.id = {@proposal_id}
+      """))
+
+    to = found.email
+      else @email
+      else fail jobs.give_up(error.other("the contact was removed before notices kept an address"))
+    Mail { to, letter: letters.applied_letter(@proposal_id, found.prefix, found.records.value) }
+  }
 }
 
 // Call this in the transaction that applies the proposal.
-pub fn queue(edit tx: Tx, block_id: Int, proposal_id: Int, saved: Block) {
+pub fn queue_applied(edit tx: Tx, block_id: Int, proposal_id: Int, saved: Block) {
   claim every contact_id, contact in saved.contacts {
-    add(notice: Notice { proposal_id, contact_id, email: contact.email }) returned _
+    queue<AppliedChange>(notice: AppliedChange {
+      proposal_id,
+      contact_id,
+      email: contact.email,
+    }) returned _
   }
 
   for contact_id, contact in saved.contacts {
-    add(edit tx, block_id, Notice { proposal_id, contact_id, email: contact.email })
+    queue(edit tx, block_id, AppliedChange { proposal_id, contact_id, email: contact.email })
   }
-}
-
-// A claim can't read the value that the library's `add` is given, so it names this one.
-fn add(edit tx: Tx, block_id: Int, notice: Notice) {
-  claim jobs_sql.Queue.add returned _
-
-  Notices {}.add(edit tx, "{block_id}", notice)
-}
-
-pub fn send_queued(by: Mailer) {
-  Notices {}.run_calls(:one_peer, (_: Text, job: jobs.Job<Notice>) => send(by, job))
-}
-
-// `email` is the contact's address now, unless they've been removed.
-data Applied is Row { email: Email?, prefix: Net, records: json.AsText<Records> }
-
-fn send(by: Mailer, job: jobs.Job<Notice>) {
-  // Whatever has become of the contact, it isn't done until the relay has taken a letter.
-  claim if succeeds { Mailer.send returned _ }
-
-  notice = job.value
-  found = row.required(db.one<Applied>("""
-    select contact.email, block.prefix, ended_proposal.records
-    from {access.all_ended()}
-    join {access.all_blocks()} on block.id = ended_proposal.block_id
-    left join {access.all_contacts()}
-      on contact.block_id = block.id and contact.id = {notice.contact_id}
-    where ended_proposal.id = {notice.proposal_id}
-    """))
-
-  to = found.email
-    else notice.email
-    else fail jobs.give_up(error.other("the contact was removed before notices kept an address"))
-  letter = letters.applied_letter(notice.proposal_id, found.prefix, found.records.value)
-  by.send(to, letter, key: job.idempotency_key)
 }
 
 // ## Removed addresses
 
 // This holds the address itself, since the block no longer does.
-data Removal { block_id: Int, email: Email }
-Removal is Json { is_saved = true }
+pub data Removal { block_id: Int, email: Email }
+pub Removal is Json { is_saved = true }
 
-data Removals {}
+pub Removal is Notice {
+  queue_name = "removal_notices"
 
-Removals is jobs_sql.Queue<Text> {
-  name = "removal_notices"
-  Value = Removal
+  // It goes to the address that was taken off, whatever the block lists by now.
+  spec fn fixed_address(self) -> Email? { @email }
+
+  fn compose(self) -> Mail {
+    prefix =
+      row.required(db.one<Net>("select prefix from {access.all_blocks()} where id = {@block_id}"))
+    Mail { to: @email, letter: letters.removal_letter(prefix) }
+  }
 }
 
 // Call this in the transaction that saves the block. `earlier` has the addresses that it listed.
@@ -93,54 +144,36 @@ pub fn queue_removals(edit tx: Tx, block_id: Int, earlier: [Email], saved: Block
   // Each address that has gone is told, and no other.
   claim every email in earlier {
     if succeeds and (every _, contact in saved.contacts { contact.email != email }) {
-      add_removal(removal: Removal { block_id, email }) returned _
+      queue<Removal>(notice: Removal { block_id, email }) returned _
     }
   }
 
-  claim before add_removal(_, removal) {
+  claim before queue<Removal>(_, _, removal) {
     removal.block_id == block_id
       and earlier.has(removal.email)
       and every _, contact in saved.contacts { contact.email != removal.email }
   }
 
   for email in earlier {
-    if not saved.lists(email) { add_removal(edit tx, Removal { block_id, email }) }
+    if not saved.lists(email) { queue(edit tx, block_id, Removal { block_id, email }) }
   }
-}
-
-// Like `add`, this is for claims to name.
-fn add_removal(edit tx: Tx, removal: Removal) {
-  claim jobs_sql.Queue.add returned _
-
-  Removals {}.add(edit tx, "{removal.block_id}", removal)
-}
-
-pub fn send_queued_removals(by: Mailer) {
-  Removals {}.run_calls(:one_peer, (_: Text, job: jobs.Job<Removal>) => send_removal(by, job))
-}
-
-fn send_removal(by: Mailer, job: jobs.Job<Removal>) {
-  // It goes to the address that was taken off, whatever the block lists by now.
-  claim before Mailer.send(_, to, _, _, _) { to == job.value.email }
-  claim if succeeds { Mailer.send returned _ }
-
-  prefix = row.required(
-    db.one<Net>("select prefix from {access.all_blocks()} where id = {job.value.block_id}")
-  )
-  by.send(job.value.email, letters.removal_letter(prefix), key: job.idempotency_key)
 }
 
 // ## Corrected prefixes
 
 // This holds all that its letter needs, since the prefix and the contacts may change again.
-data Correction { email: Email, was: Net, now: Net }
-Correction is Json { is_saved = true }
+pub data Correction { email: Email, was: Net, now: Net }
+pub Correction is Json { is_saved = true }
 
-data Corrections {}
+pub Correction is Notice {
+  queue_name = "correction_notices"
 
-Corrections is jobs_sql.Queue<Text> {
-  name = "correction_notices"
-  Value = Correction
+  // It goes to the address that was listed, whatever the block lists by now.
+  spec fn fixed_address(self) -> Email? { @email }
+
+  fn compose(self) -> Mail {
+    Mail { to: @email, letter: letters.correction_letter(@was, @now) }
+  }
 }
 
 // Call this in the transaction that saves the block. `was` is the prefix that it had.
@@ -148,7 +181,7 @@ pub fn queue_corrections(edit tx: Tx, block_id: Int, was: Net, saved: Block) {
   // If the prefix has changed, each address that's listed is told, and otherwise nobody is.
   claim every _, contact in saved.contacts {
     if succeeds and was != saved.delegation.prefix {
-      add_correction(correction: Correction {
+      queue<Correction>(notice: Correction {
         email: contact.email,
         was,
         now: saved.delegation.prefix,
@@ -156,7 +189,7 @@ pub fn queue_corrections(edit tx: Tx, block_id: Int, was: Net, saved: Block) {
     }
   }
 
-  claim before add_correction(_, _, correction) {
+  claim before queue<Correction>(_, _, correction) {
     correction.was == was
       and correction.now == saved.delegation.prefix
       and correction.was != correction.now
@@ -166,29 +199,6 @@ pub fn queue_corrections(edit tx: Tx, block_id: Int, was: Net, saved: Block) {
   now = saved.delegation.prefix
   if now == was { return }
   for _, contact in saved.contacts {
-    add_correction(edit tx, block_id, Correction { email: contact.email, was, now })
+    queue(edit tx, block_id, Correction { email: contact.email, was, now })
   }
-}
-
-// Like `add`, this is for claims to name.
-fn add_correction(edit tx: Tx, block_id: Int, correction: Correction) {
-  claim jobs_sql.Queue.add returned _
-
-  Corrections {}.add(edit tx, "{block_id}", correction)
-}
-
-pub fn send_queued_corrections(by: Mailer) {
-  Corrections {}.run_calls(
-    :one_peer,
-    (_: Text, job: jobs.Job<Correction>) => send_correction(by, job),
-  )
-}
-
-fn send_correction(by: Mailer, job: jobs.Job<Correction>) {
-  // It goes to the address that was listed, whatever the block lists by now.
-  claim before Mailer.send(_, to, _, _, _) { to == job.value.email }
-  claim if succeeds { Mailer.send returned _ }
-
-  letter = letters.correction_letter(job.value.was, job.value.now)
-  by.send(job.value.email, letter, key: job.idempotency_key)
 }

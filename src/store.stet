@@ -267,20 +267,20 @@ fn save_ended(edit tx: Tx, block_id: Int, ended: [Ended], saved: Block) {
   // If a proposal has applied, a notice is queued for each contact.
   claim every over in ended {
     if succeeds and over.proposal.status == :applied {
-      any notices.queue(_, _, proposal_id, told) returned _ {
+      any notices.queue_applied(_, _, proposal_id, told) returned _ {
         proposal_id == over.id and told == saved
       }
     }
   }
 
   // Nobody is told of one that hasn't.
-  claim before notices.queue(_, _, proposal_id, _) {
+  claim before notices.queue_applied(_, _, proposal_id, _) {
     any over in ended { over.id == proposal_id and over.proposal.status == :applied }
   }
 
   _ = tx.insert_all(access.writable_ended(), ended)
   for over in ended {
-    if over.proposal.status == :applied { notices.queue(edit tx, block_id, over.id, saved) }
+    if over.proposal.status == :applied { notices.queue_applied(edit tx, block_id, over.id, saved) }
   }
 }
 

@@ -139,7 +139,7 @@ test "someone who's a contact of two blocks answers for each with its own code" 
 
     wait(30s)
     expect codes_mailed(since, id, eve).is_empty() and codes_mailed(since, other_id, bo).is_empty()
-    expect [ann, eve, bo].map(email => desk.notices_mailed(since, email).size) == [1, 1, 0]
+    expect [ann, eve, bo].map(email => desk.applied_notices(since, email).size) == [1, 1, 0]
   })
 }
 

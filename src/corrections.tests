@@ -161,8 +161,8 @@ test "a correction lapses every pending proposal, whether or not its routes stil
     again = propose_route(joint, "192.0.2.0/25").int_at("id")
     expect desk.approve(later, again, bo).text_at("status") == "pending"
     expect desk.approve(later, again, ann).text_at("status") == "applied"
-    expect becomes_true(2m, () => not desk.notices_mailed(later, ann).is_empty())
-    expect desk.notices_mailed(later, ann)[0].contains("so it gave 192.0.0.0/22")
+    expect becomes_true(2m, () => not desk.applied_notices(later, ann).is_empty())
+    expect desk.applied_notices(later, ann)[0].contains("so it gave 192.0.0.0/22")
   })
 }
 

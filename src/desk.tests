@@ -220,11 +220,11 @@ pub fn subjects_mailed(since: Checkpoint, email: Str) -> List<Text> {
   since.outgoing_calls("MAIL {email}").map(letter => letter.header("subject")).sorted()
 }
 
-pub fn notices_mailed(since: Checkpoint, email: Str) -> List<OutgoingCall> {
+pub fn applied_notices(since: Checkpoint, email: Str) -> List<OutgoingCall> {
   since.outgoing_calls("MAIL {email}").filter(letter => letter.contains("has applied"))
 }
 
-pub fn removals_mailed(since: Checkpoint, email: Str) -> List<OutgoingCall> {
+pub fn removal_notices(since: Checkpoint, email: Str) -> List<OutgoingCall> {
   since.outgoing_calls("MAIL {email}").filter(letter => letter.contains("taken this address off"))
 }
 

@@ -6,7 +6,7 @@ import server/test_db
 import server/two_worlds
 import ./desk {
   BlockPlan, Listed, add_holder, add_joint_block, ann, bo, code_for, cy, di, ed, eve, listed,
-  notices_mailed, operator, route, status_of, test_keys, wes, with_server,
+  applied_notices, operator, route, status_of, test_keys, wes, with_server,
 }
 
 with scenarios
@@ -191,7 +191,7 @@ test "whatever fails, a last approval that's sent again applies once, and everyo
     expect operator().get(joint.path).int_at("version") == 2
     expect becomes_true(
       10m,
-      () => [ann, bo, cy].all(email => not notices_mailed(since, email).is_empty()),
+      () => [ann, bo, cy].all(email => not applied_notices(since, email).is_empty()),
     )
   })
 }

@@ -4,7 +4,7 @@ import server/scenarios {
 }
 import ./desk {
   BlockPlan, Joint, add_holder, add_joint_block, ann, bo, code_for, correct, cy, di, listed,
-  notices_mailed, operator, removals_mailed, subjects_mailed, test_keys, wes, with_server,
+  applied_notices, operator, removal_notices, subjects_mailed, test_keys, wes, with_server,
 }
 import ./edits { ContactEdit, Pick, addresses_of, contacts_of, mailboxes, send_edit }
 
@@ -18,7 +18,7 @@ test "each contact is told once of a change that applied, even after an outage a
     expect desk.reject(since, joint.propose("bad.example.net"), bo).status() == 200
     for email in [ann, bo] { expect desk.approve(since, id, email).status() == 200 }
     _ = code_for(since, id, cy)
-    expect notices_mailed(since, ann).is_empty()
+    expect applied_notices(since, ann).is_empty()
 
     set_peer("smtp", :down)
     for _ in 0..2 {
@@ -30,9 +30,9 @@ test "each contact is told once of a change that applied, even after an outage a
     start([])
 
     contacts = [ann, bo, cy]
-    expect becomes_true(2m, () => contacts.all(email => notices_mailed(since, email).size == 1))
-    expect consistently(30s, () => contacts.all(email => notices_mailed(since, email).size == 1))
-    expect notices_mailed(since, bo)[0].contains("reverse-lookup server new.example.net")
+    expect becomes_true(2m, () => contacts.all(email => applied_notices(since, email).size == 1))
+    expect consistently(30s, () => contacts.all(email => applied_notices(since, email).size == 1))
+    expect applied_notices(since, bo)[0].contains("reverse-lookup server new.example.net")
   })
 }
 
@@ -52,7 +52,7 @@ test "a notice goes to a contact who wasn't asked, follows one who moves, and re
     wait(5s)
     set_peer("smtp", :ok)
     wait(2m)
-    expect [ann, di, moved, bo, cy].map(email => notices_mailed(since, email).size)
+    expect [ann, di, moved, bo, cy].map(email => applied_notices(since, email).size)
       == [1, 1, 1, 0, 1]
   })
 }
@@ -97,9 +97,9 @@ test "each contact is told of a change, whatever then happens to them" (
     owed = then.map((id, email) => copy (now.get(id) else email))
     wait(1s)
     set_peer("smtp", :ok, optional: true)
-    expect becomes_true(10m, () => owed.all(email => not notices_mailed(since, email).is_empty()))
+    expect becomes_true(10m, () => owed.all(email => not applied_notices(since, email).is_empty()))
     wait(3s)
-    expect mailboxes.map(email => notices_mailed(since, email).size)
+    expect mailboxes.map(email => applied_notices(since, email).size)
       == mailboxes.map(email => owed.count(other => other == email))
   })
 }
@@ -129,9 +129,9 @@ test "the notices that an earlier release queued go out, even to a contact who's
     joint = desk.inserted_block(1)
     expect joint.move_contact(2, moved).status() == 204
     expect joint.remove_contact(3).status() == 204
-    expect notices_mailed(since, ann).is_empty()
+    expect applied_notices(since, ann).is_empty()
     wait(2m)
-    expect [ann, moved, bo, cy].map(email => notices_mailed(since, email).size) == [1, 1, 0, 1]
+    expect [ann, moved, bo, cy].map(email => applied_notices(since, email).size) == [1, 1, 0, 1]
     expect since.was_logged("the contact was removed before notices kept an address")
   })
 }
@@ -149,7 +149,7 @@ test "a contact's old address is told once that it's been taken off, and nothing
     _ = code_for(since, id, ann2)
     wait(30s)
     expect [ann, bo, cy].map(email => since.outgoing_calls("MAIL {email}").size) == [1, 0, 0]
-    expect removals_mailed(since, ann2).is_empty()
+    expect removal_notices(since, ann2).is_empty()
 
     letter = last_as_reply(since.outgoing_calls("MAIL {ann}"))
     expect letter.header("subject") == "This address is no longer a contact for 192.0.2.0/24"
@@ -171,12 +171,12 @@ test "a contact who's removed or left out of a new delegation is told, even afte
     set_peer("smtp", :ok)
     start([])
     wait(2m)
-    expect removals_mailed(since, di).size == 1 and since.outgoing_calls("MAIL").size == 1
+    expect removal_notices(since, di).size == 1 and since.outgoing_calls("MAIL").size == 1
 
     contacts = [listed(add_holder("east"), ann), listed(add_holder("west"), wes)]
     expect joint.delegate(1, contacts, replaces_contact_edits: 1).status() == 200
     wait(2m)
-    expect removals_mailed(since, bo).size == 1 and since.outgoing_calls("MAIL").size == 2
+    expect removal_notices(since, bo).size == 1 and since.outgoing_calls("MAIL").size == 2
   })
 }
 
@@ -200,7 +200,7 @@ test "an address gets one notice for each time that it leaves the list" (
     set_peer("smtp", :ok, optional: true)
     expect becomes_true(10m, () => since.outgoing_calls("MAIL").size >= dropped.size)
     wait(3s)
-    expect mailboxes.map(email => removals_mailed(since, email).size)
+    expect mailboxes.map(email => removal_notices(since, email).size)
       == mailboxes.map(email => dropped.count(other => other == email))
   })
 }
@@ -215,9 +215,9 @@ test "whatever fails, an address is told just if it has been taken off" {
     })
 
     if addresses_of(joint).has(ann) {
-      expect consistently(30s, () => removals_mailed(since, ann).is_empty())
+      expect consistently(30s, () => removal_notices(since, ann).is_empty())
     } else {
-      expect becomes_true(10m, () => not removals_mailed(since, ann).is_empty())
+      expect becomes_true(10m, () => not removal_notices(since, ann).is_empty())
     }
   })
 }
@@ -257,7 +257,7 @@ test "those who are listed at each correction are told of it, even after a crash
 // The last one is another block's.
 const prefixes: List<Text> = ["192.0.2.0/24", "192.0.2.0/25", "2001:db8::/32", "198.51.100.0/24"]
 
-fn corrections_mailed(since: Checkpoint, email: Str) -> List<Text> {
+fn correction_subjects(since: Checkpoint, email: Str) -> List<Text> {
   subjects_mailed(since, email).filter(subject => subject.starts_with("The block "))
 }
 
@@ -288,11 +288,11 @@ test "an address gets one notice for each new prefix while it's listed" (
     set_peer("smtp", :ok, optional: true)
     expect becomes_true(
       10m,
-      () => owed.all((email, subjects) => corrections_mailed(since, email).size >= subjects.size),
+      () => owed.all((email, subjects) => correction_subjects(since, email).size >= subjects.size),
     )
     wait(3s)
     for email in mailboxes {
-      expect corrections_mailed(since, email) == (owed.get(email)?.sorted() else [])
+      expect correction_subjects(since, email) == (owed.get(email)?.sorted() else [])
     }
   })
 }
@@ -311,7 +311,7 @@ test "whatever fails, the contacts are told just if the prefix has been correcte
     } else {
       expect becomes_true(
         10m,
-        () => [ann, bo, cy].all(email => not corrections_mailed(since, email).is_empty()),
+        () => [ann, bo, cy].all(email => not correction_subjects(since, email).is_empty()),
       )
     }
   })

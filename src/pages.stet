@@ -10,7 +10,7 @@ import ./review { Approval, Pending, Review }
 const style: Html = embed "style.html"
 
 // What came of the form that was sent.
-pub type Notice =
+pub type Banner =
   | code_requested
   | approved
   | applied
@@ -21,8 +21,8 @@ pub type Notice =
   | too_late
   | failed(status: u16)
 
-fn describe(notice: Notice) -> (u16, Str) {
-  match notice {
+fn describe(banner: Banner) -> (u16, Str) {
+  match banner {
     :code_requested => (
       200,
       """
@@ -56,11 +56,11 @@ fn describe(notice: Notice) -> (u16, Str) {
 }
 
 // Asks for an address and a code. `typed` is the address that was last sent.
-pub fn form(id: Int, typed: Str, notice: Notice?) -> http.Response {
+pub fn form(id: Int, typed: Str, banner: Banner?) -> http.Response {
   // The action is relative, since the desk's public address may have a path. The address isn't of
   // type "email", since a browser would refuse some that the desk accepts. Enter presses the first
   // button.
-  respond("Review proposal {id}", notice, """
+  respond("Review proposal {id}", banner, """
     <p>Enter the address that the proposal was mailed to, and the code from that mail.</p>
     <form method="post" action="review">
       <label for="email">Email address</label>
@@ -77,7 +77,7 @@ pub fn form(id: Int, typed: Str, notice: Notice?) -> http.Response {
 }
 
 // `entered` is what the reader gave to see it, which the buttons send again.
-pub fn proposal(shown: Review, entered: Answer, notice: Notice?) -> http.Response {
+pub fn proposal(shown: Review, entered: Answer, banner: Banner?) -> http.Response {
   content: Html = match shown.stage {
     :pending(pending) => details(pending, entered)
     :applied => "<p>This proposal has applied.</p>"
@@ -85,7 +85,7 @@ pub fn proposal(shown: Review, entered: Answer, notice: Notice?) -> http.Respons
     :lapsed => "<p>This proposal has lapsed, and will never apply. The block's delegation, prefix or contacts changed first.</p>"
   }
 
-  respond("Proposal {shown.id} to change {shown.prefix}", notice, content)
+  respond("Proposal {shown.id} to change {shown.prefix}", banner, content)
 }
 
 fn details(pending: Pending, entered: Answer) -> Html {
@@ -153,10 +153,10 @@ table describe_approval(approval: Approval) -> Str {
   :not_asked => "This proposal doesn't wait for your approval, since you were listed later."
 }
 
-fn respond(title: Str, notice: Notice?, content: Html) -> http.Response {
-  (status, words) = notice.map(describe) else (u16(200), "")
+fn respond(title: Str, banner: Banner?, content: Html) -> http.Response {
+  (status, words) = banner.map(describe) else (u16(200), "")
   role = if status == 200 { "status" } else { "alert" }
-  banner: Html = if notice is not none {
+  message: Html = if banner is not none {
     """
       <p class="notice" role="{role}">{words}</p>
       """
@@ -177,7 +177,7 @@ fn respond(title: Str, notice: Notice?, content: Html) -> http.Response {
       <header>Joint Block Change Desk</header>
       <main>
         <h1>{title}</h1>
-        {banner}
+        {message}
         {content}
       </main>
     </body>

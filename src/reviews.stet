@@ -5,7 +5,7 @@ import server/verbs { Verbs }
 import ./answers { Answer, Answers }
 import ./codes
 import ./email { Email }
-import ./pages { Notice }
+import ./pages { Banner }
 import ./review
 import ./store
 
@@ -68,27 +68,27 @@ fn submit(caller: Anyone<Answers>, request: http.Request, id: Int, sent: Sent) -
   email = Email.read(sent.email.trim()) else return pages.form(id, sent.email, :bad_address)
   answer = Answer { email, code: sent.code }
 
-  notice: Notice? = match sent.button {
+  banner: Banner? = match sent.button {
     :show => none
     :new_code => {
       answers.send_new_code(caller, request, id, answers.CodeWanted { email })
       return pages.form(id, sent.email, :code_requested)
     }
-    :approve => notice_of(() => answers.approve(caller, id, answer))
-    :reject => notice_of(() => answers.reject(caller, id, answer))
+    :approve => banner_of(() => answers.approve(caller, id, answer))
+    :reject => banner_of(() => answers.reject(caller, id, answer))
   }
 
-  if notice == :bad_code { return pages.form(id, sent.email, notice) }
+  if banner == :bad_code { return pages.form(id, sent.email, banner) }
 
   // An answer stands, even if its code has just stopped being valid.
   found = review.find(id, email, sent.code) catch error.Error { code: "bad_code", .. } {
-    return pages.form(id, sent.email, notice else :bad_code)
+    return pages.form(id, sent.email, banner else :bad_code)
   }
 
-  pages.proposal(found, answer, notice)
+  pages.proposal(found, answer, banner)
 }
 
-fn notice_of(send: fn() -> answers.Outcome fails error.Error) -> Notice {
+fn banner_of(send: fn() -> answers.Outcome fails error.Error) -> Banner {
   outcome = send() catch e {
     match e.code {
       "bad_code" => return :bad_code

@@ -60,7 +60,7 @@ fn Page.difference(self) -> List<Text> {
 }
 
 fn Page.counts(self) -> List<Text> { @between("Approvals", "Your answer") }
-fn Page.notice(self) -> Text { "{@status} {@lines[2]}" }
+fn Page.banner(self) -> Text { "{@status} {@lines[2]}" }
 fn Page.labels(self) -> List<Text> { @buttons.map(button => copy button.label) }
 
 fn link(id: Int) -> Text { "/proposals/{id}/review" }
@@ -390,7 +390,7 @@ test "contacts approve by page or by JSON, and the last one is told that the cha
 
     for _ in 0..2 {
       page = opened.press(id, "Approve")
-      expect page.notice() == "200 Your approval has been recorded."
+      expect page.banner() == "200 Your approval has been recorded."
       expect page.counts() == ["North 1 of 2", "South 0 of 1"]
       expect page.says("your approval is in") and page.labels() == ["Reject"]
     }
@@ -400,12 +400,12 @@ test "contacts approve by page or by JSON, and the last one is told that the cha
     expect last.status == 200 and last.says("the change has applied") and last.buttons.is_empty()
     expect joint.name_server() == "c.example"
 
-    expect opened.press(id, "Approve").notice() == last.notice()
+    expect opened.press(id, "Approve").banner() == last.banner()
     late = opened.press(id, "Reject")
-    expect late.notice().starts_with("409 Your answer changed nothing") and late.says("has applied")
+    expect late.banner().starts_with("409 Your answer changed nothing") and late.says("has applied")
 
     wait(30s)
-    expect [ann, bo, di].map(email => desk.notices_mailed(since, email).size) == [1, 1, 1]
+    expect [ann, bo, di].map(email => desk.applied_notices(since, email).size) == [1, 1, 1]
     expect look(since, id, ann).says("has applied") and look(since, id, ann).buttons.is_empty()
     for email in [ann, bo, di] {
       expect since.places_reached(code_for(since, id, email)) == [:mail(email)]
@@ -465,11 +465,11 @@ test "a contact who was listed later isn't counted, and can only reject" {
     expect opened.counts() == ["North 0 of 2", "South 0 of 1"]
 
     forged = Page { ..opened, buttons: anns.buttons }.press(id, "Approve")
-    expect forged.notice().starts_with("409 Your approval wasn't recorded")
+    expect forged.banner().starts_with("409 Your approval wasn't recorded")
     expect forged.counts() == opened.counts() and forged.labels() == ["Reject"]
 
     for _ in 0..2 {
-      expect opened.press(id, "Reject").notice().starts_with("200 The proposal is rejected")
+      expect opened.press(id, "Reject").banner().starts_with("200 The proposal is rejected")
     }
 
     expect desk.status_of(id) == "rejected" and look(since, id, ann).says("was rejected")
@@ -519,7 +519,7 @@ test "each form counts toward the same 600 answers a minute, and opening the lin
     }
 
     refused = opened.send(id, "Approve")
-    expect read_page(refused).notice().starts_with("429 The desk has had too many requests.")
+    expect read_page(refused).banner().starts_with("429 The desk has had too many requests.")
     expect refused.header("retry-after") != "" and refused.header("cache-control") == "no-store"
     expect desk.answer("approve", id, ann, code_for(since, id, ann)).text_at("error") != ""
     expect anonymous().get(link(id)).status() == 200
@@ -539,7 +539,7 @@ test "a form from another site gets 403 and the form, and answers nothing" {
       .with_header("sec-fetch-site", "cross-site")
     form = "email={ann}&code={code_for(since, id, ann)}&button=approve"
     page = read_page(forger.post(link(id), form, :form))
-    expect page.notice() == "403 That was refused, and nothing was done."
+    expect page.banner() == "403 That was refused, and nothing was done."
     expect page.labels() == [show, new_code]
     expect operator().get("/proposals/{id}").json_at("approved") == "[]"
   })

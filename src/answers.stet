@@ -40,7 +40,7 @@ pub spec fn is_from(cause: Cause, id: Int, answer: Answer, verdict: Verdict) -> 
 }
 
 pub fn approve(_: Anyone<Answers>, id: Int, answer: Answer) -> Outcome {
-  claim before store.update(_, _, cause, _) { is_from(cause, id, answer, :approve) }
+  claim before store.update(_, _, cause) { is_from(cause, id, answer, :approve) }
   claim if succeeds { block.Block.approve returned _ }
 
   confirmed = codes.confirm(id, answer.email, answer.code)
@@ -51,7 +51,7 @@ pub fn approve(_: Anyone<Answers>, id: Int, answer: Answer) -> Outcome {
 }
 
 pub fn reject(_: Anyone<Answers>, id: Int, answer: Answer) -> Outcome {
-  claim before store.update(_, _, cause, _) { is_from(cause, id, answer, :reject) }
+  claim before store.update(_, _, cause) { is_from(cause, id, answer, :reject) }
   claim if succeeds { block.Block.reject returned _ }
 
   confirmed = codes.confirm(id, answer.email, answer.code)

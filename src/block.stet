@@ -221,9 +221,6 @@ fn address_taken() -> error.Error {
 
 // ## The prefix
 
-// This is for claims to name.
-pub fn Block.prefix(self) -> Net { @delegation.prefix }
-
 pub data RouteOutside { prefix: Net }
 
 // Only the block's own routes can stand in the way, or a holder could prevent a correction just by

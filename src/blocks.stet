@@ -9,7 +9,7 @@ import server/http { Created, MaybeStaff, Staff }
 import server/owned
 import server/verbs { Verbs }
 import ./access { Blocks, Role }
-import ./block { Listing, Reading }
+import ./block { Block, Listing, Reading }
 import ./codes
 import ./email { Email }
 import ./records { NameServers, Records, Routes }
@@ -99,9 +99,9 @@ data NewDelegation is Json {
 
 fn delegate(operator: Staff<Text>, edit tx: Tx, id: Int, new: NewDelegation) -> BlockView {
   // It's judged by the version and the count in this request.
-  claim before store.update(_, block_id, cause, _) {
+  claim before store.update(_, block_id, cause) {
     block_id == id
-      and cause is :new_delegation(given)
+      and cause is :new_delegation(given, _)
       and given.version == new.replaces_version
       and given.contact_edits == new.replaces_contact_edits
   }
@@ -127,7 +127,7 @@ data NewPrefix is Json { prefix: Net }
 
 fn correct_prefix(operator: Staff<Text>, id: Int, new: NewPrefix) -> BlockView {
   // What's corrected is this request's block, to its prefix.
-  claim before store.update(_, block_id, cause, _) {
+  claim before store.update(_, block_id, cause) {
     block_id == id and cause == :correction(new.prefix)
   }
 
@@ -152,12 +152,13 @@ fn add_contact(
   id: Int,
   new: Listing,
 ) -> Created<ContactView> {
-  (contact_id, saved) = db.transaction(tx => {
+  saved = db.transaction(tx => {
     new_id = store.next_contact_id(edit tx)
-    store.edit_contacts(operator, edit tx, id, group => group.add_contact(new_id, new))
+    store.edit_contacts(operator, edit tx, id, :add(new_id, new))
   })
 
-  codes.request(request, saved.unanswered().filter(recipient => recipient.contact_id == contact_id))
+  contact_id = saved.added_id()
+  request_codes(request, saved.block, contact_id)
   Created(ContactView { id: contact_id, holder_id: new.holder_id, email: new.email })
 }
 
@@ -170,13 +171,18 @@ fn change_address(
   contact_id: Int,
   new: NewAddress,
 ) {
-  (_, saved) = db.transaction(tx => {
-    store.edit_contacts(operator, edit tx, id, group => group.change_address(contact_id, new.email))
+  saved = db.transaction(tx => {
+    store.edit_contacts(operator, edit tx, id, :change_address(contact_id, new.email))
   })
 
+  request_codes(request, saved.block, contact_id)
+}
+
+// Queues a code for each pending proposal that the contact hasn't approved.
+fn request_codes(request: http.Request, saved: Block, contact_id: Int) {
   codes.request(request, saved.unanswered().filter(recipient => recipient.contact_id == contact_id))
 }
 
 fn remove_contact(operator: Staff<Text>, edit tx: Tx, id: Int, contact_id: Int) {
-  _ = store.edit_contacts(operator, edit tx, id, group => group.remove_contact(contact_id))
+  _ = store.edit_contacts(operator, edit tx, id, :remove(contact_id))
 }

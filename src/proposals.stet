@@ -49,9 +49,9 @@ fn propose(
   change: Change,
 ) -> Created<ProposalView> {
   // What's proposed is this request's change, for its block, in its caller's name.
-  claim before store.update(_, block_id, cause, _) {
+  claim before store.update(_, block_id, cause) {
     block_id == id
-      and cause is :proposal(holder_id, wanted)
+      and cause is :proposal(holder_id, wanted, _, _)
       and holder.id.to_int() == holder_id
       and wanted == change
   }
@@ -63,8 +63,9 @@ fn propose(
     )
     change.applied_to(Records {}).check_fit(prefix)
 
-    (proposal_id, saved) = store.propose(holder, edit tx, id, change)
-    (row.required(tx.find<ProposalView>(access.all_pending(), proposal_id)), saved.unanswered())
+    saved = store.propose(holder, edit tx, id, change)
+    found = row.required(tx.find<ProposalView>(access.all_pending(), saved.added_id()))
+    (found, saved.block.unanswered())
   })
 
   codes.request(request, unanswered.filter(recipient => recipient.proposal_id == made.id))

@@ -41,7 +41,7 @@ data Sent is http.Form { email: Text = "", code: Text = "", button: Button = :sh
 fn submit(caller: Anyone<Answers>, request: http.Request, id: Int, sent: Sent) -> http.Response {
   // Only "Approve" and "Reject" change a block, each with its own verdict, for the form's address
   // and code.
-  claim before store.update(_, _, cause, _) {
+  claim before store.update(_, _, cause) {
     Email.read(sent.email.trim()) is some(email)
       and sent.button is :approve | :reject
       and answers.is_from(

@@ -2,18 +2,23 @@
 // for each route, including those that are added later. They call none of block.stet's functions.
 import addr { Net }
 import error
-import ./block { Block, Proposal, Reading, Recipient }
+import ./block { Block, Listing, Proposal, Reading, Recipient }
 import ./email { Email }
 import ./records { Change }
 
 // What a request asked for, which limits what its change may do. store.stet takes the first three
 // only from an operator.
 pub type Cause =
-  | new_delegation(seen: Reading)
-  | contact_edit
+  | new_delegation(seen: Reading, listed: List<Listing>)
+  | contact_edit(ContactEdit)
   | correction(prefix: Net)
-  | proposal(holder_id: Int, wanted: Change)
+  | proposal(holder_id: Int, wanted: Change, new_id: Int, now: Moment)
   | answer(by: Recipient, email: Email, verdict: Verdict)  // It had `email`, and a code for `by`.
+
+pub type ContactEdit =
+  | add(new_id: Int, new: Listing)
+  | change_address(id: Int, email: Email)
+  | remove(id: Int)
 
 pub type Verdict = approve | reject
 
@@ -181,7 +186,7 @@ pub fn keep<T: Owned>(
   // block's own.
   claim every id, proposal in group.proposals {
     if succeeds and not (old group).proposals.has(id) {
-      cause is :proposal(holder_id, wanted)
+      cause is :proposal(holder_id, wanted, _, _)
         and proposal.proposer_id == holder_id
         and holds(old group, holder_id)
         and proposal.version == (old group).delegation.version
@@ -314,21 +319,21 @@ pub fn keep<T: Owned>(
   }
 
   // A new delegation has a new version, even if it names the same holders.
-  claim if succeeds and cause is :new_delegation(_) {
+  claim if succeeds and cause is :new_delegation(_, _) {
     group.delegation.version > (old group).delegation.version
   }
 
   // It goes up only when the block is delegated anew, its prefix changes or a proposal applies, so
   // nobody else can lapse a proposal that way.
   claim if succeeds and group.delegation.version != (old group).delegation.version {
-    cause is :new_delegation(_)
+    cause is :new_delegation(_, _)
       or group.delegation.prefix != (old group).delegation.prefix
       or (cause is :answer(by, _, _) and applies(old group, group, by.proposal_id))
   }
 
   // Only operators change the contacts.
   claim if succeeds and not identical(group.contacts, (old group).contacts) {
-    cause is :new_delegation(_) | :contact_edit
+    cause is :new_delegation(_, _) | :contact_edit(_)
   }
 
   // Each version counts the changes to its contacts from 0, so a block never has the same version
@@ -345,7 +350,7 @@ pub fn keep<T: Owned>(
   }
 
   // The harm: a delegation undoes a change to the contacts that its sender hadn't seen.
-  claim if succeeds and cause is :new_delegation(seen) {
+  claim if succeeds and cause is :new_delegation(seen, _) {
     seen.version == (old group).delegation.version
       and seen.contact_edits == (old group).delegation.contact_edits
   }

@@ -10,9 +10,10 @@ import server/row
 import ./access
 import ./block { Block, Delegation, Listing, Proposal, Reading }
 import ./codes { Confirmed }
+import ./email { Email }
 import ./notices
 import ./records { Change, Records }
-import ./rules { Cause, Verdict }
+import ./rules { Cause, ContactEdit, Verdict }
 
 // Adds a block that the holders in `listed` hold, and returns its id.
 pub fn add_block(
@@ -58,25 +59,14 @@ pub fn next_contact_id(edit tx: Tx) -> Int { db_group.next_id(edit tx, "contact 
 
 // ## One function for each Cause
 // Each takes what shows that the caller may ask for it, and fails with 404 if there's no such
-// block. One that returns a Block returns it as it's now stored.
+// block.
 
 pub fn delegate(_: Staff<Text>, edit tx: Tx, id: Int, seen: Reading, listed: [Listing]) {
-  _ = update(edit tx, id, :new_delegation(seen), (group, cause) => {
-    :new_delegation(given) = cause else panic("the cause is passed on")
-    group.delegate(given, listed)
-  })
+  _ = update(edit tx, id, :new_delegation(seen, listed))
 }
 
-pub fn edit_contacts<T: Owned>(
-  _: Staff<Text>,
-  edit tx: Tx,
-  id: Int,
-  change: pure fn(edit Block) -> T fails error.Error,
-) -> (T, Block) {
-  update(edit tx, id, :contact_edit, (group, cause) => {
-    if cause is not :contact_edit { panic("the cause is passed on") }
-    change(edit group)
-  })
+pub fn edit_contacts(_: Staff<Text>, edit tx: Tx, id: Int, change: ContactEdit) -> Saved {
+  update(edit tx, id, :contact_edit(change))
 }
 
 pub fn correct_prefix(_: Staff<Text>, edit tx: Tx, id: Int, prefix: Net) {
@@ -86,16 +76,7 @@ pub fn correct_prefix(_: Staff<Text>, edit tx: Tx, id: Int, prefix: Net) {
     fail addresses_taken(prefix, other)
   }
 
-  _ = update(edit tx, id, :correction(prefix), (group, cause) => {
-    :correction(wanted) = cause else panic("the cause is passed on")
-    group.correct_prefix(wanted) catch block.RouteOutside(route) {
-      fail error.conflict(
-        error.any_text("that would leave out the route for {route.prefix}"),
-        code: "outside_block",
-      )
-    }
-  })
-
+  _ = update(edit tx, id, :correction(prefix))
   guard_outermost(edit tx, id, was)
 }
 
@@ -111,13 +92,9 @@ fn guard_outermost(edit tx: Tx, id: Int, was: Net) {
     """)
 }
 
-// Returns the proposal's id.
-pub fn propose(holder: SignedIn<Text>, edit tx: Tx, id: Int, change: Change) -> (Int, Block) {
+pub fn propose(holder: SignedIn<Text>, edit tx: Tx, id: Int, change: Change) -> Saved {
   (new_id, now) = (db_group.next_id(edit tx, "pending_proposal (id)"), Clock.now())
-  update(edit tx, id, :proposal(access.account_id(holder), change), (group, cause) => {
-    :proposal(holder_id, wanted) = cause else panic("the cause is passed on")
-    group.propose(new_id, holder_id, wanted, now)
-  })
+  update(edit tx, id, :proposal(access.account_id(holder), change, new_id, now))
 }
 
 // Changes the block of the proposal that a contact is answering.
@@ -126,19 +103,67 @@ pub fn answer(edit tx: Tx, confirmed: Confirmed, verdict: Verdict) {
   id = row.required(
     tx.one<Int>("select block_id from {access.all_proposals()} where id = {by.proposal_id}")
   )
-  _ = update(edit tx, id, :answer(by, confirmed.email, verdict), (group, cause) => {
-    :answer(given, email, wanted) = cause else panic("the cause is passed on")
+  _ = update(edit tx, id, :answer(by, confirmed.email, verdict))
+}
 
-    // A query matched the address to the contact. This keeps the rules from resting on that.
-    if group.contacts.get(given.contact_id)?.email != email { fail block.bad_code() }
-    match wanted {
-      :approve => group.approve(given)
-      :reject => group.reject(given)
+// ## What each Cause does
+
+// Returns the id of the contact or the proposal, if the cause is to add one. Each arm returns by
+// itself, so that the proof of `rules.keep` can take them one at a time.
+fn carry_out(edit group: Block, cause: Cause) -> Int? {
+  match cause {
+    :new_delegation(seen, listed) => {
+      group.delegate(seen, listed)
+      return none
     }
-  })
+    :contact_edit(:add(new_id, new)) => return group.add_contact(new_id, new)
+    :contact_edit(:change_address(id, email)) => {
+      group.change_address(id, email)
+      return none
+    }
+    :contact_edit(:remove(id)) => {
+      group.remove_contact(id)
+      return none
+    }
+    :correction(prefix) => {
+      carry_out_correction(edit group, prefix)
+      return none
+    }
+    :proposal(holder_id, wanted, new_id, now) =>
+      return group.propose(new_id, holder_id, wanted, now)
+    :answer(by, email, verdict) => {
+      // A query matched the address to the contact. This keeps the rules from resting on that.
+      if group.contacts.get(by.contact_id)?.email != email { fail block.bad_code() }
+      match verdict {
+        :approve => {
+          group.approve(by)
+          return none
+        }
+        :reject => {
+          group.reject(by)
+          return none
+        }
+      }
+    }
+  }
+}
+
+fn carry_out_correction(edit group: Block, prefix: Net) {
+  group.correct_prefix(prefix) catch block.RouteOutside(route) {
+    fail error.conflict(
+      error.any_text("that would leave out the route for {route.prefix}"),
+      code: "outside_block",
+    )
+  }
 }
 
 // ## Saving
+
+// The block as it's now stored, and what `carry_out` returned.
+pub type Saved { pub readonly block: Block, added: Int? }
+
+// The id of the contact or the proposal that was to be added, even if it was there already.
+pub fn Saved.added_id(self) -> Int { @added else panic("that cause adds no contact or proposal") }
 
 // No change sees this, since a block's row is either loaded over it or gets 404.
 const unloaded = Block {
@@ -149,66 +174,71 @@ const unloaded = Block {
   },
 }
 
-// Locks the block and lets `change` edit it. That's given the cause again, since the proof of
-// `rules.keep` knows nothing of what a closure has captured.
-fn update<T: Owned>(
-  edit tx: Tx,
-  id: Int,
-  cause: Cause,
-  change: pure fn(edit Block, Cause) -> T fails error.Error,
-) -> (T, Block) {
+// Locks the block, changes and saves it, and queues the notices that the change calls for.
+fn update(edit tx: Tx, id: Int, cause: Cause) -> Saved {
   // The proposals that were taken out of the block are all passed on, with the block as it's saved.
   claim if succeeds {
-    last remove_ended returned removed
-      and any save_ended(_, _, given, kept) returned _ { given == removed and kept == result.1 }
+    last edit_block returned edited and any save_ended(_, _, ended, saved) returned _ {
+      ended == edited.ended and saved == result.block
+    }
   }
 
   // So are the addresses that it listed, so that any that have gone are told.
   claim if succeeds {
-    last Block.addresses returned listed
-      and any notices.queue_removals(_, block_id, given, kept) returned _ {
-        block_id == id and given == listed and kept == result.1
+    last edit_block returned edited
+      and any notices.queue_removals(_, block_id, addresses, saved) returned _ {
+        block_id == id and addresses == edited.earlier_addresses and saved == result.block
       }
   }
 
   // And so is the prefix that it had, so that its contacts are told of a new one.
   claim if succeeds {
-    last Block.prefix returned had and any notices.queue_corrections(_, _, given, kept) returned _ {
-      given == had and kept == result.1
-    }
+    last edit_block returned edited
+      and any notices.queue_corrections(_, _, prefix, saved) returned _ {
+        prefix == edited.earlier_prefix and saved == result.block
+      }
   }
 
+  // The block is edited for this cause.
+  claim before edit_block(_, block_id, given) { block_id == id and given == cause }
+
   key = db_group.key(["{id}"])
-  ((returned, ended, earlier, earlier_prefix), saved) = db_group.update(
-    edit tx,
-    key,
-    unloaded,
-    tables,
-    rules.is_sound,
-    group => {
-      // The block makes one change that keeps the rules, and then only loses its ended proposals.
-      claim before rules.keep(given, why, _) { identical(given, old group) and why == cause }
-      claim rules.keep.calls.size <= 1
-      claim if succeeds {
-        last rules.keep(kept, _, _) returned _ and is_split(kept, id, group, result.1)
-      }
+  (edited, saved) = db_group.update(edit tx, key, unloaded, tables, rules.is_sound, group => {
+    // Nothing else changes it between loading and saving.
+    claim before edit_block(given, _, _) { identical(given, old group) }
+    claim edit_block.calls.size <= 1
+    claim if succeeds {
+      last edit_block(left, _, _) returned made and identical(group, left) and result == made
+    }
 
-      // Those are the addresses and the prefix from before the change.
-      claim if succeeds {
-        result.2 == (old group).contacts.values().map(contact => contact.email)
-          and result.3 == (old group).delegation.prefix
-      }
+    edit_block(edit group, id, cause)
+  })
 
-      (addresses, prefix) = (group.addresses(), group.prefix())
-      returned = rules.keep(edit group, cause, change)
-      (returned, remove_ended(edit group, id), addresses, prefix)
-    },
-  )
+  save_ended(edit tx, id, edited.ended, saved)
+  notices.queue_removals(edit tx, id, edited.earlier_addresses, saved)
+  notices.queue_corrections(edit tx, id, edited.earlier_prefix, saved)
+  Saved { block: saved, added: edited.added }
+}
 
-  save_ended(edit tx, id, ended, saved)
-  notices.queue_removals(edit tx, id, earlier, saved)
-  notices.queue_corrections(edit tx, id, earlier_prefix, saved)
-  (returned, saved)
+// What `update` needs to know of a change that the block no longer shows.
+data Edited { added: Int?, ended: List<Ended>, earlier_addresses: List<Email>, earlier_prefix: Net }
+
+fn edit_block(edit group: Block, id: Int, cause: Cause) -> Edited {
+  // The block makes one change that keeps the rules, and then only loses its ended proposals.
+  claim before rules.keep(given, why, _) { identical(given, old group) and why == cause }
+  claim rules.keep.calls.size <= 1
+  claim if succeeds {
+    last rules.keep(kept, _, _) returned _ and is_split(kept, id, group, result.ended)
+  }
+
+  claim if succeeds {
+    result.earlier_addresses == (old group).contacts.values().map(contact => contact.email)
+      and result.earlier_prefix == (old group).delegation.prefix
+  }
+
+  (earlier_addresses, earlier_prefix) = (group.addresses(), group.delegation.prefix)
+  added = rules.keep(edit group, cause, carry_out)
+  Edited { added, ended: remove_ended(edit group, id), earlier_addresses, earlier_prefix }
 }
 
 data Ended is Row { id: Int, block_id: Int, proposal: Proposal }

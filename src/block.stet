@@ -221,16 +221,20 @@ fn address_taken() -> error.Error {
 
 // ## The prefix
 
+// store.stet words this refusal, unlike the others here. Its message has the route's prefix in it,
+// which takes `error.any_text`, and package.stet allows that only there.
 pub data RouteOutside { prefix: Net }
 
 // Only the block's own routes can stand in the way, or a holder could prevent a correction just by
-// leaving a proposal pending. Giving the prefix that the block already has changes nothing.
+// leaving a proposal pending.
 pub fn Block.correct_prefix(edit self, prefix: Net) {
   if @contacts.is_empty() { panic("a block has contacts once it's registered") }
   if @delegation.records.value.first_route_outside(prefix) is some(outside) {
     fail RouteOutside { prefix: outside }
   }
 
+  // `store.correct_prefix` tests this too, but on a query's answer, which the proofs can't see.
+  // They need this line to show that the same prefix lapses nothing.
   if prefix == @delegation.prefix { return }
   @delegation.prefix = prefix
   @begin_next_version()

@@ -92,8 +92,7 @@ pub Migrations is db.Schema {
     ),
 
     // Blocks that overlap already are kept, so the constraint leaves out those that are inside
-    // another. The outermost one still guards all of their addresses, and if its prefix is
-    // corrected, `store.guard_outermost` passes that job on.
+    // another. overlaps.stet says how their addresses stay taken.
     db.step(
       "forbid_overlapping_blocks",
       """

@@ -29,7 +29,7 @@ claim never uses Db.write except [
   db_group.update,
   store.save_ended,
   store.add_block,
-  store.guard_outermost,
+  store.refresh_nesting,
   accounts.add_account,
   accounts.replace_token,
 ]

@@ -1,4 +1,6 @@
 // The only way to add or change a block.
+part overlaps
+
 import addr { Net }
 import error
 import json
@@ -36,27 +38,6 @@ pub fn add_block(
   id
 }
 
-// Returns the prefix of a block that shares an address with this one, and the same if there is one.
-fn find_overlap(edit tx: Tx, prefix: Net, apart_from: Int? = none) -> Net? {
-  tx.one<Net>("""
-    select prefix from {access.all_blocks()}
-    where prefix::cidr && {prefix}::text::cidr and id is distinct from {apart_from}
-    order by prefix = {prefix} desc, id limit 1
-    """)
-}
-
-// Says that the block with `other` keeps one from having `prefix`.
-fn addresses_taken(prefix: Net, other: Net) -> error.Error {
-  if other == prefix {
-    return error.conflict("a block has that prefix", code: "prefix_taken")
-  }
-
-  // The message is logged too, which is harmless for a prefix.
-  error.conflict(error.any_text("that overlaps the block {other}"), code: "overlaps")
-}
-
-pub fn next_contact_id(edit tx: Tx) -> Int { db_group.next_id(edit tx, "contact (id)") }
-
 // ## One function for each Cause
 // Each takes what shows that the caller may ask for it, and fails with 404 if there's no such
 // block.
@@ -65,31 +46,25 @@ pub fn delegate(_: Staff<Text>, edit tx: Tx, id: Int, seen: Reading, listed: [Li
   _ = update(edit tx, id, :new_delegation(seen, listed))
 }
 
+// The `new_id` for a ContactEdit that adds a contact.
+pub fn next_contact_id(edit tx: Tx) -> Int { db_group.next_id(edit tx, "contact (id)") }
+
 pub fn edit_contacts(_: Staff<Text>, edit tx: Tx, id: Int, change: ContactEdit) -> Saved {
   update(edit tx, id, :contact_edit(change))
 }
 
 pub fn correct_prefix(_: Staff<Text>, edit tx: Tx, id: Int, prefix: Net) {
   was = error.found(tx.one<Net>("select prefix from {access.all_blocks()} where id = {id}"))
+
+  // `Block.correct_prefix` would change nothing either, but a block that overlaps another from
+  // before that was refused wouldn't get that far.
   if was == prefix { return }
   if find_overlap(edit tx, prefix, apart_from: id) is some(other) {
     fail addresses_taken(prefix, other)
   }
 
   _ = update(edit tx, id, :correction(prefix))
-  guard_outermost(edit tx, id, was)
-}
-
-// The constraint against overlaps leaves out blocks that lay inside another before it was added.
-// Once a block has moved away from `was`, it has to cover that one, and those that it left exposed.
-fn guard_outermost(edit tx: Tx, id: Int, was: Net) {
-  tx.execute("""
-    update {access.writable_blocks()} set is_nested = false
-    where is_nested and (id = {id} or prefix::cidr <<= {was}::text::cidr)
-      and not exists (
-        select from (select prefix from {access.all_blocks()}) wider
-        where wider.prefix::cidr >> block.prefix::cidr)
-    """)
+  refresh_nesting(edit tx, id, was)
 }
 
 pub fn propose(holder: SignedIn<Text>, edit tx: Tx, id: Int, change: Change) -> Saved {

@@ -1,7 +1,7 @@
 # Notes
 
 ## What must always hold
-These are in a contact's words.
+These are in a contact's words. src/rules.stet has a heading for each of the first eight, so keep their numbers in step.
 
 1. **Everyone approves.** No holder changes our block alone. Its routes and reverse-lookup servers change only when every contact who was listed at the time of the proposal has approved it, and then to just what was proposed.
 2. **Nobody answers for me.** To approve or reject in my name takes a code for that proposal that was mailed to my current address. If my address changes during a proposal, I have to confirm again at the new one.

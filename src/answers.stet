@@ -14,8 +14,7 @@ import ./rules { Cause, Verdict }
 import ./store
 
 pub fn add_routes(edit router: http.Router<Text>) {
-  // Loading and saving the fullest block comes close to the usual limit.
-  router.with(http.Options { cpu: 2s }, group => {
+  router.with(http.Options { cpu: store.cpu_limit }, group => {
     group.write("POST /proposals/:id/approve", approve)
     group.write("POST /proposals/:id/reject", reject)
   })

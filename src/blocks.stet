@@ -20,8 +20,7 @@ pub fn add_routes(edit router: http.Router<Text>) {
   router.query("GET /blocks/:id", show_block)
   router.change("POST /blocks", register)
 
-  // Loading and saving the fullest block can pass the usual limit.
-  router.with(http.Options { cpu: 2s }, group => {
+  router.with(http.Options { cpu: store.cpu_limit }, group => {
     group.change("PUT /blocks/:id/delegation", delegate)
     group.write("PUT /blocks/:id/prefix", correct_prefix)
     group.write("POST /blocks/:id/contacts", add_contact)

@@ -16,8 +16,7 @@ pub fn add_routes(edit router: http.Router<Text>) {
   router.read("GET /proposals", list_pending)
   router.query("GET /proposals/:id", show_proposal)
 
-  // Loading and saving the fullest block can pass the usual limit.
-  router.with(http.Options { cpu: 2s }, group => {
+  router.with(http.Options { cpu: store.cpu_limit }, group => {
     group.write("POST /blocks/:id/proposals", propose)
   })
 }

@@ -13,8 +13,7 @@ import ./store
 pub fn add_routes(edit router: http.Router<Text>) {
   router.read("GET /proposals/:id/review", open_link)
 
-  // An answer needs as much time here as it has on the JSON routes.
-  router.with(http.Options { cpu: 2s, sensitive: true }, group => {
+  router.with(http.Options { cpu: store.cpu_limit, sensitive: true }, group => {
     group.write("POST /proposals/:id/review", submit)
   })
 }

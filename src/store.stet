@@ -17,6 +17,10 @@ import ./notices
 import ./records { Change, Records }
 import ./rules { Cause, ContactEdit, Verdict }
 
+// The CPU time for a route that changes a block. Loading and saving the fullest one can take more
+// than the usual limit.
+pub const cpu_limit = 2s
+
 // Adds a block that the holders in `listed` hold, and returns its id.
 pub fn add_block(
   operator: Staff<Text>,

@@ -15,7 +15,7 @@ import server/members_sql
 import server/rate
 import server/slots
 import ./access
-import ./block { ContactIds, Recipient }
+import ./block { ContactIds, Recipient, Status }
 import ./email { Email }
 import ./letters
 import ./mailer { Mailer }
@@ -118,6 +118,38 @@ pub fn find_recipient<T: sql.Named>(
   Recipient { proposal_id, contact_id: contact.id, address_version: contact.address_version }
 }
 
+// A proposal with its block and one contact, which is what a code's mail and a review are made
+// from.
+pub data ProposalRow is Row {
+  contact: ContactRow,
+  prefix: Net,
+  proposer: Text,
+  proposed_at: Moment,
+  current: json.AsText<Records>,
+  proposed: json.AsText<Records>,
+  asked: ContactIds,
+  approved: ContactIds,
+  status: Status,
+}
+
+// The query for a recipient's ProposalRow. It finds nothing if their proposal isn't among
+// `proposals`, or they're no longer a contact of its block.
+pub fn select_proposal<T: sql.Named>(
+  proposals: sql.Rows<T>,
+  recipient: Recipient,
+) -> sql.Statement<ProposalRow> {
+  """
+    select contact.id, contact.email, contact.address_version, block.prefix,
+      account.name as proposer, proposal.proposed_at, block.records as current,
+      proposal.records as proposed, proposal.asked, proposal.approved, proposal.status
+    from (select * from {proposals} where id = {recipient.proposal_id}) proposal
+    join {access.all_blocks()} on block.id = proposal.block_id
+    join {access.all_contacts()} on contact.block_id = block.id
+    join {access.all_accounts()} on account.id = proposal.proposer_id
+    where contact.id = {recipient.contact_id}
+    """
+}
+
 // Shows that the caller has a code that was mailed to this recipient, and gave this address.
 pub check Confirmed { pub recipient: Recipient, pub email: Email }
 
@@ -154,20 +186,11 @@ pub fn send_requested(by: Mailer) {
   }, lifetime)
 }
 
-data Waiting is Row {
-  contact: ContactRow,
-  prefix: Net,
-  proposer: Text,
-  current: json.AsText<Records>,
-  proposed: json.AsText<Records>,
-  asked: ContactIds,
-}
-
 fn forward(by: Mailer, alias: smtp.Address, code: Str) {
   // A code goes only to the address that its contact has now, and only if it was made for that one.
   claim before Mailer.send(_, to, _, _, _) {
     recipient_of(alias.as_str()) is some(recipient)
-      and last db.one<Waiting> returned some(stored)
+      and last db.one<ProposalRow> returned some(stored)
       and stored.contact == ContactRow {
         id: recipient.contact_id,
         email: to,
@@ -187,17 +210,7 @@ fn forward(by: Mailer, alias: smtp.Address, code: Str) {
   recipient = recipient_of(alias.as_str()) else panic("codes are only requested for aliases")
 
   // There's nothing to send if the proposal has ended, or the contact has been removed.
-  found = db.one<Waiting>("""
-    select contact.id, contact.email, contact.address_version, block.prefix,
-      account.name as proposer, block.records as current,
-      pending_proposal.records as proposed, pending_proposal.asked
-    from {access.all_pending()}
-    join {access.all_blocks()} on block.id = pending_proposal.block_id
-    join {access.all_contacts()} on contact.block_id = block.id
-    join {access.all_accounts()} on account.id = pending_proposal.proposer_id
-    where pending_proposal.id = {recipient.proposal_id} and contact.id = {recipient.contact_id}
-    """)
-    else return
+  found = db.one<ProposalRow>(select_proposal(access.all_pending(), recipient)) else return
 
   // Nor if they've moved. The id is compared too, since a proof can't see what the query asks for.
   contact = found.contact

@@ -1,7 +1,6 @@
 // Keeping blocks from sharing addresses.
 import addr { Net }
 import keys { KeyChecks }
-import sql
 import tasks
 import server/scenarios { checkpoint }
 import ./desk {

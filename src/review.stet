@@ -1,11 +1,10 @@
 // What a contact may see of a proposal, once they have entered a code for it.
 import addr { Net }
-import json
 import sql { Row }
 import server/db { Tx }
 import ./access
-import ./block { ContactIds, Status }
-import ./codes { ContactRow }
+import ./block
+import ./codes { ContactRow, ProposalRow }
 import ./email { Email }
 import ./records { Records }
 
@@ -28,25 +27,13 @@ pub data Tally is Row { holder: Text, asked: Int, approved: Int }
 
 pub type Approval = awaited | given | not_asked
 
-data Stored is Row {
-  contact: ContactRow,
-  prefix: Net,
-  proposer: Text,
-  proposed_at: Moment,
-  current: json.AsText<Records>,
-  proposed: json.AsText<Records>,
-  asked: ContactIds,
-  approved: ContactIds,
-  status: Status,
-}
-
 // Fails with 403 unless the code would be valid for an answer.
 pub fn find(id: Int, email: Email, code: Str) -> Review {
   // The code was made for this proposal, and for a contact who had this address, at the same
   // version, when the proposal was read.
   claim if succeeds {
     result.id == id
-      and any Tx.one<Stored>(_, _) returned some(stored) {
+      and any Tx.one<ProposalRow>(_, _) returned some(stored) {
         stored.contact.email == email
           and stored.prefix == result.prefix
           and codes.was_accepted(
@@ -62,16 +49,7 @@ pub fn find(id: Int, email: Email, code: Str) -> Review {
 
   by = codes.confirm(id, email, code).recipient
   db.snapshot(tx => {
-    stored = tx.one<Stored>("""
-      select contact.id, contact.email, contact.address_version, block.prefix,
-        account.name as proposer, proposal.proposed_at, block.records as current,
-        proposal.records as proposed, proposal.asked, proposal.approved, proposal.status
-      from (select * from {access.all_proposals()} where id = {id}) proposal
-      join {access.all_blocks()} on block.id = proposal.block_id
-      join {access.all_contacts()} on contact.block_id = block.id
-      join {access.all_accounts()} on account.id = proposal.proposer_id
-      where contact.id = {by.contact_id}
-      """)
+    stored = tx.one<ProposalRow>(codes.select_proposal(access.all_proposals(), by))
       else fail block.bad_code()
 
     // The address may have changed since the code was checked.
@@ -84,7 +62,7 @@ pub fn find(id: Int, email: Email, code: Str) -> Review {
   })
 }
 
-fn stage_of(edit tx: Tx, stored: Stored) -> Stage {
+fn stage_of(edit tx: Tx, stored: ProposalRow) -> Stage {
   match stored.status {
     :pending => :pending(Pending {
       proposer: stored.proposer,
@@ -101,7 +79,7 @@ fn stage_of(edit tx: Tx, stored: Stored) -> Stage {
 }
 
 // A pending proposal asks someone from each holder, and nobody who has been removed.
-fn tallies_of(edit tx: Tx, stored: Stored) -> List<Tally> {
+fn tallies_of(edit tx: Tx, stored: ProposalRow) -> List<Tally> {
   tx.all<Tally>("""
     select account.name as holder, count(*) as asked,
       count(*) filter (where contact.id = any({stored.approved.value})) as approved
@@ -111,7 +89,7 @@ fn tallies_of(edit tx: Tx, stored: Stored) -> List<Tally> {
     """)
 }
 
-fn approval_of(stored: Stored) -> Approval {
+fn approval_of(stored: ProposalRow) -> Approval {
   if not stored.asked.value.has(stored.contact.id) { return :not_asked }
   if stored.approved.value.has(stored.contact.id) { :given } else { :awaited }
 }

@@ -112,7 +112,7 @@ Mail (src/email.stet, src/codes.stet, src/notices.stet, src/mailer.stet):
 - No notice is counted as sent until the relay has taken it, whatever has become of its contact.
 - Codes are filed under a different name for each proposal, contact and version of an address, so one can't stand in for another.
 
-The difference and the pages (src/records.stet, src/review.stet, src/reviews.stet):
+The difference and the pages (src/records.stet, src/review_content.stet, src/review_routes.stet):
 - The difference that's worked out for two sets of records has each route and server that would be removed or added, once, and nothing else. It's empty just when `no_change` would say so. Its order, and putting it into the mail and the page, are only tested.
 - Opening the link reaches neither the database nor the relay. A form changes a block only if its button is "Approve" or "Reject", and then as that answer, for the link's proposal and the form's address and code. It asks for a code only if its button is "Mail me a new code".
 - A review is shown only if the code library has accepted the form's code for the link's proposal, and for a contact who had the form's address, at that version, when the proposal was read.

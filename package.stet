@@ -8,7 +8,7 @@ limits src/main.stet
 
   // One file says which rows a statement can reach. Plain SQL can reach any.
   only src/access may use server/tables
-  only src/codes, src/review may use src/access.all_accounts
+  only src/codes, src/review_content may use src/access.all_accounts
   only src/store may use src/access.writable_blocks, src/access.writable_ended
   only src/store may use db.unchecked
   only src/store may use error.any_text

@@ -119,5 +119,6 @@ pub fn all_proposals() -> sql.Rows<ProposalView> {
 pub fn writable_blocks() -> sql.Writable<Blocks, sql.Everyone> { Blocks.rows() }
 pub fn writable_ended() -> sql.Writable<EndedProposals, sql.Everyone> { EndedProposals.rows() }
 
-// package.stet lets only codes.stet and review.stet call this, which name holders to a contact.
+// package.stet allows this only in codes.stet and review_content.stet, which name holders to a
+// contact.
 pub fn all_accounts() -> sql.Rows<Accounts> { Accounts.whole().shared().read_only() }

@@ -21,7 +21,7 @@ import ./mailer { Mailer }
 import ./notices
 import ./pages
 import ./proposals
-import ./reviews
+import ./review_routes
 import ./store
 
 // Only these functions write to the app's tables.
@@ -55,7 +55,7 @@ claim never uses store.propose except [proposals.propose]
 claim never uses store.answer except [answers.approve, answers.reject]
 
 // Only this route, whose claims tie it to the form's code, shows a proposal on a page.
-claim never uses pages.proposal except [reviews.submit]
+claim never uses pages.proposal except [review_routes.submit]
 
 // Codes are made in one place, and all mail goes through functions that say whom it's for.
 claim never uses email_codes.request except [codes.queue_if_room]
@@ -85,7 +85,7 @@ fn add_routes(edit router: http.Router<Text>, post: Mailer) {
   blocks.add_routes(edit router)
   proposals.add_routes(edit router)
   answers.add_routes(edit router)
-  reviews.add_routes(edit router)
+  review_routes.add_routes(edit router)
   router.background(() => codes.send_requested(post))
   notices.add_senders(edit router, post)
   router.health("/healthz", () => true)
@@ -121,7 +121,7 @@ fn main() {
         port,
         http_config,
         request => access.sign_in(request, admin_token),
-        reviews.errors,
+        review_routes.errors,
         router => add_routes(edit router, post),
       )
     }

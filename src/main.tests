@@ -224,7 +224,7 @@ test "each route keeps the holders of different blocks apart" {
     :untested("/blocks/:id/prefix"),
     :untested("/blocks/:id/contacts/*"),
 
-    // These go by a code and not by an account. answers.tests and reviews.tests try them.
+    // These go by a code and not by an account. answers.tests and review_routes.tests try them.
     :untested("POST /proposals/*"),
   ])
 }

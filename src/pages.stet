@@ -5,7 +5,7 @@ import server/http
 import server/page
 import ./answers { Answer }
 import ./records
-import ./review { Approval, Pending, Review }
+import ./review_content { Approval, Pending, Review }
 
 const style: Html = embed "style.html"
 

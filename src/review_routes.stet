@@ -6,7 +6,7 @@ import ./answers { Answer, Answers }
 import ./codes
 import ./email { Email }
 import ./pages { Banner }
-import ./review
+import ./review_content
 import ./store
 
 // Every form is posted to the link's own address, so a browser that reopens a page gets the first.
@@ -55,7 +55,7 @@ fn submit(caller: Anyone<Answers>, request: http.Request, id: Int, sent: Sent) -
 
   // A proposal is shown only as it was just found for that address and code.
   claim before pages.proposal(shown, _, _) {
-    any review.find(given_id, email, code) returned found {
+    any review_content.find(given_id, email, code) returned found {
       found == shown
         and given_id == id
         and Email.read(sent.email.trim()) == email
@@ -80,7 +80,7 @@ fn submit(caller: Anyone<Answers>, request: http.Request, id: Int, sent: Sent) -
   if banner == :bad_code { return pages.form(id, sent.email, banner) }
 
   // An answer stands, even if its code has just stopped being valid.
-  found = review.find(id, email, sent.code) catch error.Error { code: "bad_code", .. } {
+  found = review_content.find(id, email, sent.code) catch error.Error { code: "bad_code", .. } {
     return pages.form(id, sent.email, banner else :bad_code)
   }
 

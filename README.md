@@ -1,16 +1,76 @@
 # Joint Block Change Desk
 
-An HTTP service for address blocks that several organizations hold together. A holder proposes a change to a block's routing authorization or reverse-lookup servers, and each of the block's contacts is mailed a code, and a link at which to review the change and answer it. The change applies when the last of them approves. It ends if any of them rejects it, and lapses if the block's delegation changes first. An address that an operator takes off a block is told so. An operator can correct a block's prefix, and its contacts are told. NOTES.md has the rules.
+Sometimes several organizations hold one block of IP addresses together, as when two research networks share a range. None of them should be able to change alone which networks may announce those addresses (the block's *routes*), or which name servers answer its reverse lookups. The desk is an HTTP service that keeps those two lists, and changes them only when everyone has agreed by email.
 
-## Running it
-`stet build` writes the program to tmp/main. It needs Postgres 14 or later, and makes its own tables. Several copies can share a database.
+Three kinds of people use it:
+- **Operators** run the desk. They add accounts, register blocks, say who holds each block and who its contacts are, and correct a prefix that was mistyped.
+- **Holders** are the organizations that share a block. Each has an account and a token, with which it can read the blocks that it now holds and propose changes to them.
+- **Contacts** are the people who answer for a holder. They have no account, and are known by their email address.
 
-    export DATABASE_URL=postgres://localhost/desk ADMIN_TOKEN=$(openssl rand -hex 16)
-    SMTP=log MAIL_FROM=desk@example.net PUBLIC_URL=http://127.0.0.1:8080 tmp/main &
+When a holder proposes a change, the desk mails each of the block's contacts a code, including the proposer's own. A contact enters that code to approve or reject the proposal. The change applies when the last of them approves, and one rejection ends it.
+
+A block's prefix, holders, routes and name servers together are its *delegation*, which has a version number. The version goes up when a proposal applies, or when an operator corrects the prefix or *delegates* the block anew, by giving it a whole new list of holders and contacts. Any proposal that's still pending then *lapses*, and never applies.
+
+NOTES.md has the exact rules.
+
+## Trying it
+You need Stet, Postgres 14 or later, curl 7.82 or later and openssl, and port 8080 has to be free. Postgres only has to be installed, since kit/bin/with-database starts it with a new, empty database. Paste this into bash, in the project's folder. The first run takes a minute or so to compile.
+
+```sh
+stet build
+
+# Make a database, start the desk on it, and wait until it answers.
+# With SMTP=log, it prints each mail in its log instead of sending it.
+unset DATABASE_URL
+folder=$(mktemp -d) token=$(openssl rand -hex 16) desk=http://127.0.0.1:8080
+DATA=$folder ADMIN_TOKEN=$token SMTP=log MAIL_FROM=desk@example.net PUBLIC_URL=$desk \
+  kit/bin/with-database tmp/main > "$folder/log" 2>&1 &
+server=$!
+curl -s -o /dev/null --retry 300 --retry-delay 1 --retry-connrefused $desk/healthz
+
+call() { curl -sS --fail-with-body -w '\n' "$@"; }
+
+# The first operator adds two holders, who become accounts 2 and 3, and registers their block.
+operator="Authorization: Bearer $token"
+call $desk/accounts -H "$operator" --json '{"name": "North", "role": "holder"}'
+call $desk/accounts -H "$operator" --json '{"name": "South", "role": "holder"}'
+call $desk/blocks -H "$operator" --json '{"prefix": "192.0.2.0/24", "contacts": [
+  {"holder_id": 2, "email": "ann@north.example"}, {"holder_id": 3, "email": "bo@south.example"}]}'
+
+# North is given a token, and proposes a route and two name servers.
+north="Authorization: Bearer $(call -X POST $desk/accounts/2/token -H "$operator" | cut -d'"' -f4)"
+call $desk/blocks/1/proposals -H "$north" --json '{
+  "routes": [{"asn": 64500, "prefix": "192.0.2.0/24", "max_length": 25}],
+  "name_servers": ["ns1.north.example", "ns1.south.example"]}'
+
+# Each contact's mail has a line "Your code: ...". This waits for it, and reads it from the log.
+code_for() {
+  for try in $(seq 30); do
+    sed -n "/mail: .* to \"$1\"/,/Your code/ s/.*\"Your code: \(.*\)\".*/\1/p" "$folder/log" |
+      grep -m 1 . && return
+    sleep 1
+  done
+}
+
+# Both contacts approve. The first reply says "pending", and the second "applied".
+for email in ann@north.example bo@south.example; do
+  call $desk/proposals/1/approve --json "{\"email\": \"$email\", \"code\": \"$(code_for $email)\"}"
+done
+
+# The block is now at version 2, with the new route and name servers.
+call $desk/blocks/1 -H "$north"
+```
+
+The desk is still running, so you can try more. `cat "$folder/log"` shows the mail, and `kill $server` stops it.
+
+A real contact would more likely open the link in their mail, which here is http://127.0.0.1:8080/proposals/1/review, and enter their address and code. While the proposal is pending, that page shows what would be removed and added, and has buttons to approve or reject it.
+
+## Running it for real
+`stet build` writes the program to tmp/main. Make an empty Postgres database for it, as with `createdb desk`, and start it with these environment variables. It makes its own tables, and several copies can share one database. If a setting that it needs is missing, it names that setting and exits with 2.
 
 | Setting | |
 |-|-|
-| `DATABASE_URL` | The Postgres database |
+| `DATABASE_URL` | The Postgres database, such as `postgres://localhost/desk` |
 | `ADMIN_TOKEN` | The token of the first operator, who is account 1. It has at least 16 bytes |
 | `SMTP` | The relay's HOST:PORT, which has to offer TLS. `log` prints each mail instead, for trying it out |
 | `SMTP_LOGIN` | user:password@HOST, if the relay needs a login |
@@ -18,23 +78,20 @@ An HTTP service for address blocks that several organizations hold together. A h
 | `HOST`, `PORT`, `HOSTS` | Where it listens, 127.0.0.1:8080 by default, and the names that it answers to. Put `PUBLIC_URL`'s name in `HOSTS`, or the pages' forms get 403 over plain http and from older browsers |
 | `STET_BEHIND_PROXY` | `https`, if it's behind a proxy. Otherwise all contacts share one client's limit on answers, and a stranger can use it up |
 
-An operator adds two holders and their block, and one of them proposes a change:
+If the relay refuses a contact's code, the log has a line such as `a code was refused for good by the relay: proposal 1, contact 2`. The proposal gives its `block_id`. Give that contact a new address, and they're mailed a code there.
 
-    desk=http://127.0.0.1:8080 admin="Authorization: Bearer $ADMIN_TOKEN"
-    curl $desk/accounts -H "$admin" --json '{"name": "North", "role": "holder"}'
-    curl $desk/accounts -H "$admin" --json '{"name": "South", "role": "holder"}'
-    curl $desk/blocks -H "$admin" --json '{"prefix": "192.0.2.0/24", "contacts": [
-      {"holder_id": 2, "email": "ann@north.example"}, {"holder_id": 3, "email": "bo@south.example"}]}'
-    north=$(curl -X POST $desk/accounts/2/token -H "$admin" | cut -d'"' -f4)
-    curl $desk/blocks/1/proposals -H "Authorization: Bearer $north" --json '{
-      "routes": [{"asn": 64500, "prefix": "192.0.2.0/24", "max_length": 25}],
-      "name_servers": ["ns1.north.example", "ns1.south.example"]}'
+### Upgrading
+A new release brings the tables up to date as it starts. Codes that have been mailed still work, and queued mail still goes out. If your release gives no `contact_edits` with a block, or your data dates from such a release, these apply too:
+- Stop its copies before you upgrade, since their edits and corrections don't keep today's rules. The edits that they made aren't counted.
+- An upgrade lapses no proposal. Those releases kept no record of a correction, so a proposal that they left pending across one can still apply, to a prefix that its contacts didn't approve. If you corrected a block while it had a proposal pending, delegate it anew.
+- A proposal that they left pending can also apply even if today's release would refuse it for changing nothing.
+- A queued notice of an applied change takes the address that its contact has at the upgrade. If they'd been removed by then, no address is left, so it's given up.
+- Blocks that overlap already, from before that was refused, keep working. The holders of one can still authorize a route for the addresses that it shares, without the other's contacts being asked or told.
 
-Each contact then opens the link in their mail, http://127.0.0.1:8080/proposals/1/review, and enters their address and code. That shows what would be removed and added and how many of each holder's contacts have approved, with buttons to answer. They can also answer by JSON:
+## Requests
+Operators and holders send their token as `Authorization: Bearer TOKEN`. Bodies are JSON, except for the review's form.
 
-    curl $desk/proposals/1/approve --json '{"email": "ann@north.example", "code": "CODE"}'
-
-| Route | Who | Body |
+| Request | Who | Body |
 |-|-|-|
 | `GET /accounts`, `POST /accounts` | Operators | `name`, and `role`, which is `holder` or `operator` |
 | `POST /accounts/:id/token` | Operators | None. The account's last token stops working. Account 1 gets 409, so change `ADMIN_TOKEN` instead |
@@ -53,19 +110,7 @@ Each contact then opens the link in their mail, http://127.0.0.1:8080/proposals/
 | `POST /proposals/:id/review` | The pages | A form with `email`, `code` and `button`, which is `show`, `new_code`, `approve` or `reject`. The reply is a page |
 | `GET /healthz` | Anyone | It doesn't check the database or the relay |
 
-A list has up to 100 `items`, and a `next` to pass as `?after=`. A JSON refusal has an `error`, and often a `code` such as `bad_code` or `lapsed`. If a write gets a 5xx or no reply, send it again. That's safe, and otherwise its codes may never be mailed.
-
-If the relay refuses a contact's code, the log has a line such as `a code was refused for good by the relay: proposal 1, contact 2`. The proposal gives its `block_id`. Give that contact a new address, and they're mailed a code there.
-
-A holder sees a block and its proposals only while they hold it. Any other holder gets 404.
-
-### Upgrading
-A new release brings the tables up to date as it starts. Codes that have been mailed still work, and queued mail still goes out. If your release gives no `contact_edits` with a block, or your data dates from such a release, these apply too:
-- Stop its copies before you upgrade, since their edits and corrections don't keep today's rules. The edits that they made aren't counted.
-- An upgrade lapses no proposal. Those releases kept no record of a correction, so a proposal that they left pending across one can still apply, to a prefix that its contacts didn't approve. If you corrected a block while it had a proposal pending, delegate it anew.
-- A proposal that they left pending can also apply even if today's release would refuse it for changing nothing.
-- A queued notice of an applied change takes the address that its contact has at the upgrade. If they'd been removed by then, no address is left, so it's given up.
-- Blocks that overlap already, from before that was refused, keep working. The holders of one can still authorize a route for the addresses that it shares, without the other's contacts being asked or told.
+A holder gets 404 for a block that they don't hold now, and for its proposals. A list has up to 100 `items`, in order of id, and if there are more, a `next` to pass as `?after=`. A JSON refusal has an `error`, and often a `code` such as `bad_code` or `lapsed`. If a write gets a 5xx or no reply, send it again, which is safe.
 
 ## Limits
 - The desk keeps the approved routes and servers, and doesn't publish them to RPKI or the DNS.

@@ -124,66 +124,34 @@ A holder gets 404 for a block that they don't hold now, and for its proposals. A
 - Holders' names can look alike or blank. "South", "south", "South " and a name with a Cyrillic о are all different, and a name can be one space. Mail and reviews identify a holder only by name, so operators should choose names with care.
 
 ## What's proved
-These hold for every change that the program makes to a block, from its registration on (src/rules.stet):
-- It has two holders or more, and no address is listed twice. Only an operator's request changes its contacts.
-- Its routes and name servers change only when a pending proposal applies, and then to what that proposal says.
-- A new proposal is in the name of the holder who sent it, who holds the block. It has the lists that they gave, and the block's own for one that they left out. It's never reworded.
-- A new proposal differs from the block, and from each that its holder has pending, by more than order, a repeated route or a `max_length` equal to the route's own length.
-- A new proposal asks every contact who's listed, and applies only once each of them has approved. So each holder has a contact who approved, and that's at least two different addresses.
-- An approval or a rejection is recorded only for the proposal in the request, and the contact who has the request's address now. The code library has to have accepted the request's code for that proposal, that contact and that version of their address. The route for approving can't reject, nor the other way around.
-- An approval is listed once. A new address has a new version, and takes back that contact's approvals of pending proposals. Nothing else takes one back.
-- A proposal applies only to the delegation version that it recorded, and no proposal for an earlier version stays pending. The version goes up when one applies, an operator delegates the block anew or its prefix changes, and at no other time. The holders can't change without that.
-- Each change to its contacts either raises the version or adds one to `contact_edits`, which is 0 at each new version and changes in no other way. A new delegation is saved only if its request gave the block's version and count.
-- A proposal lapses only when the version goes up, or a contact whom it asked is removed.
-- Its prefix changes only by an operator's correction, and then to the one in the request. That leaves its routes, servers and contacts exactly as they were. The same prefix again changes nothing.
-- When its prefix changes, the version goes up by one and every pending proposal lapses, so no approval carries over. None of the block's routes is outside the new prefix. That a later proposal's routes are inside is only tested.
+`stet prove` shows that the following holds for every request, and not just for those that a test tries.
 
-These rules also let valid requests through. The checks that come before them, on the input and on overlaps with other blocks, are only tested.
-- A holder with fewer than 10 proposals pending can propose any real change.
-- An approval with a valid code counts if that contact was asked, and the last one applies the proposal. A rejection ends it.
-- The rules refuse a correction only if it would leave out one of the block's own routes.
+**No holder changes a block alone.** A block always has two holders or more, no two of its contacts share an address, and only an operator changes who they are. Its routes and name servers change only when a proposal applies, and then to just what its holder proposed. That takes the approval of every contact who was listed when it was proposed, and a repeated approval counts once.
 
-Saving (src/store.stet, src/notices.stet):
-- A block is saved only after one change that keeps those rules. Each proposal that has ended is then moved out of the block, to be recorded as ended.
-- When a proposal applies, the same save queues a notice for each of the block's contacts, with the address that they then have. None is queued for any other proposal.
-- When an address is taken off a block, the same save queues a notice of its removal. None is queued for any other address.
-- When a block's prefix changes, the same save queues a notice for each address that's listed, with the old prefix and the new. None is queued for any other address, or if the prefix is the same.
+**Nobody answers for a contact.** An approval or a rejection is recorded only with a code for that proposal, that contact and their current address, and a code is mailed to no other address. A contact who gets a new address loses their codes and their approvals of pending proposals.
 
-Mail (src/email.stet, src/codes.stet, src/notices.stet, src/mailer.stet):
-- Each address is kept in lower case, in a form that the mail library takes.
-- When the desk asks for some contacts' codes, that succeeds only if each has one queued, or has reached the hourly limit. Only a queued code counts toward that limit.
-- A code is mailed only to its contact's address, as read just before sending, and only if that hasn't changed since the code was asked for. The letter has no other recipient, and is made from that code and its proposal's number.
-- A notice of a removal or a correction is mailed only to the address that's stored with it.
-- No notice is counted as sent until the relay has taken it, whatever has become of its contact.
-- Codes are filed under a different name for each proposal, contact and version of an address, so one can't stand in for another.
+**An approval doesn't outlast what it was for.** When a block's holders or prefix change, or another proposal applies, no earlier proposal stays pending. A proposal lapses only when the version goes up, or a contact whom it asked is removed.
 
-The difference and the pages (src/records.stet, src/review_content.stet, src/review_routes.stet):
-- The difference that's worked out for two sets of records has each route and server that would be removed or added, once, and nothing else. It's empty just when `no_change` would say so. Its order, and putting it into the mail and the page, are only tested.
-- Opening the link reaches neither the database nor the relay. A form changes a block only if its button is "Approve" or "Reject", and then as that answer, for the link's proposal and the form's address and code. It asks for a code only if its button is "Mail me a new code".
-- A review is shown only if the code library has accepted the form's code for the link's proposal, and for a contact who had the form's address, at that version, when the proposal was read.
+**An operator's change does only what was asked.** A new delegation is saved only if its sender had seen every edit of the contacts. Only an operator changes a prefix. That leaves the block's routes, name servers and contacts as they were, and never leaves a route outside the block.
 
-### Where the proofs stop
-- They don't see what SQL does. They trust that a block is locked, loaded and saved as it was left, that a query gives a contact's id, address and version from one row, that an id isn't used again, and that a transaction is all or nothing. So "at most once" is proved up to the statements that are sent.
-- They trust the libraries to say who's signed in and who's an operator, to accept only a code that was made for that name, and to run queued jobs.
-- They show that a code can't be mailed to the wrong address. That the notice of an applied change goes to the right one, and that any mail is sent at all, are only tested. So is what a mail, a reply or a page says.
-- They start at each route's handler. That each URL and each button on a page leads to the right one, so that "Approve" approves, is only tested.
-- They don't cover a request that panics, or another program's writes to the tables.
+**Valid requests get through.** Once a request has passed the checks on its input, a holder with fewer than 10 proposals pending can propose any real change. The approval of a contact who was asked counts, the last one applies the proposal, and a rejection ends it.
+
+**The right notices are queued.** When a change applies or a prefix is corrected, a notice is queued for each contact, and when an address is taken off a block, one is queued for it. No other notice is queued, and none counts as sent until the mail relay has taken it. The notice of a removal or a correction goes only to the address that it was queued for.
+
+**Looking is safe.** Opening the link in a mail changes nothing, the page shows a proposal only for a valid code, and only a form that says to approve or reject can answer it. The list of what would be removed and added is worked out exactly.
+
+The proofs trust Postgres to lock, load and save what it's asked to, all or nothing, and never to use an id twice. They trust Stet's libraries to say who's signed in, to check a code and to run queued jobs. They don't cover a request that panics, or another program's writes to the tables.
 
 ## What's checked as it runs
-- Each save checks that a block with contacts has two holders and no address twice, and that its pending proposals are for this version and ask someone from each holder. If another program has broken that, a change that doesn't mend it gets 500. Delegating the block anew mends it.
-- The database refuses a new or corrected block that overlaps another, an address that's twice in a block, a proposal that ends twice, and a stored token for the first operator. The exception is correcting a block that already lay inside another, where the program's own query is the only full check for an overlap.
+Each time that a block is saved, the desk checks again that it has two holders and no address twice, and that its pending proposals are for its version and ask someone from each holder. If another program has broken that, changes get 500 until one mends it, as delegating the block anew does.
+
+The database refuses to let a proposal end twice, or a new or corrected block overlap another. For a block that already lay inside another, only the desk's own query checks a correction in full.
 
 ## What's only tested
-- Locking and saving a block. The tests race answers against each other and against operators, delegations against edits of the contacts, and corrections against proposals, registrations and each other. They also cut requests short with a sample of crashes and lost replies, and run two real copies on one database (test/largest.py, or slow/fullest.sh at every limit).
-- Finding the contact and the block for an answer, so that a valid one isn't refused.
-- That codes and notices are sent and have the right words, that a notice's job holds what it was queued for, that the notice of an applied change goes to the right address, even one that an earlier release queued, that a removal or a correction gets just one for each address, that a code expires, and that none is queued for a proposal that has ended.
-- That a code which the relay refuses for good is logged, with its ids and without its address.
-- That each route asks for the right contacts' codes, and that the count of five is right when requests fail or come together.
-- What each page says and its status, its counts and buttons, that it has no other contact's address, that the form gives nothing away, that names stay text, its headers, and that a code stays out of the log. The tests read the pages' HTML, and none draws it, so the layout isn't tested.
-- That a reply gives the block's own count of edits, that a delegation with the right version and count is accepted, and the order of its refusals.
-- That an account has one token that works.
-- That a block which overlaps none is accepted, that a refusal names the right block, and that blocks which overlap already keep working, and keep their addresses when one of them is corrected.
-- The order of a correction's refusals and the route that one names, that the addresses it drops are free, and that replies, pages and mail then give the new prefix.
-- Who may call each route and see each block. Outsiders get the same replies whatever a block's holders propose and whoever its contacts are, though how long a reply takes can confirm a guess at a contact's address. They can also tell from the ids how many blocks, contacts and proposals there are.
-- The checks on input, such as that a route is inside its block, and that an address has one spelling. Nothing can tell if two addresses reach the same mailbox.
-- The limits in NOTES.md. Those on proposals an hour, codes an hour and answers a minute are tested on one copy of the server, from one client address.
+`stet test --scripts` covers the rest, by running the real server on Postgres.
+
+**Access and input.** It's only tested who may send each request and see each block, that each URL and button leads to the right code, and that an answer finds its contact and block. So are the checks on input, including that a proposal's routes lie inside its block and that blocks don't overlap, and the limits in NOTES.md. The limits on how often something may be sent are tested on one copy of the server.
+
+**Mail and wording.** It's only tested that each contact is sent a code, that codes expire, that queued mail goes out, and that the notice of an applied change goes to the right address. So is what every reply, page, mail and line of the log says. The tests read the pages' HTML, and don't check how they look.
+
+**Races and failures.** The tests send conflicting requests at once, cut requests short with a sample of crashes and lost replies, and upgrade databases from earlier releases. test/largest.py runs two copies of the server on one database with the largest block, and slow/fullest.sh, which is run by hand, also fills that block with proposals.

@@ -1,5 +1,6 @@
 // A block with its contacts and pending proposals, as one value, and each way that it can change.
-// Nothing here does I/O.
+// Nothing here does I/O. Each change claims that it leaves a sound block sound, which spares the
+// proof of `rules.keep` from showing that for all of them at once.
 import addr { Net }
 import error
 import json { Json }
@@ -7,6 +8,7 @@ import maps
 import sql { Row }
 import ./email { Email }
 import ./records { Change, Records }
+import ./rules
 
 const max_holders = 20
 const max_contacts = 100
@@ -92,6 +94,7 @@ pub fn Block.delegate(edit self, seen: Reading, listed: [Listing]) {
   }
 
   claim if succeeds and are_distinct(old @contacts) { are_distinct(@contacts) }
+  claim if succeeds and rules.is_sound(old self) { rules.is_sound(self) }
 
   if seen.version != @delegation.version {
     fail error.conflict("the delegation is at version {@delegation.version}", code: "stale_version")
@@ -114,6 +117,17 @@ pub fn Block.delegate(edit self, seen: Reading, listed: [Listing]) {
   }
 
   @contacts.retain((_, contact) => listed.has(contact.listing()))
+  prove every listing in listed { has_listing(@contacts, listing) }
+  prove any _, one in @contacts {
+    any _, other in @contacts { one.holder_id != other.holder_id }
+  }
+
+  prove if are_distinct(old @contacts) {
+    every id, one in @contacts {
+      every other_id, other in @contacts { id == other_id or one.email != other.email }
+    }
+  }
+
   @begin_next_version()
 }
 
@@ -132,6 +146,9 @@ spec fn are_distinct(contacts: Map<Int, Contact>) -> Bool {
 }
 
 fn Block.begin_next_version(edit self) {
+  claim identical(@contacts, old @contacts)
+  claim every _, proposal in @proposals { proposal.status != :pending }
+
   @delegation.version += 1
   @delegation.contact_edits = 0
   for _, edit proposal in @proposals {
@@ -166,6 +183,12 @@ fn check_listings(listed: [Listing]) {
 
 // Returns the contact's id. Listing a contact again changes nothing.
 pub fn Block.add_contact(edit self, new_id: Int, new: Listing) -> Int {
+  claim if succeeds {
+    @contacts.get(result) is some(added) and added.listing() == new
+  }
+
+  claim if succeeds and rules.is_sound(old self) { rules.is_sound(self) }
+
   for id, contact in @contacts {
     if contact.listing() == new { return id }
   }
@@ -185,6 +208,8 @@ pub fn Block.add_contact(edit self, new_id: Int, new: Listing) -> Int {
 }
 
 pub fn Block.remove_contact(edit self, id: Int) {
+  claim if succeeds and rules.is_sound(old self) { rules.is_sound(self) }
+
   holder_id = error.found(@contacts.get(id)?.holder_id)
   if not @contacts.any((other_id, other) => other_id != id and other.holder_id == holder_id) {
     fail error.conflict("each holder needs a contact", code: "last_contact")
@@ -199,6 +224,8 @@ pub fn Block.remove_contact(edit self, id: Int) {
 
 // Giving the address that the contact already has changes nothing.
 pub fn Block.change_address(edit self, id: Int, email: Email) {
+  claim if succeeds and rules.is_sound(old self) { rules.is_sound(self) }
+
   contact = @contacts.get(id) else fail error.not_found()
   if contact.email == email { return }
   if @lists(email) { fail address_taken() }
@@ -228,6 +255,8 @@ pub data RouteOutside { prefix: Net }
 // Only the block's own routes can stand in the way, or a holder could prevent a correction just by
 // leaving a proposal pending.
 pub fn Block.correct_prefix(edit self, prefix: Net) {
+  claim if succeeds and rules.is_sound(old self) { rules.is_sound(self) }
+
   if @contacts.is_empty() { panic("a block has contacts once it's registered") }
   if @delegation.records.value.first_route_outside(prefix) is some(outside) {
     fail RouteOutside { prefix: outside }
@@ -249,6 +278,8 @@ fn Proposal.is_pending_from(self, holder_id: Int) -> Bool {
 // Adds a proposal under `new_id`, and returns that. If the holder already has one like it pending,
 // as when they repeat a request, this returns its id instead.
 pub fn Block.propose(edit self, new_id: Int, proposer_id: Int, change: Change, now: Moment) -> Int {
+  claim if succeeds and rules.is_sound(old self) { rules.is_sound(self) }
+
   // A holder who has room can propose any change, and the result is the proposal that makes it.
   claim if (any _, contact in old @contacts { contact.holder_id == proposer_id })
       and not records.are_alike(
@@ -265,6 +296,17 @@ pub fn Block.propose(edit self, new_id: Int, proposer_id: Int, change: Change, n
       and made.status == :pending
       and made.proposer_id == proposer_id
       and records.are_alike(made.records.value, change.applied_to(@delegation.records.value))
+  }
+
+  // A proposal is added only if its holder has none like it pending.
+  claim every _, earlier in old @proposals {
+    if earlier.is_pending_from(proposer_id)
+        and records.are_alike(
+          change.applied_to(old @delegation.records.value),
+          earlier.records.value,
+        ) {
+      identical(self, old self)
+    }
   }
 
   if not @is_held_by(proposer_id) { fail error.not_found() }
@@ -331,6 +373,8 @@ pub fn Block.unanswered(self) -> List<Recipient> {
 // Each takes the Recipient whose code was entered, and does nothing if the proposal has ended.
 
 pub fn Block.approve(edit self, by: Recipient) {
+  claim if succeeds and rules.is_sound(old self) { rules.is_sound(self) }
+
   // The approval of a contact who was asked always counts, and the last one applies the change.
   claim if (old @contacts).get(by.contact_id)?.address_version == by.address_version
       and (old @proposals).get(by.proposal_id) is some(was)
@@ -364,6 +408,8 @@ pub fn Block.approve(edit self, by: Recipient) {
 }
 
 pub fn Block.reject(edit self, by: Recipient) {
+  claim if succeeds and rules.is_sound(old self) { rules.is_sound(self) }
+
   // Any contact can end a pending proposal.
   claim if (old @contacts).get(by.contact_id)?.address_version == by.address_version
       and (old @proposals).get(by.proposal_id)?.status == :pending {

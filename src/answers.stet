@@ -74,7 +74,7 @@ fn outcome(edit tx: Tx, id: Int, wanted: Status) -> Outcome {
 
 pub data CodeWanted is Json { email: Email }
 
-// The reply is the same for any address, though a contact's takes longer (NOTES.md).
+// The reply is the same for any address, though a contact's takes longer (README.md, "Limits").
 pub fn send_new_code(_: Anyone<Answers>, request: http.Request, id: Int, wanted: CodeWanted) {
   // Ended proposals pile up, so codes for them could crowd out the counts and jobs of other blocks.
   if codes.find_recipient(access.all_pending(), id, wanted.email) is some(recipient) {

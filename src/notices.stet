@@ -107,12 +107,19 @@ pub AppliedChange is Notice {
 
 // Call this in the transaction that applies the proposal.
 pub fn queue_applied(edit tx: Tx, block_id: Int, proposal_id: Int, saved: Block) {
+  // Each contact is told of this proposal, and nobody else is.
   claim every contact_id, contact in saved.contacts {
     queue<AppliedChange>(notice: AppliedChange {
       proposal_id,
       contact_id,
       email: contact.email,
     }) returned _
+  }
+
+  claim before queue<AppliedChange>(_, _, applied) {
+    applied.proposal_id == proposal_id
+      and saved.contacts.get(applied.contact_id) is some(contact)
+      and applied.email == contact.email
   }
 
   for contact_id, contact in saved.contacts {

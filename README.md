@@ -132,9 +132,9 @@ A holder gets 404 for a block that they don't hold now, and for its proposals. A
 
 **An approval doesn't outlast what it was for.** When a block's holders or prefix change, or another proposal applies, no earlier proposal stays pending. A proposal lapses only when the version goes up, or a contact whom it asked is removed.
 
-**An operator's change does only what was asked.** A new delegation is saved only if its sender had seen every edit of the contacts. Only an operator changes a prefix. That leaves the block's routes, name servers and contacts as they were, and never leaves a route outside the block.
+**Operators are bound by rules too.** A new delegation is saved only if its sender had seen every edit of the contacts. Only an operator changes a prefix. That leaves the block's routes, name servers and contacts as they were, and never leaves a route outside the block.
 
-**Valid requests get through.** Once a request has passed the checks on its input, a holder with fewer than 10 proposals pending can propose any real change. The approval of a contact who was asked counts, the last one applies the proposal, and a rejection ends it.
+**Valid requests get through.** Once a request has passed the checks on its input and on how often it's sent, a holder with fewer than 10 proposals pending can propose any real change. The approval of a contact who was asked counts, the last one applies the proposal, and a rejection ends it.
 
 **The right notices are queued.** When a change applies or a prefix is corrected, a notice is queued for each contact, and when an address is taken off a block, one is queued for it. No other notice is queued, and none counts as sent until the mail relay has taken it. The notice of a removal or a correction goes only to the address that it was queued for.
 
